@@ -1,0 +1,82 @@
+// The log of dated memories, and its text format.
+import time
+import unicode
+
+pub data Memory { date: time.Date, text: Text }
+
+pub type Diary { pub title: Text?, pub readonly memories: List<Memory> }
+  claim @memories.size > 0
+  claim every i in 1..@memories.size {
+    @memories[i - 1].date.day_number() <= @memories[i].date.day_number()
+  }
+
+pub table Mistake | message: Str {
+  not_utf8        | "this isn't UTF-8 text"
+  no_date         | "expected a real date and then a memory, as in: 2019-04-27 Found the blue ball"
+  no_words        | "there's a date here, but no memory after it"
+}
+
+pub type Unreadable = empty | line(number: Int, mistake: Mistake)
+
+pub fn Unreadable.message(self) -> Text {
+  match self {
+    :empty => "the log has no memories in it"
+    :line(number, mistake) => "line {number}: {mistake.message}"
+  }
+}
+
+// Sorts the memories by date. Those of one day stay in the order that they were written.
+pub fn Diary.new(take title: Text?, memories: [Memory]) -> Diary {
+  require memories.size > 0
+  claim is_permutation(result.memories, memories)
+
+  Diary { title, memories: memories.sorted_by(memory => memory.date.day_number()) }
+}
+
+pub fn Diary.first_day(self) -> time.Date { @memories[0].date }
+pub fn Diary.last_day(self) -> time.Date { @memories[@memories.size - 1].date }
+
+// Writes the diary in the form that `parse` reads.
+pub fn Diary.to_log(self) -> Text {
+  var log = if @title is some(title) { "# {title}\n" } else { "" }
+  for memory in @memories { log.add("{memory.date} {memory.text}\n") }
+  log
+}
+
+// Reads one memory from each line. Lines that begin with # are comments, and a comment that comes
+// before everything else is the title.
+pub fn parse(log: [u8]) -> Diary {
+  var title: Text? = none, memories = List<Memory>(), number = 0
+  for bytes in (log.strip_prefix("\u{feff}") else log).split('\n') {
+    number += 1
+    line = tidy(bytes.utf8() else fail Unreadable.line(number, :not_utf8))
+    if line.starts_with("#") {
+      comment = line.trim_chars(heading_marks)
+      if title is none and memories.is_empty() and not comment.is_empty() { title = comment }
+    } else if not line.is_empty() {
+      memories.push(parse_memory(line) catch mistake { fail Unreadable.line(number, mistake) })
+    }
+  }
+
+  if memories.is_empty() { fail Unreadable.empty }
+  Diary(title, memories)
+}
+
+// Trims the text, and leaves one space between its words.
+pub fn tidy(text: Str) -> Text { unicode.words(text).join(" ") }
+
+const heading_marks = ascii_set("# ")
+const date_size = "2019-04-27".size
+
+// What may stand between a date and its words. The first that matches is taken.
+const separators: List<Text> = [" - ", " – ", " — ", " | ", " : ", ":", ",", "|", " "]
+
+fn parse_memory(line: Str) -> Memory {
+  date = time.Date.parse(line.first_bytes(date_size)) else fail Mistake.no_date
+  rest = line[date_size..]
+  if rest.is_empty() { fail Mistake.no_words }
+  separator = separators.first_where(mark => rest.starts_with(mark)) else fail Mistake.no_date
+  text = rest.trim_prefix(separator).trim()
+  if text.is_empty() { fail Mistake.no_words }
+  Memory { date, text }
+}

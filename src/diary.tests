@@ -1,0 +1,31 @@
+test "memories are sorted by date, and those of one day keep their order" {
+  diary = parse("2020-03-01 c\n2019-01-05 b\n2019-01-05 a\n")
+  expect diary.to_log() == "2019-01-05 b\n2019-01-05 a\n2020-03-01 c\n"
+}
+
+test "only a comment at the top is the title" {
+  expect parse("#\n# Old  Dog\n# a note\n2020-01-01 a").title == "Old Dog"
+  expect parse("2020-01-01 a\n# a note").title is none
+}
+
+test "the usual separators, line endings and byte-order mark are accepted" {
+  separator = each(" ", "\t", ": ", ",", " - ", " — ", " | ")
+  expect parse("\u{feff}2020-02-29{separator}Leapt\r\n\r\n").to_log() == "2020-02-29 Leapt\n"
+}
+
+expect parse("2020-01-01 -5 outside").memories[0].text == "-5 outside"
+
+test "a line that can't be read is refused by its number" {
+  expect parse("2020-01-01 a\n\n2021-02-29 b") fails Unreadable.line(3, :no_date)
+  expect parse("2020-01-011 a") fails Unreadable.line(1, :no_date)
+  expect parse("yesterday, über") fails Unreadable.line(1, :no_date)
+  expect parse("2020-01-01") fails Unreadable.line(1, :no_words)
+  expect parse("2020-01-01: ") fails Unreadable.line(1, :no_words)
+  expect parse([0xff]) fails Unreadable.line(1, :not_utf8)
+  expect parse("# Only a title\n") fails Unreadable.empty
+}
+
+test "whatever follows a date is refused, or reads back the same" (rest: Text) {
+  diary = parse("2020-01-01 a{rest}") catch _ { return }
+  expect parse(diary.to_log()) == diary
+}
