@@ -1,0 +1,150 @@
+// A closed line that never meets itself. Its points are whole numbers, so that the test for a
+// crossing is exact, and the poster can print the very points that were tested.
+
+// The grid is this fine so that each day of a 10,000-year log still gets a point of its own.
+pub const units_per_pixel = 1_000_000
+
+pub type Coordinate = Int where -1_000_000_000 <= it <= 1_000_000_000
+pub data Point { x: Coordinate, y: Coordinate }
+
+// Edge i runs from point i to the next, and the last edge runs back to the first point.
+pub type Shore { pub readonly points: List<Point> }
+  claim @points.size >= 4
+  claim every i in 0..@points.size {
+    every j in 0..@points.size { not edges_cross(@points, i, j) }
+  }
+
+// The edges that kept a line from being a Shore.
+pub data Crossed { edges: List<Int> }
+
+pub fn Shore.new(take points: List<Point>) -> Shore {
+  require points.size >= 4
+  claim if succeeds { result.points == old points }
+
+  edges = crossed_edges(points)
+  if not edges.is_empty() { fail Crossed { edges } }
+  Shore { points }
+}
+
+fn next_index(points: [Point], i: Int) -> Int {
+  require 0 <= i < points.size
+
+  if i == points.size - 1 { 0 } else { i + 1 }
+}
+
+// Neighbors always share a point, so they don't count. If one doubled back along the other, it
+// would bring an edge that isn't a neighbor into contact too, since there are at least four.
+fn edges_cross(points: [Point], i: Int, j: Int) -> Bool {
+  require 0 <= i < points.size, 0 <= j < points.size
+
+  after_i = next_index(points, i)
+  after_j = next_index(points, j)
+  i != j
+    and after_i != j
+    and after_j != i
+    and segments_meet(points[i], points[after_i], points[j], points[after_j])
+}
+
+// Whether the segments from a to b and from c to d have any point in common.
+fn segments_meet(a: Point, b: Point, c: Point, d: Point) -> Bool {
+  spans_overlap(a.x, b.x, c.x, d.x)
+    and spans_overlap(a.y, b.y, c.y, d.y)
+    and straddles(turn(a, b, c), turn(a, b, d))
+    and straddles(turn(c, d, a), turn(c, d, b))
+}
+
+fn spans_overlap(a: Int, b: Int, c: Int, d: Int) -> Bool {
+  min(a, b) <= max(c, d) and min(c, d) <= max(a, b)
+}
+
+fn straddles(first: Int, second: Int) -> Bool { min(first, second) <= 0 <= max(first, second) }
+
+// Positive if c is on the right of someone who walks from a to b on the page, and 0 if it's in
+// line.
+pub fn turn(a: Point, b: Point, c: Point) -> Int {
+  (b.x - a.x) * (c.y - a.y) - (b.y - a.y) * (c.x - a.x)
+}
+
+fn west_end(points: [Point], i: Int) -> Int { min(points[i].x, points[next_index(points, i)].x) }
+fn east_end(points: [Point], i: Int) -> Int { max(points[i].x, points[next_index(points, i)].x) }
+
+// Sweeps from west to east, and compares each edge with just those that begin before it ends.
+fn crossed_edges(points: [Point]) -> List<Int> {
+  claim if result.is_empty() {
+    every i in 0..points.size {
+      every j in 0..points.size { not edges_cross(points, i, j) }
+    }
+  }
+
+  order = west_to_east(points)
+  var crossed = List<Int>()
+  for at, edge in order {
+    invariant if crossed.is_empty() {
+      every a in 0..at {
+        every b in a..order.size { not edges_cross(points, order[a], order[b]) }
+      }
+    }
+
+    east = east_end(points, edge)
+    var later = at + 1
+    while later < order.size and west_end(points, order[later]) <= east {
+      invariant if crossed.is_empty() {
+        every a in 0..at {
+          every b in a..order.size { not edges_cross(points, order[a], order[b]) }
+        }
+      }
+
+      invariant if crossed.is_empty() {
+        every b in at..later { not edges_cross(points, edge, order[b]) }
+      }
+
+      if edges_cross(points, edge, order[later]) { crossed.extend([edge, order[later]]) }
+      later += 1
+    }
+  }
+
+  crossed
+}
+
+fn west_to_east(points: [Point]) -> List<Int> {
+  claim every edge in result { 0 <= edge < points.size }
+  claim every edge in 0..points.size { result.has(edge) }
+  claim every a in 0..result.size {
+    every b in a..result.size { west_end(points, result[a]) <= west_end(points, result[b]) }
+  }
+
+  var order: List<Int> = List.filled_by(points.size, edge => edge)
+  order.sort_by_int(edge => west_end(points, edge))
+  order
+}
+
+// No contact gets past `segments_meet`. If the point that's s/n of the way from a to b is also t/n
+// of the way from c to d, it says that they meet.
+pub proof fn any_shared_point_is_found(
+  a: Point,
+  b: Point,
+  c: Point,
+  d: Point,
+  s: Int,
+  t: Int,
+  n: Int,
+) {
+  require n > 0, 0 <= s <= n, 0 <= t <= n
+  require (n - s) * a.x + s * b.x == (n - t) * c.x + t * d.x
+  require (n - s) * a.y + s * b.y == (n - t) * c.y + t * d.y
+  claim segments_meet(a, b, c, d)
+
+  blend_is_between(a.x, b.x, s, n)
+  blend_is_between(c.x, d.x, t, n)
+  blend_is_between(a.y, b.y, s, n)
+  blend_is_between(c.y, d.y, t, n)
+  prove (n - t) * turn(a, b, c) + t * turn(a, b, d) == 0
+  prove (n - s) * turn(c, d, a) + s * turn(c, d, b) == 0
+  blend_is_between(turn(a, b, c), turn(a, b, d), t, n)
+  blend_is_between(turn(c, d, a), turn(c, d, b), s, n)
+}
+
+proof fn blend_is_between(from: Int, to: Int, s: Int, n: Int) {
+  require 0 <= s <= n
+  claim n * min(from, to) <= (n - s) * from + s * to <= n * max(from, to)
+}
