@@ -1,11 +1,26 @@
 // A closed line that never meets itself. Its points are whole numbers, so that the test for a
 // crossing is exact, and the poster can print the very points that were tested.
+import vectors { Vec2, vec2 }
 
 // The grid is this fine so that each day of a 10,000-year log still gets a point of its own.
 pub const units_per_pixel = 1_000_000
 
 pub type Coordinate = Int where -1_000_000_000 <= it <= 1_000_000_000
 pub data Point { x: Coordinate, y: Coordinate }
+
+// A position or a step on the page, for arithmetic that needn't be exact. y grows downward.
+pub type Pixels = Vec2<F64>
+
+pub fn Point.pixels(self) -> Pixels { vec2(F64(@x), F64(@y)).scale(1.0 / F64(units_per_pixel)) }
+
+pub fn Point.nearest(at: Pixels) -> Point { Point { x: to_units(at.x), y: to_units(at.y) } }
+
+fn to_units(pixels: F64) -> Coordinate {
+  (pixels * F64(units_per_pixel)).round().to_int() else panic("a position is finite")
+}
+
+// The angle goes clockwise from straight down, as the dates do.
+pub fn polar(angle: F64, radius: F64) -> Pixels { vec2(-angle.sin(), angle.cos()).scale(radius) }
 
 // Edge i runs from point i to the next, and the last edge runs back to the first point.
 pub type Shore { pub readonly points: List<Point> }

@@ -1,0 +1,95 @@
+// Bends runs of a shore into coves, headlands and fjords, as deeply as there's room for.
+import math { pi, tau }
+import vectors { vec2 }
+import ./shore { Pixels, Point, Shore }
+
+pub type Shape = sweep | cove | headland | crag | fjord
+
+// Moves the points between `from` and `to` inland by up to `depth` pixels, or seaward if it's
+// negative. `lean`, from -1 to 1, tips the bend toward one of its ends.
+pub data Bend { from: Int, to: Int, shape: Shape, depth: F64, lean: F64 = 0.0 } where from < to
+
+// Bends have to fit at this multiple of their depth, which leaves visible room between them.
+const elbow_room = 1.3
+
+// Applies bends that are in order and don't overlap. Those that would cross something are made
+// shallower until they don't.
+pub fn carve(shore: Shore, take bends: List<Bend>) -> Shore {
+  if bends.is_empty() { return shore }
+  _ = settle(shore, edit bends, elbow_room)
+  settle(shore, edit bends, 1.0)
+}
+
+// This ends, since each crossing involves a bend, and a bend that's shallow enough moves no point.
+fn settle(shore: Shore, edit bends: [Bend], exaggeration: F64) -> Shore {
+  loop {
+    var points = shore.points
+    for bend in bends {
+      apply(edit points[bend.from..=bend.to], bend, bend.depth * exaggeration)
+    }
+
+    return Shore(points) catch crossed {
+      for at in Set.of(crossed.edges.filter_map(edge => bend_at(bends, edge))) {
+        bends[at].depth *= 0.7
+      }
+
+      continue
+    }
+  }
+}
+
+fn bend_at(bends: [Bend], edge: Int) -> Int? {
+  at = bends.partition_point(bend => bend.to <= edge)
+  if at < bends.size and bends[at].from <= edge { at } else { none }
+}
+
+fn apply(edit run: [Point], bend: Bend, depth: F64) {
+  last = run.size - 1
+  chord = run[last].pixels() - run[0].pixels()
+  along = chord.normalize() else panic("no two points of a shore are the same")
+  inland = vec2(-along.y, along.x)
+
+  var moved = run.map(point => point.pixels())
+  for i in 1..last {
+    offset = profile(bend.shape, F64(i) / F64(last), bend.lean)
+    moved[i] += along.scale(offset.x * depth.abs()) + inland.scale(offset.y * depth)
+  }
+
+  // A fjord's memories should be spread along its walls, and not bunched at its mouth.
+  if bend.shape is :fjord and depth > chord.length() / 4.0 { moved = evenly_spaced(moved) }
+  for i in 1..last { run[i] = Point.nearest(moved[i]) }
+}
+
+// How a bend of depth 1 moves the point that's t of the way along it: x is along, and y is across.
+fn profile(shape: Shape, t: F64, lean: F64) -> Pixels {
+  arch = (pi * t).sin()
+  peak = 1.0 - (2.0 * t - 1.0).abs()
+  match shape {
+    :sweep => vec2(0.5 * lean * arch, arch)
+    :cove => vec2(0.4 * lean * arch - 0.24 * (tau * t).sin(), arch)
+    :headland =>
+      vec2(0.45 * lean * arch * arch - 0.06 * (tau * t).sin(), (arch * arch + peak) / 2.0)
+    :crag => vec2(0.7 * lean * peak, (arch + peak) / 2.0)
+    :fjord => {
+      reach = 0.55 * peak * peak + 0.45 * arch * arch
+      meander = 0.09 * reach.sqrt() * (8.0 * reach + 9.0 * lean).sin()
+      vec2(0.25 * lean * reach * reach + meander, reach)
+    }
+  }
+}
+
+// As many points as the line has, at equal distances along it.
+fn evenly_spaced(line: [Pixels]) -> List<Pixels> {
+  last = line.size - 1
+  var walked: List<F64> = [0.0]
+  for i in 1..line.size {
+    walked.push(walked[i - 1] + (line[i] - line[i - 1]).length())
+  }
+
+  List.filled_by(line.size, i => {
+    if i == 0 or i == last { return line[i] }
+    wanted = walked[last] * F64(i) / F64(last)
+    to = walked.partition_point(distance => distance < wanted)
+    line[to - 1].mix(line[to], (wanted - walked[to - 1]) / (walked[to] - walked[to - 1]))
+  })
+}

@@ -1,0 +1,25 @@
+// A round shore with a radius of 100 pixels. Point 100 is its top.
+fn round_shore() -> Shore {
+  Shore(List.filled_by(200, i => Point.nearest(shore.polar(tau * F64(i) / 200.0, 100.0))))
+}
+
+test "a bend that has room gets its whole depth, and moves nothing outside it" {
+  depth = each(-20.0, 20.0)
+  before = round_shore()
+  after = carve(before, [Bend { from: 90, to: 110, shape: each(:cove, :headland, :crag), depth }])
+  expect (after.points[100].pixels().y - (depth - 100.0)).abs() < 0.001
+  expect after.points[..=90] == before.points[..=90] and after.points[110..] == before.points[110..]
+}
+
+test "a fjord that would cut the island in two stops short of the far side" {
+  after = carve(round_shore(), [Bend { from: 90, to: 110, shape: :fjord, depth: 400.0 }])
+  expect 0.0 < after.points[100].pixels().y < 70.0
+}
+
+test "bends that all want the same room still settle" (shape: Shape, leans: [i8; 9]) {
+  bends = List.filled_by(9, i => {
+    Bend { from: 20 * i, to: 20 * i + 20, shape, depth: 300.0, lean: F64(leans[i]) / 128.0 }
+  })
+
+  expect carve(round_shore(), bends).points != round_shore().points
+}
