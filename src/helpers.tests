@@ -1,6 +1,8 @@
-// Diaries for the other tests to use.
+// Diaries and islands for the other tests to use.
+import random
 import time
 import ./diary { Diary, Memory }
+import ./island { Island }
 
 // The time from one memory to the next.
 pub table Gap | days: Int {
@@ -22,4 +24,9 @@ pub fn diary_with(gaps: [Gap]) -> Diary {
   }
 
   Diary(none, memories)
+}
+
+pub fn island_of(diary: Diary, seed: Int = 0) -> Island {
+  var rng = random.new(seed)
+  Island(diary, edit rng)
 }

@@ -3,10 +3,11 @@ import cli
 import io
 import system
 import ./diary
+import ./poster
 
 const program = "how-long"
 
-// Reads a log of dated memories, and prints it in order.
+// Draws a log of dated memories as an island, in SVG.
 data Options {
   log: cli.FileOrDash,  // lines such as "2019-04-27 Found the blue ball", or - for standard input
 }
@@ -15,7 +16,7 @@ Options is cli.Cli { log as "LOG" }
 
 fn run(options: Options) {
   memories = diary.parse(io.reader_or_stdin(options.log.path()).read_all())
-  io.write_stdout(memories.to_log())
+  io.write_stdout(poster.draw(memories, 0))
 }
 
 fn main() -> u8 {

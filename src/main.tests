@@ -9,7 +9,7 @@ fn with_tool(scene: fn()) {
 
 test "a log is read from a file or from standard input" with scenarios {
   with_tool(() => {
-    expect run_command("flat") == CommandResult { stdout: flat }
+    expect run_command("flat") == CommandResult { stdout: poster.draw(diary.parse(flat), 0) }
     expect run_command("-", input: flat) == run_command("flat")
   })
 }

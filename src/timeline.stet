@@ -7,9 +7,9 @@ import ./diary { Diary, Memory }
 // Roughly the length of the rim before anything is cut into it. Widths are in pixels of this.
 pub const rim = 1800.0
 
-const closing_share = 0.05  // for the beach that joins the last day to the first
-const silent_share = 0.46   // for the silences, if nearly every day is silent
-const fjord_share = 0.02    // extra, for each great fjord
+pub const closing_share = 0.05  // for the beach that joins the last day to the first
+const silent_share = 0.46       // for the silences, if nearly every day is silent
+const fjord_share = 0.02        // extra, for each great fjord
 const most_great_fjords = 9
 const busy_week = 3  // This many memories in seven days make a busy week.
 
@@ -52,6 +52,16 @@ pub fn Timeline.new(diary: Diary) -> Timeline {
   timeline
 }
 
+// The first and last point of the beach that leads to a spell, other than the first spell.
+pub fn Timeline.beach_before(self, spell: Spell) -> (Int, Int) {
+  (@places[spell.first - 1].to, @places[spell.first].from)
+}
+
+pub fn Timeline.memories_between(self, from: Int, to: Int) -> Int {
+  @places.partition_point(place => place.tip < to)
+    - @places.partition_point(place => place.tip < from)
+}
+
 fn Timeline.add_silence(edit self, days: Size, wanted_points: Size) {
   claim @places == old @places
 
@@ -83,13 +93,15 @@ pub fn silence_before(memories: [Memory], at: Int) -> Size {
 data Room { beach: Size, own: Size }
 
 fn rooms_in(spell: Spell) -> List<Room> {
-  // Carving will stretch the shore by about this much.
-  stretch = if spell.kind is :lone { 4.0 } else { 9.0 }
-  own = max(8, points_for(spell.width * stretch / F64(spell.count())))
+  walls = if spell.kind is :lone { spell.width } else { 2.5 * spell.width }
+  own = max(8, points_in_cove(walls / F64(spell.count())))
   List.filled_by(spell.count(), i => {
     Room { beach: if i == 0 { points_for(spell.beach_before) } else { 0 }, own }
   })
 }
+
+// Carving stretches the shore, so a cove needs more points than a beach of its width.
+pub fn points_in_cove(width: F64) -> Size { points_for(4.0 * width) }
 
 fn points_for(pixels: F64) -> Size { pixels.ceil().to_int() else panic("a width is finite") }
 

@@ -3,5 +3,5 @@
 set -e
 
 echo '2020-01-01 Moved in' | "$PROGRAM" - > out
-grep -q 'Moved in' out
+grep -q '<svg' out
 "$PROGRAM" --help | grep -q usage

@@ -1,0 +1,201 @@
+// Turns a diary into an island. The dates run clockwise around it, from the bottom.
+import math { tau }
+import random { Rng }
+import ./carving { Bend, carve }
+import ./diary { Diary }
+import ./shore { Point, Shore, polar, turn }
+import ./timeline { Place, Spell, Timeline, closing_share, rim }
+
+// These are in pixels.
+const radius = 292.0
+const widest_fjord = 105.0
+const widest_cove = 120.0
+const shortest_beach = 5.0  // Less than this is only a pause in a rocky stretch.
+
+pub data Island { diary: Diary, timeline: Timeline, shore: Shore }
+
+// Carves from the largest features down, so that the small ones ride on the large ones.
+pub fn Island.new(take diary: Diary, edit rng: Rng) -> Island {
+  claim result.diary == old diary
+  claim result.timeline.places.size == result.diary.memories.size
+
+  timeline = Timeline(diary)
+  var island = Island { shore: bare_shore(timeline, edit rng), diary, timeline }
+  island.shore = carve(island.shore, island.beaches_and_fjords(edit rng))
+  for size in [70.0, 28.0] {
+    island.shore = carve(island.shore, island.crags(size, fewest_memories: 5, rng: edit rng))
+  }
+
+  island.shore = carve(island.shore, island.coves_and_headlands(edit rng))
+  for size in [13.0, 5.5] {
+    island.shore = carve(island.shore, island.crags(size, fewest_memories: 0, rng: edit rng))
+  }
+
+  for way in [1.0, -1.0] { island.shore = carve(island.shore, island.second_cuts(way)) }
+  island
+}
+
+// Where a memory lies on the shore.
+pub fn Island.tip(self, memory: Int) -> Point { @shore.points[@timeline.places[memory].tip] }
+
+// How many pixels a memory's cove reaches inland of its mouth. It's negative for a headland.
+pub fn Island.depth(self, memory: Int) -> F64 {
+  mouth = @mouth(memory)
+  area = F64(turn(@shore.points[mouth.from], @shore.points[mouth.to], @shore.points[mouth.tip]))
+  area / F64(shore.units_per_pixel).powi(2) / @span(mouth.from, mouth.to)
+}
+
+// In a very short log, a memory has so much of the rim that only the middle of it is carved.
+fn Island.mouth(self, memory: Int) -> Place {
+  place = @timeline.places[memory]
+  reach = timeline.points_in_cove(widest_cove) / 2
+  Place { ..place, from: max(place.from, place.tip - reach), to: min(place.to, place.tip + reach) }
+}
+
+// The straight distance between two points of the shore, in pixels.
+fn Island.span(self, from: Int, to: Int) -> F64 {
+  (@shore.points[to].pixels() - @shore.points[from].pixels()).length()
+}
+
+pub fn between(edit rng: Rng, low: F64, high: F64) -> F64 { low + (high - low) * rng.float() }
+
+// A smooth, lobed ring, on which each spell and each beach has the width that the timeline gave it.
+fn bare_shore(timeline: Timeline, edit rng: Rng) -> Shore {
+  var around = List<F64>(), reached = 0.0
+  for spell in timeline.spells {
+    spread(edit around, edit reached, timeline.places[spell.first].from, spell.beach_before)
+    spread(edit around, edit reached, timeline.places[spell.end - 1].to, spell.width)
+  }
+
+  spread(edit around, edit reached, timeline.point_count, rim - reached)
+
+  lobes = [(2.0, 0.035), (3.0, 0.05), (5.0, 0.04), (7.0, 0.015)]
+  phases = lobes.map(_ => between(edit rng, 0.0, tau))
+  ring = around.map(distance => {
+    angle = tau * (distance / rim + closing_share / 2.0)
+    var swell = 1.0
+    for i, (count, height) in lobes { swell += height * (count * angle + phases[i]).sin() }
+    Point.nearest(polar(angle, radius * swell))
+  })
+
+  Shore(ring) catch _ {
+    panic("a ring that goes once around its center can't cross itself")
+  }
+}
+
+// Grows the list to `size` distances, evenly over the next `width` pixels of the rim.
+fn spread(edit distances: List<F64>, edit reached: F64, size: Int, width: F64) {
+  count = size - distances.size
+  for i in 0..count { distances.push(reached + width * F64(i) / F64(count)) }
+  reached += width
+}
+
+fn Island.beaches_and_fjords(self, edit rng: Rng) -> List<Bend> {
+  var bends = List<Bend>()
+  for spell in @timeline.spells {
+    if spell.beach_before >= shortest_beach {
+      (from, to) = @timeline.beach_before(spell)
+      depth = min(0.2 * spell.beach_before, 34.0)
+      bends.push(Bend { from, to, shape: :sweep, depth, lean: between(edit rng, -1.0, 1.0) })
+    }
+
+    if spell.kind is not :lone { bends.push(@fjord(spell, edit rng)) }
+  }
+
+  bends
+}
+
+fn Island.fjord(self, spell: Spell, edit rng: Rng) -> Bend {
+  from = @timeline.places[spell.first].from
+  to = @timeline.places[spell.end - 1].to
+  spare = max(0.0, 1.0 - widest_fjord / spell.width)
+  margin = (F64(to - from) * spare / 2.0).to_int() else panic("a spell has some width")
+  depth = if spell.kind is :great_fjord {
+    min(60.0 + 10.0 * F64(spell.count()), 135.0) * between(edit rng, 0.8, 1.05)
+  } else {
+    min(spell.width * between(edit rng, 0.6, 1.5), 60.0)
+  }
+
+  lean = between(edit rng, -1.0, 1.0)
+  Bend { from: from + margin, to: to - margin, shape: :fjord, depth, lean }
+}
+
+// An entry with a ! raises a headland, as does one in three of the rest. The more that was
+// written, the further it reaches.
+fn Island.coves_and_headlands(self, edit rng: Rng) -> List<Bend> {
+  List.filled_by(@diary.memories.size, at => {
+    text = @diary.memories[at].text
+    Place { from, to, .. } = @mouth(at)
+    width = @span(from, to)
+    written = min(F64(text.char_count()) / 60.0, 1.0)
+    reach = min(width, 13.0 + width / 3.0) * (0.3 + 0.5 * written + between(edit rng, 0.0, 0.3))
+
+    // Where the shore already bows sharply, as at the head of a fjord, the memory goes with it.
+    bow = @depth(at)
+    is_cove = if bow.abs() > width / 5.0 {
+      bow > 0.0
+    } else {
+      not text.has('!') and rng.chance(0.67)
+    }
+
+    lean = between(edit rng, -1.0, 1.0)
+    if is_cove {
+      Bend { from, to, shape: :cove, depth: reach - min(bow, 0.0), lean }
+    } else {
+      Bend { from, to, shape: :headland, depth: -reach - max(bow, 0.0), lean }
+    }
+  })
+}
+
+// A memory that was short of room, or lies on a crag, can end up level with its mouth. With a `way`
+// of 1 these bends take it further to the side that it's on. With -1 they take it to the other, for
+// when that was blocked, as by the far wall of a narrow fjord.
+fn Island.second_cuts(self, way: F64) -> List<Bend> {
+  var bends = List<Bend>()
+  for at in 0..@diary.memories.size {
+    Place { from, to, .. } = @mouth(at)
+    width = @span(from, to)
+    depth = @depth(at)
+    if depth.abs() < 0.08 * width {
+      side = if depth < 0.0 { -way } else { way }
+      bends.push(Bend { from, to, shape: :headland, depth: side * 0.22 * width - depth })
+    }
+  }
+
+  bends
+}
+
+// Crinkles everything but the beaches, with crags about `size` pixels wide. Large crags are only
+// for crowded stretches, where they can't be mistaken for a memory's own cove.
+fn Island.crags(self, size: F64, fewest_memories: Int, edit rng: Rng) -> List<Bend> {
+  var bends = List<Bend>(), side = 1.0
+  for (start, end) in @rocky_stretches(max(shortest_beach, size / 4.0)) {
+    var from = start, wanted = size * between(edit rng, 0.6, 1.4)
+    for to in start + 1..=end {
+      if @span(from, to) < wanted { continue }
+      if @timeline.memories_between(from, to) >= fewest_memories {
+        depth = side * wanted * between(edit rng, 0.06, 0.3)
+        bends.push(Bend { from, to, shape: :crag, depth, lean: between(edit rng, -1.0, 1.0) })
+      }
+
+      if rng.chance(0.75) { side = -side }
+      from = to
+      wanted = size * between(edit rng, 0.6, 1.4)
+    }
+  }
+
+  bends
+}
+
+// The first and last point of each stretch of memories that has no beach of this width in it.
+fn Island.rocky_stretches(self, beach_width: F64) -> List<(Int, Int)> {
+  var stretches = List<(Int, Int)>(), start = 0
+  for spell in @timeline.spells {
+    if spell.beach_before < beach_width { continue }
+    (from, to) = @timeline.beach_before(spell)
+    stretches.push((start, from))
+    start = to
+  }
+
+  stretches + [(start, @timeline.places[@timeline.places.size - 1].to)]
+}
