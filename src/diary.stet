@@ -36,6 +36,11 @@ pub fn Diary.new(take title: Text?, memories: [Memory]) -> Diary {
 pub fn Diary.first_day(self) -> time.Date { @memories[0].date }
 pub fn Diary.last_day(self) -> time.Date { @memories[@memories.size - 1].date }
 
+// The first day is day 0.
+pub fn Diary.date_of(self, day: Int) -> time.Date {
+  @first_day().plus_days(day) else panic("each day of a diary has a date")
+}
+
 // Writes the diary in the form that `parse` reads.
 pub fn Diary.to_log(self) -> Text {
   var log = if @title is some(title) { "# {title}\n" } else { "" }

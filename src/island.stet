@@ -38,6 +38,9 @@ pub fn Island.new(take diary: Diary, edit rng: Rng) -> Island {
 // Where a memory lies on the shore.
 pub fn Island.tip(self, memory: Int) -> Point { @shore.points[@timeline.places[memory].tip] }
 
+// Where a day lies on the shore. The diary's first day is day 0.
+pub fn Island.day_point(self, day: Int) -> Point { @shore.points[@timeline.days[day]] }
+
 // How many pixels a memory's cove reaches inland of its mouth. It's negative for a headland.
 pub fn Island.depth(self, memory: Int) -> F64 {
   mouth = @mouth(memory)

@@ -1,0 +1,103 @@
+// Measures an island by years, by months and by days, and finds what each ruler stepped over.
+import time
+import ./diary { Diary }
+import ./island { Island }
+import ./ruler { Peg, Ruler, miles, miles_around, outline, perimeter }
+import ./shore { Point }
+
+pub type Reading { pub readonly outline: List<Point>, pub readonly miles: Int }
+  claim @miles == miles(perimeter(@outline))
+
+pub type Survey {
+  pub readonly yearly: Reading,
+  pub readonly monthly: Reading,
+  pub readonly daily: Reading,
+}
+  claim @yearly.miles <= @monthly.miles <= @daily.miles
+
+pub fn Survey.new(island: Island) -> Survey {
+  pegs = peg_out(island)
+  proof ruler.finer_is_never_shorter(pegs, :yearly, :monthly)
+  proof ruler.finer_is_never_shorter(pegs, :monthly, :daily)
+  Survey {
+    yearly: measure(pegs, :yearly),
+    monthly: measure(pegs, :monthly),
+    daily: measure(pegs, :daily),
+  }
+}
+
+fn measure(pegs: [Peg], by_ruler: Ruler) -> Reading {
+  points = outline(pegs, by_ruler)
+  Reading { miles: miles_around(points), outline: points }
+}
+
+// One peg for each day.
+fn peg_out(island: Island) -> List<Peg> {
+  var pegs: List<Peg> = [Peg { point: island.tip(0), coarsest: :yearly }]
+  for day in 1..island.timeline.days.size {
+    pegs.push(Peg {
+      point: island.day_point(day),
+      coarsest: coarsest_ruler(island.diary, island.diary.date_of(day)),
+    })
+  }
+
+  pegs
+}
+
+// The coarsest ruler that stops on a date. They all stop on the diary's first and last days.
+fn coarsest_ruler(diary: Diary, date: time.Date) -> Ruler {
+  if date == diary.first_day() or date == diary.last_day() { return :yearly }
+  if date.day != 1 { :daily } else if date.month != 1 { :monthly } else { :yearly }
+}
+
+fn stops_on(by_ruler: Ruler, diary: Diary, date: time.Date) -> Bool {
+  coarsest_ruler(diary, date).fineness <= by_ruler.fineness
+}
+
+// Of the memories on days that `coarse` doesn't stop on, the one that `fine` does most to get
+// nearer to. `already_named` is only chosen if there's no other.
+pub fn stepped_over(island: Island, coarse: Ruler, fine: Ruler, already_named: Int?) -> Int? {
+  claim if result is some(at) {
+    not stops_on(coarse, island.diary, island.diary.memories[at].date)
+  }
+
+  claim if result is none {
+    every memory in island.diary.memories { stops_on(coarse, island.diary, memory.date) }
+  }
+
+  before = misses(island, coarse)
+  after = misses(island, fine)
+  var best: Int? = none, best_gain = 0.0
+  for at, memory in island.diary.memories {
+    if stops_on(coarse, island.diary, memory.date) { continue }
+    gain = if already_named == at { -F64.infinity() } else { before[at] - after[at] }
+    if best is none or gain > best_gain {
+      best = at
+      best_gain = gain
+    }
+  }
+
+  best
+}
+
+// For each memory, its distance in pixels from the step of the ruler that passes its date.
+fn misses(island: Island, by_ruler: Ruler) -> List<F64> {
+  diary = island.diary
+  var stops: List<Int> = List.filled_by(island.timeline.days.size, day => day)
+  stops.retain(day => stops_on(by_ruler, diary, diary.date_of(day)))
+
+  List.filled_by(diary.memories.size, at => {
+    day = time.days_between(diary.first_day(), diary.memories[at].date)
+    next = stops.partition_point(stop => stop <= day)
+    from = island.day_point(stops[next - 1])
+    to = island.day_point(stops[next % stops.size])
+    distance_to_step(island.tip(at), from, to)
+  })
+}
+
+fn distance_to_step(point: Point, from: Point, to: Point) -> F64 {
+  offset = point.pixels() - from.pixels()
+  if from == to { return offset.length() }
+  step = to.pixels() - from.pixels()
+  (offset - step.scale((offset.dot(step) / step.length_squared()).clamp(0.0, 1.0))).length()
+}

@@ -1,0 +1,39 @@
+import ./helpers { Gap, diary_with, island_of }
+
+const winter =
+  "2019-11-20 Arrived\n2020-01-01 Fireworks\n2020-02-01 Snow\n2020-02-14 A card\n2020-03-05 Left"
+
+test "rulers stop on the first and last days, and on each new year, month or day between" {
+  island = island_of(diary.parse(winter))
+  survey = Survey(island)
+  expect survey.yearly.outline == [island.tip(0), island.tip(1), island.tip(4)]
+  expect survey.monthly.outline == [0, 11, 42, 73, 102, 106].map(day => island.day_point(day))
+  expect survey.daily.outline.size == 107
+  expect every at in 0..5 { survey.daily.outline.has(island.tip(at)) }
+  expect survey.yearly.miles < survey.monthly.miles < survey.daily.miles
+}
+
+test "a memory is only named twice if there's no other" {
+  island = island_of(diary.parse(winter))
+  expect stepped_over(island, :monthly, :daily, none) == 3
+  expect stepped_over(island, :yearly, :monthly, 3) == 2
+  expect stepped_over(island, :monthly, :daily, 3) == 3
+}
+
+test "one day has no length, and nothing to step over" {
+  island = island_of(diary_with([:same_day]))
+  expect Survey(island).daily.miles == 0
+  expect stepped_over(island, :yearly, :monthly, none) is none
+}
+
+test "a memory that was stepped over isn't on the coarser outline" (gaps: [Gap; 6]) {
+  island = island_of(diary_with(gaps))
+  survey = Survey(island)
+  if stepped_over(island, :yearly, :monthly, none) is some(at) {
+    expect not survey.yearly.outline.has(island.tip(at))
+  }
+
+  if stepped_over(island, :monthly, :daily, none) is some(at) {
+    expect not survey.monthly.outline.has(island.tip(at))
+  }
+}
