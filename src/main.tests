@@ -1,5 +1,5 @@
 // These tests run the real main on a simulated machine.
-import server/scenarios { CommandResult, run_command }
+import server/scenarios { CommandResult, read_file, run_command }
 
 const flat = "# The Flat\n2018-05-02 Got the keys\n2019-07-14 Painted the hall\n2021-02-20 Left\n"
 
@@ -25,5 +25,25 @@ test "a bad log exits with 1, and a missing one with 2" with scenarios {
       == CommandResult { exit_code: 1, stderr: "how-long: the log has no memories in it\n" }
     expect run_command("x")
       == CommandResult { exit_code: 2, stderr: "how-long: \"x\": no such file or folder\n" }
+  })
+}
+
+test "a seed invents a log, which gives the same poster when it's fed back" with scenarios {
+  with_tool(() => {
+    log = run_command("--seed 7 --print-log").stdout
+    expect log == invent.diary_from(7).to_log()
+    expect run_command("- --seed 7", input: log) == run_command("--seed 7")
+    expect run_command("").stdout.starts_with("<svg")
+  })
+}
+
+test "--out saves the poster, but never over the log, nor for a bad log" with scenarios {
+  with_tool(() => {
+    expect run_command("flat -o flat.svg") == CommandResult {}
+    expect run_command("bad -o flat.svg").exit_code == 1
+    expect read_file("flat.svg") == run_command("flat").stdout
+    expect run_command("flat -o ./flat")
+      == CommandResult { exit_code: 2, stderr: "how-long: --out is the log itself\n" }
+    expect read_file("flat") == flat
   })
 }
