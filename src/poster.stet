@@ -1,18 +1,19 @@
 // The whole picture.
-import markup
 import random
+import sha256
 import ./diary { Diary }
+import ./front
+import ./inks { varieties }
 import ./island { Island }
-import ./svg
+import ./packet
 
-pub fn draw(take diary: Diary, seed: Int) -> Text {
-  var rng = random.new(seed)
+pub fn draw(take diary: Diary, seed: Int) -> Text uses nothing {
+  // The log is stirred in, so that two logs don't get the same lobes and inks from the same seed.
+  fingerprint = sha256.sha256(diary.to_log()).be32(0) else panic("a hash has 32 bytes")
+  var rng = random.stream(seed, fingerprint)
+
+  title = diary.title else "A Time That Was"
+  variety = varieties[rng.below(varieties.size)]
   island = Island(diary, edit rng)
-  picture: Html = """
-    <svg xmlns="http://www.w3.org/2000/svg" viewBox="-400 -400 800 800">
-    <path id="shore" d="{svg.exact_outline(island.shore.points)}" fill="#b9c79a" stroke="#2f3a2c"/>
-    </svg>
-
-    """
-  picture.xml()
+  packet.open_packet(title, front.draw(island, variety), "", variety, seed, edit rng).xml()
 }
