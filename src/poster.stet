@@ -1,6 +1,7 @@
 // The whole picture.
 import random
 import sha256
+import ./back
 import ./diary { Diary }
 import ./front
 import ./inks { varieties }
@@ -15,5 +16,6 @@ pub fn draw(take diary: Diary, seed: Int) -> Text uses nothing {
   title = diary.title else "A Time That Was"
   variety = varieties[rng.below(varieties.size)]
   island = Island(diary, edit rng)
-  packet.open_packet(title, front.draw(island, variety), "", variety, seed, edit rng).xml()
+  directions = back.draw(island, variety, edit rng)
+  packet.open_packet(title, front.draw(island, variety), directions, variety, seed, edit rng).xml()
 }

@@ -1,0 +1,170 @@
+// The back of the packet: sowing instructions that measure the shore with three rulers.
+import markup
+import random { Rng }
+import ./diary { Diary, Memory }
+import ./inks { Variety, black, paper }
+import ./island { Island }
+import ./lettering { Style, long_date }
+import ./ornaments
+import ./ruler { Ruler }
+import ./survey { Reading, Survey, stepped_over }
+import ./svg
+import ./timeline { silence_before }
+
+// The outlines are this much smaller than the island on the front.
+const scale = 0.41
+const row_height = 304
+const column = 410.0
+const column_width = 484.0
+
+pub fn draw(island: Island, variety: Variety, edit rng: Rng) -> Html {
+  survey = Survey(island)
+  missed_by_years = stepped_over(island, :yearly, :monthly, none)
+  missed_by_months = stepped_over(island, :monthly, :daily, missed_by_years)
+  memories = island.diary.memories
+  rows: List<Html> = [
+    row(:yearly, survey.yearly, memories[0], variety, edit rng),
+    row(:monthly, survey.monthly, missed_by_years.map(at => memories[at]), variety, edit rng),
+    row(:daily, survey.daily, missed_by_months.map(at => memories[at]), variety, edit rng),
+  ]
+
+  heading = Style { size: 42.0, spaced: true, bold: true, ink: variety.accent }
+  aside = Style { size: 23.0, italic: true }
+  """
+    {ornaments.border(variety.accent)}
+    {heading.write("DIRECTIONS FOR SOWING", 484.0, 116.0)}
+    {aside.write("One shore, measured three ways. The closer the sowing, the longer it was.", 480.0, 156.0)}
+    {rows}
+    <path d="M70,1094 H890" stroke="{black}" stroke-width=".8"/>
+    {aftercare(island.diary, variety)}
+    """
+}
+
+fn row(
+  by_ruler: Ruler,
+  reading: Reading,
+  memory: Memory?,
+  variety: Variety,
+  edit rng: Rng,
+) -> Html {
+  body = Style { size: 20.0, anchor: :start }
+  quote = Style { ..body, size: 22.0, italic: true, ink: variety.shade }
+  heading = Style { ..body, size: 16.0, spaced: true, bold: true }
+  verdict = Style {
+    ..body,
+    size: 26.0 + 4.0 * F64(by_ruler.fineness),
+    bold: true,
+    ink: variety.accent,
+  }
+
+  advice = body.wrap(advice_for(by_ruler, rng.chance(0.5)), column_width, 2)
+  (lead, quoted) = if memory is some(named) {
+    (
+      "{lead_in(by_ruler)} {long_date(named.date)}:",
+      "“{quote.shorten(named.text, 2.5 * column_width)}”",
+    )
+  } else {
+    (
+      "The last ruler stopped on every day that you wrote of.",
+      "Some seasons are small enough to keep whole.",
+    )
+  }
+
+  harvest = "Sown {by_ruler.name}, yields {reading.miles.with_noun("mile", "miles")}."
+  """
+    <g transform="translate(0 {182 + row_height * by_ruler.fineness})">
+    <path d="M70,0 H890" stroke="{black}" stroke-width=".8"/>
+    <g transform="translate(226 152) scale({scale})">{figure(by_ruler, reading, variety)}</g>
+    {heading.write(spacing_of(by_ruler), column, 44.0)}
+    {body.write_lines(advice, column, 76.0)}
+    {body.write(lead, column, 142.0)}
+    {quote.write_lines(quote.wrap(quoted, column_width, 3), column, 170.0)}
+    {verdict.write_within(harvest, column, 270.0, column_width)}
+    </g>
+    """
+}
+
+// A ruler's outline, over a ghost of the whole shore.
+fn figure(by_ruler: Ruler, reading: Reading, variety: Variety) -> Html {
+  // Any more pegs than this would run together and hide the line.
+  pegs = if reading.outline.size <= 160 {
+    svg.dots(reading.outline.map(point => point.pixels()))
+  } else {
+    ""
+  }
+
+  """
+    <use href="#shore" fill="{variety.wave}" fill-opacity=".22"/>
+    <path class="{by_ruler.name}" d="{svg.exact_outline(reading.outline)}" fill="{variety.leaves[1]}"
+     fill-opacity=".75" stroke="{variety.shade}" stroke-width="2.6"/>
+    <path d="{pegs}" stroke="{variety.accent}" stroke-width="{17 - 5 * by_ruler.fineness}"
+     stroke-linecap="round"/>
+    """
+}
+
+table spacing_of(by_ruler: Ruler) -> Str {
+  :yearly  => "I. A YEAR APART"
+  :monthly => "II. A MONTH APART"
+  :daily   => "III. A DAY APART"
+}
+
+table lead_in(by_ruler: Ruler) -> Str {
+  :yearly  => "Set the first peg at"
+  :monthly => "The yearly ruler stepped over"
+  :daily   => "The monthly ruler stepped over"
+}
+
+table advice_for(by_ruler: Ruler, heads: Bool) -> Str {
+  :yearly  | true  => "Pace out the bed in long strides. Gives a plain, hardy crop, quite enough for telling strangers."
+  :yearly  | false => "One seed each New Year, in any soil. Stands well in a formal letter, and needs no looking after."
+  :monthly | true  => "Rake lightly and sow on the first of the month. Do not be alarmed by what comes up between the rows."
+  :monthly | false => "Draw shallow drills and water in the evening. Things that you thought had died back may show again."
+  :daily   | true  => "Kneel down, and take your time. Do not thin. The small ones turn out to have most of the flavour."
+  :daily   | false => "Press in every seed by hand, the dull ones too. Best done on a mild afternoon, with someone nearby."
+}
+
+fn aftercare(diary: Diary, variety: Variety) -> Html {
+  body = Style { size: 20.0, anchor: :start }
+  heading = Style { ..body, size: 16.0, spaced: true, bold: true }
+  """
+    {calendar(diary, variety)}
+    <g transform="translate(144 1252)">{ornaments.scale_bar(40, scale)}</g>
+    {heading.write("AFTERCARE", column, 1138.0)}
+    {body.write_lines(body.wrap(aftercare_advice(diary), column_width, 5), column, 1170.0)}
+    """
+}
+
+fn aftercare_advice(diary: Diary) -> Text {
+  memories = diary.memories
+  var longest = 0
+  for at in 1..memories.size {
+    if silence_before(memories, at) > silence_before(memories, longest) { longest = at }
+  }
+
+  fallow = if longest == 0 {
+    "This ground never lay fallow for a day, and has earned a rest."
+  } else {
+    days = silence_before(memories, longest).with_noun("day", "days")
+    "After {long_date(memories[longest - 1].date)} the ground lay fallow for {days}. That is usual, and counts toward the length."
+  }
+
+  "{fallow} Will not come true from seed a second time, but may be walked round as often as you like."
+}
+
+// A strip of months, each tinted by how many memories fell in it.
+fn calendar(diary: Diary, variety: Variety) -> Html {
+  counts = List.filled_by(12, i => diary.memories.count(memory => memory.date.month == i + 1))
+  most = counts.max() else panic("there are twelve months")
+  var cells = List<Html>()
+  for i, count in counts {
+    x = 82 + 24 * i
+    cells.push("""
+      <rect x="{x}" y="1156" width="24" height="40" fill="{variety.leaves[0]}"
+       fill-opacity="{(F64(count) / F64(most)).to_fixed(2)}" stroke="{black}" stroke-width=".8"/>
+      {Style { size: 16.0 }.write("JFMAMJJASOND"[i..i + 1], F64(x + 12), 1182.0)}
+      """)
+  }
+
+  heading = Style { size: 16.0, spaced: true, bold: true }
+  "{heading.write("WHEN IT CROPPED", 228.0, 1138.0)}{cells}"
+}

@@ -1,0 +1,36 @@
+import random
+import ./helpers { diary_with, island_of }
+
+fn back_of(island: Island) -> Text {
+  var rng = random.new(0)
+  draw(island, inks.varieties[0], edit rng).xml()
+}
+
+test "each row names its memory and then gives its own yield" {
+  island =
+    island_of(diary.parse("2019-11-20 Came\n2020-02-01 Snow\n2020-02-14 A card\n2020-03-05 Left"))
+  measured = Survey(island)
+  page = back_of(island)
+  wanted = [
+    "Set the first peg at 20 November 2019:",
+    "“Came”",
+    "Sown yearly, yields {measured.yearly.miles} miles.",
+    "The yearly ruler stepped over 1 February 2020:",
+    "“Snow”",
+    "Sown monthly, yields {measured.monthly.miles} miles.",
+    "The monthly ruler stepped over 14 February 2020:",
+    "“A card”",
+    "Sown daily, yields {measured.daily.miles} miles.",
+  ]
+  expect wanted.map(words => page.find_bytes(words) else panic("{words} is missing")).is_sorted()
+}
+
+test "a ruler that missed nothing isn't said to have" {
+  expect not back_of(island_of(diary_with([:years]))).contains("stepped over")
+}
+
+test "the aftercare gives the longest silence" {
+  expect aftercare_advice(diary_with([:next_day, :season, :weeks]))
+    .starts_with("After 21 December 2019 the ground lay fallow for 99 days.")
+  expect aftercare_advice(diary_with([:next_day])).starts_with("This ground never lay fallow")
+}
