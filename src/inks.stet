@@ -37,7 +37,7 @@ pub const varieties: List<Variety> = [
     accent: "#426b5a",
     sea: "#d5dfcc",
     wave: "#62908a",
-    leaves: ["#95839f", "#b287a3", "#dba9b6"],
+    leaves: ["#a398a8", "#b78fa0", "#ddb1b5"],
     shade: "#432742",
   },
   Variety {

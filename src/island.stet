@@ -56,7 +56,7 @@ fn Island.mouth(self, memory: Int) -> Place {
 }
 
 // The straight distance between two points of the shore, in pixels.
-fn Island.span(self, from: Int, to: Int) -> F64 {
+pub fn Island.span(self, from: Int, to: Int) -> F64 {
   (@shore.points[to].pixels() - @shore.points[from].pixels()).length()
 }
 
@@ -190,12 +190,17 @@ fn Island.crags(self, size: F64, fewest_memories: Int, edit rng: Rng) -> List<Be
   bends
 }
 
+// The first and last point of each beach between two memories that's at least this wide.
+pub fn Island.beaches(self, width: F64 = shortest_beach) -> List<(Int, Int)> {
+  @timeline.spells
+    .filter(spell => spell.beach_before >= width)
+    .map(spell => @timeline.beach_before(spell))
+}
+
 // The first and last point of each stretch of memories that has no beach of this width in it.
 fn Island.rocky_stretches(self, beach_width: F64) -> List<(Int, Int)> {
   var stretches = List<(Int, Int)>(), start = 0
-  for spell in @timeline.spells {
-    if spell.beach_before < beach_width { continue }
-    (from, to) = @timeline.beach_before(spell)
+  for (from, to) in @beaches(beach_width) {
     stretches.push((start, from))
     start = to
   }

@@ -16,6 +16,7 @@ pub fn draw(take diary: Diary, seed: Int) -> Text uses nothing {
   title = diary.title else "A Time That Was"
   variety = varieties[rng.below(varieties.size)]
   island = Island(diary, edit rng)
+  picture = front.draw(island, title, variety, edit rng)
   directions = back.draw(island, variety, edit rng)
-  packet.open_packet(title, front.draw(island, variety), directions, variety, seed, edit rng).xml()
+  packet.open_packet(title, picture, directions, variety, seed, edit rng).xml()
 }
