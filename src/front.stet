@@ -1,29 +1,33 @@
 // The front of the packet: the island as a prize cabbage, in an engraved sea.
 import markup
 import random { Rng }
+import vectors { vec2 }
 import ./cabbage
+import ./chart { Area }
 import ./inks { Variety, black, paper }
 import ./island { Island }
 import ./lettering { Style, long_date }
 import ./ornaments
-import ./shore { Pixels, Point }
 import ./svg
 
 pub fn draw(island: Island, title: Str, variety: Variety, edit rng: Rng) -> Html {
   leaves = cabbage.draw(variety, edit rng)
+  rosette = Area { center: vec2(354.0, -370.0), half: vec2(62.0, 76.0) }
+  scale_bar = Area { center: vec2(-346.0, 386.0), half: vec2(56.0, 20.0) }
   """
     {ornaments.border(variety.accent)}
     {masthead(variety)}
     <g transform="translate(480 664)">
     <defs>
     <path id="shore" d="{svg.exact_outline(island.shore.points)}"/>
-    <path id="rough-shore" d="{svg.outline(thinned(island.shore.points))}"/>
+    <path id="rough-shore" d="{svg.outline(svg.thinned(island.shore.points))}"/>
     <clipPath id="land"><use href="#shore"/></clipPath>
     </defs>
     {sea(variety)}
     <use href="#shore" fill="{variety.leaves[0]}"/>
     <g clip-path="url(#land)">{leaves}{beaches(island)}</g>
     <use href="#shore" fill="none" stroke="{variety.shade}" stroke-width="1.2"/>
+    {chart.draw(island, variety, 425.0, [rosette, scale_bar])}
     <g transform="translate(-396 392)">{ornaments.scale_bar(10, 1.0)}</g>
     </g>
     <g transform="translate(838 262) rotate(9)">{ornaments.rosette(variety.accent)}</g>
@@ -84,7 +88,7 @@ fn beaches(island: Island) -> Html {
   var sand = ""
   for (from, to) in island.beaches() {
     width = min(island.span(from, to) / 2.2, 34.0)
-    line = thinned(island.shore.points[from..to]) + [island.shore.points[to].pixels()]
+    line = svg.thinned(island.shore.points[from..to]) + [island.shore.points[to].pixels()]
     sand.add(svg.band(line, t => width * 4.0 * t * (1.0 - t)))
   }
 
@@ -93,15 +97,4 @@ fn beaches(island: Island) -> Html {
     <path d="M1,1h1M4,3h1M2,5h1M6,6h.8" stroke="#8a6a35"/></pattern>
     <path d="{sand}" fill="{inks.sand}"/><path d="{sand}" fill="url(#stipple)"/>
     """
-}
-
-// Keeps a point every two pixels or so, since a viewer is slow to draw wide strokes of them all.
-fn thinned(points: [Point]) -> List<Pixels> {
-  var kept = List<Pixels>()
-  for point in points {
-    if kept.last() is some(last) and (point.pixels() - last).length() < 2.0 { continue }
-    kept.push(point.pixels())
-  }
-
-  kept
 }

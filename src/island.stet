@@ -9,6 +9,7 @@ import ./timeline { Place, Spell, Timeline, closing_share, rim }
 // These are in pixels.
 const radius = 292.0
 const widest_fjord = 105.0
+const tallest_crag = 26.0  // More would leave no sea to write the names in.
 const widest_cove = 120.0
 const shortest_beach = 5.0  // Less than this is only a pause in a rocky stretch.
 
@@ -21,6 +22,7 @@ pub fn Island.new(take diary: Diary, edit rng: Rng) -> Island {
 
   timeline = Timeline(diary)
   var island = Island { shore: bare_shore(timeline, edit rng), diary, timeline }
+  island.shore = carve(island.shore, island.crags(135.0, fewest_memories: 3, rng: edit rng))
   island.shore = carve(island.shore, island.beaches_and_fjords(edit rng))
   for size in [70.0, 28.0] {
     island.shore = carve(island.shore, island.crags(size, fewest_memories: 5, rng: edit rng))
@@ -131,7 +133,7 @@ fn Island.coves_and_headlands(self, edit rng: Rng) -> List<Bend> {
     Place { from, to, .. } = @mouth(at)
     width = @span(from, to)
     written = min(F64(text.char_count()) / 60.0, 1.0)
-    reach = min(width, 13.0 + width / 3.0) * (0.3 + 0.5 * written + between(edit rng, 0.0, 0.3))
+    reach = min(width, 13.0 + width / 3.0) * (0.35 + 0.6 * written + between(edit rng, 0.0, 0.3))
 
     // Where the shore already bows sharply, as at the head of a fjord, the memory goes with it.
     bow = @depth(at)
@@ -177,7 +179,7 @@ fn Island.crags(self, size: F64, fewest_memories: Int, edit rng: Rng) -> List<Be
     for to in start + 1..=end {
       if @span(from, to) < wanted { continue }
       if @timeline.memories_between(from, to) >= fewest_memories {
-        depth = side * wanted * between(edit rng, 0.06, 0.3)
+        depth = max(side * wanted * between(edit rng, 0.1, 0.3), -tallest_crag)
         bends.push(Bend { from, to, shape: :crag, depth, lean: between(edit rng, -1.0, 1.0) })
       }
 

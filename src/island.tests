@@ -46,7 +46,9 @@ test "a busy week is crinkled, and a silence is smooth" (seed: u8) {
   island = island_of(diary_with(quiet + List.filled(5, Gap.next_day) + [Gap.years] + quiet), seed)
   places = island.timeline.places
   expect island.winding(places[20].from, places[25].to) > 2.5
-  expect island.winding(places[25].to, places[26].from) < 1.15
+
+  // A long beach curves with the island, so it's judged a short way at a time.
+  for at in places[25].to..places[26].from - 20 by 10 { expect island.winding(at, at + 20) < 1.005 }
 }
 
 const cheers = "2020-01-01 Yes!\n2020-05-01 No\n2020-09-01 We won!"

@@ -9,7 +9,7 @@ pub fn exact_outline(points: [Point]) -> Text {
   path + "Z"
 }
 
-fn exact(units: Int) -> Text {
+pub fn exact(units: Int) -> Text {
   sign = if units < 0 { "-" } else { "" }
   "{sign}{units.abs() / units_per_pixel}.{(units.abs() % units_per_pixel).zero_pad(6)}"
 }
@@ -39,6 +39,17 @@ pub fn band(line: [Pixels], width: fn(F64) -> F64) -> Text {
 // An engraver's cut along a curve, which swells and tapers. Both functions go from 0 to 1.
 pub fn cut(curve: fn(F64) -> Pixels, width: fn(F64) -> F64) -> Text {
   band(List.filled_by(13, step => curve(F64(step) / 12.0)), width)
+}
+
+// Keeps a point every two pixels or so, since a viewer is slow to draw wide strokes of them all.
+pub fn thinned(points: [Point]) -> List<Pixels> {
+  var kept = List<Pixels>()
+  for point in points {
+    if kept.last() is some(last) and (point.pixels() - last).length() < 2.0 { continue }
+    kept.push(point.pixels())
+  }
+
+  kept
 }
 
 fn pair(point: Pixels) -> Text { "{point.x.to_fixed(1)},{point.y.to_fixed(1)}" }

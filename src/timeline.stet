@@ -8,7 +8,7 @@ import ./diary { Diary, Memory }
 pub const rim = 1800.0
 
 pub const closing_share = 0.05  // for the beach that joins the last day to the first
-const silent_share = 0.46       // for the silences, if nearly every day is silent
+const silent_share = 0.42       // for the silences, if nearly every day is silent
 const fjord_share = 0.02        // extra, for each great fjord
 const most_great_fjords = 9
 const busy_week = 3  // This many memories in seven days make a busy week.
@@ -110,21 +110,31 @@ fn measured_spells(diary: Diary) -> List<Spell> {
   var spells = find_spells(memories)
   great_fjords = choose_great_fjords(edit spells, memories)
 
-  days = F64(time.days_between(diary.first_day(), diary.last_day()) + 1)
-  var left = rim * (1.0 - closing_share - fjord_share * F64(great_fjords)), weights = 0.0
-  for edit spell in spells {
-    spell.beach_before = rim * silent_share * F64(silence_before(memories, spell.first)) / days
-    left -= spell.beach_before
+  var silent_days = 0, beach_weights = 0.0, weights = 0.0
+  for spell in spells {
+    silent_days += silence_before(memories, spell.first)
+    beach_weights += beach_weight(silence_before(memories, spell.first))
     weights += weight(spell)
   }
 
+  days = time.days_between(diary.first_day(), diary.last_day()) + 1
+  for_beaches = rim * silent_share * F64(silent_days) / F64(days)
+  for_spells = rim * (1.0 - closing_share - fjord_share * F64(great_fjords)) - for_beaches
   for edit spell in spells {
-    spell.width = left * weight(spell) / weights
+    silence = silence_before(memories, spell.first)
+    if silence > 0 {
+      spell.beach_before = for_beaches * beach_weight(silence) / beach_weights
+    }
+
+    spell.width = for_spells * weight(spell) / weights
     if spell.kind is :great_fjord { spell.width += rim * fjord_share }
   }
 
   spells
 }
+
+// Long silences get more than their share, so that they stand out from everyday gaps.
+fn beach_weight(days: Int) -> F64 { F64(days).pow(1.3) }
 
 // A fjord's memories lie along its walls, so they need less of the rim.
 fn weight(spell: Spell) -> F64 { F64(spell.count()).pow(0.6) }

@@ -1,0 +1,199 @@
+// Marks the memories and dates on the coast, and writes as many names as the sea has room for.
+import markup
+import vectors { vec2 }
+import zone
+import ./inks { Variety, black, paper }
+import ./island { Island }
+import ./lettering { Style, long_date }
+import ./names { Feature }
+import ./shore { Pixels, polar }
+import ./svg
+
+const most_names = 26
+const widest_name = 124.0
+const shortest_named_beach = 70.0
+const name_style = Style { size: 17.0, italic: true }
+const date_style = Style { size: 16.0, bold: true }
+
+pub data Area { center: Pixels, half: Pixels }
+
+fn Area.overlaps(self, other: Area) -> Bool {
+  gap = (@center - other.center).abs() - @half - other.half
+  gap.x < 0.0 and gap.y < 0.0
+}
+
+fn Area.nearest_to(self, point: Pixels) -> Pixels {
+  point.max(@center - @half).min(@center + @half)
+}
+
+fn Area.distance_to(self, point: Pixels) -> F64 { (@nearest_to(point) - point).length() }
+
+// Some words in the sea, with a leader line to the point of the shore that they're about.
+data Label { lines: List<Text>, style: Style, about: Pixels, area: Area }
+
+// `taken` holds the labels, their leader lines and the ornaments.
+data Chart { coast: List<Pixels>, half_size: F64, taken: List<Area>, labels: List<Label> = [] }
+
+// The sea is a square around the origin, and `ornaments` are the parts of it that are in use.
+pub fn draw(island: Island, variety: Variety, half_size: F64, ornaments: [Area]) -> Html {
+  labels = lay_out(island, variety, half_size, ornaments).labels.map(label => label.draw(variety))
+  marks = List.filled_by(island.diary.memories.size, at => mark(island, at))
+  """
+    {labels}<g fill="{paper}" stroke="{black}">{marks}</g>
+    """
+}
+
+// A dot, smaller where memories are crowded, that shows its memory to a pointer that rests on it.
+fn mark(island: Island, at: Int) -> Html {
+  memory = island.diary.memories[at]
+  place = island.timeline.places[at]
+  tip = island.tip(at)
+  size = min(island.span(place.from, place.to) / 5.0, 2.2)
+  """
+    <circle class="memory" cx="{svg.exact(tip.x)}" cy="{svg.exact(tip.y)}" r="{size.to_fixed(2)}"
+     stroke-width="{(size / 3.0).to_fixed(2)}"><title>{memory.date} {memory.text}</title></circle>
+    """
+}
+
+fn Label.draw(self, variety: Variety) -> Html {
+  end = @area.nearest_to(@about)
+  baseline = @area.center.y - @area.half.y + @style.size
+  words = @style.write_lines(@lines, @area.center.x, baseline)
+  """
+    <path d="{svg.outline([@about, end])}" stroke="{@style.ink}" stroke-width=".8"/>
+    <g stroke="{variety.sea}" stroke-width="7" aria-hidden="true">{words}</g>{words}
+    """
+}
+
+fn lay_out(island: Island, variety: Variety, half_size: F64, ornaments: [Area]) -> Chart {
+  var chart = Chart { coast: svg.thinned(island.shore.points), half_size, taken: ornaments }
+  for (text, day) in milestones(island) {
+    _ = chart.add(
+      [text],
+      Style { ..date_style, ink: variety.accent },
+      island.day_point(day).pixels(),
+    )
+  }
+
+  var subjects = Set<Text>()
+  for turn, sight in sights(island).first_items(5 * most_names) {
+    if subjects.size == most_names { break }
+    name = names.name(island.diary.memories[sight.memory].text, sight.feature, turn)
+    if subjects.has(name.subject) { continue }
+    lines = [name_style.shorten(name.subject, widest_name), name.kind]
+    style = Style { ..name_style, bold: sight.feature is :fjord }
+    if chart.add(lines, style, island.shore.points[sight.point].pixels()) {
+      subjects.add(name.subject)
+    }
+  }
+
+  chart
+}
+
+// The dates to write around the shore, each with its day: the two ends, and up to twelve between.
+fn milestones(island: Island) -> List<(Text, Int)> {
+  last = island.timeline.days.size - 1
+  var between = List<(Text, Int)>()
+  for day in 1..last {
+    date = island.diary.date_of(day)
+    if last <= 70 {
+      between.push((zone.format("%-d %b", date.start_of_day()), day))
+    } else if date.day == 1 and date.month == 1 {
+      between.push(("{date.year}", day))
+    } else if date.day == 1 and last <= 3 * 365 {
+      between.push((zone.format("%b %Y", date.start_of_day()), day))
+    }
+  }
+
+  var chosen = List<(Text, Int)>()
+  for day in Set.of([0, last]) {
+    chosen.push((zone.format("%-d %b %Y", island.diary.date_of(day).start_of_day()), day))
+  }
+
+  for at in 0..between.size by max(1, between.size.ceil_div(12)) { chosen.push(between[at]) }
+  chosen
+}
+
+data Sight { feature: Feature, memory: Int, point: Int }
+
+// All that could be named, the most striking first. A beach is named for the memory before it.
+fn sights(island: Island) -> List<Sight> {
+  var ranked = List<(F64, Sight)>()
+  for spell in island.timeline.spells {
+    for memory in spell.first..spell.end {
+      point = island.timeline.places[memory].tip
+      depth = island.depth(memory)
+      ranked.push(
+        if spell.kind is :great_fjord and memory == spell.first + spell.count() / 2 {
+          (F64.infinity(), Sight { feature: :fjord, memory, point })
+        } else {
+          // Those inside a fjord are large, but would crowd its mouth with leader lines.
+          rank = if spell.kind is :great_fjord { 0.0 } else { depth.abs() }
+          (rank, Sight { feature: if depth > 0.0 { :cove } else { :headland }, memory, point })
+        }
+      )
+    }
+
+    if spell.beach_before >= shortest_named_beach {
+      (from, to) = island.timeline.beach_before(spell)
+      ranked.push(
+        (
+          spell.beach_before,
+          Sight { feature: :beach, memory: spell.first - 1, point: (from + to) / 2 },
+        )
+      )
+    }
+  }
+
+  ranked.sorted_by(((rank, _)) => -rank).map(((_, sight)) => sight)
+}
+
+// Puts a label in the nearest open water, and returns false if there's none near enough.
+fn Chart.add(edit self, lines: [Text], style: Style, about: Pixels) -> Bool {
+  var width = 0.0
+  for line in lines { width = max(width, style.width(line)) }
+  half = vec2(width / 2.0 + 4.0, style.line_height() * F64(lines.size) / 2.0 + 1.0)
+  seaward = (-about.x).atan2(about.y)
+  farthest = if style.bold { 230 } else { 130 }
+
+  for distance in 24..farthest by 6 {
+    for swing in [0.0, 0.25, -0.25, 0.5, -0.5, 0.8, -0.8] {
+      area = Area { center: about + polar(seaward + swing, F64(distance)), half }
+      if not @is_free(area) or not @is_at_sea(area) { continue }
+      leader = leader_areas(about, area.nearest_to(about))
+      if not leader.all(part => @is_free(part)) { continue }
+
+      @taken.extend(leader + [Area { ..area, half: half + vec2(3.0, 3.0) }])
+      @labels.push(Label { lines, style, about, area })
+      return true
+    }
+  }
+
+  false
+}
+
+fn leader_areas(from: Pixels, to: Pixels) -> List<Area> {
+  count = ((to - from).length() / 5.0).to_int() else panic("a length is finite")
+  List.filled_by(count, i => Area {
+    center: from.mix(to, F64(i + 1) / F64(count)),
+    half: vec2(2.5, 2.5),
+  })
+}
+
+fn Chart.is_free(self, area: Area) -> Bool { not @taken.any(other => other.overlaps(area)) }
+
+// An area that's clear of the coast is at sea if a line from it crosses the coast an even number of
+// times.
+fn Chart.is_at_sea(self, area: Area) -> Bool {
+  if (area.center.abs() + area.half).max_abs_component() > @half_size - 2.0 { return false }
+  var crossings = 0
+  for at, point in @coast {
+    if area.distance_to(point) < 9.0 { return false }
+    next = @coast[(at + 1) % @coast.size]
+    if point.x > area.center.x and (point.y > area.center.y) != (next.y > area.center.y) {
+      crossings += 1
+    }
+  }
+
+  crossings % 2 == 0
+}

@@ -1,0 +1,94 @@
+// Names a place on the coast from the words of its memory.
+import unicode
+
+pub type Feature = cove | headland | fjord | beach
+
+// `subject` comes from the memory, and `kind` is a word such as Bay.
+pub data Name { subject: Text, kind: Text }
+
+// `turn` picks among the words for the feature, so that neighbors can differ.
+pub fn name(memory: Str, feature: Feature, turn: Size) -> Name {
+  kinds = words_for(feature).words().list()
+  Name { subject: subject_of(memory), kind: kinds[turn % kinds.size] }
+}
+
+table words_for(feature: Feature) -> Str {
+  :cove     => "Bay Cove Haven Bay Cove Bight"
+  :headland => "Point Head Ness"
+  :fjord    => "Fjord Sound Firth"
+  :beach    => "Sands Strand"
+}
+
+const determiners: Set<Text> =
+  word_set("a an the my our his her their your some every another both one two")
+
+const small_words: Set<Text> = word_set("""
+  about across after again against all along also am and any are around as at away back be because
+  been before behind being between but by came can could did do does down ever far for from get go
+  goes going gone got had has have he here him how i i'd i'll i'm i've if in inside into is it it's
+  its just last like made me more most much near never no nobody not now of off on once only onto or
+  ours ourselves out outside over past said she so someone still than that them then there these they
+  this those though through throughout to today too took under until up us very was we went were what
+  when where which while who will with without would yet you didn't don't wasn't couldn't can't won't
+  """)
+
+fn word_set(words: Str) -> Set<Text> { Set.of(words.words().map(word => "{word}")) }
+
+// A run of telling words, with no small word or punctuation between them.
+data Phrase { words: List<Text> = [], after_determiner: Bool = false, is_proper: Bool = false }
+
+// A proper name is best, then a thing such as "the blue ball", and then the longest word.
+fn subject_of(memory: Str) -> Text {
+  found = phrases(memory)
+  best = found.first_where(phrase => phrase.is_proper)
+    else found.first_where(phrase => phrase.after_determiner)
+  if best is some(phrase) {
+    // In "the cat visited", the second word is no part of the thing.
+    size = if not phrase.is_proper and phrase.words.get(1) is some(next) and is_verb(next) {
+      1
+    } else {
+      2
+    }
+
+    return phrase.words.first_items(size).map(word => capitalized(word)).join(" ")
+  }
+
+  words = found.flat_map(phrase => phrase.words)
+  longest = words.max_by(word => word.char_count()) else return capitalized(memory)
+  capitalized(longest)
+}
+
+const past_tenses: Set<Text> = word_set(
+  "ate blew broke died fell flew gave grew left met ran rang sang sat saw slept stole stood stuck woke won"
+)
+
+fn is_verb(word: Str) -> Bool {
+  past_tenses.has(word) or (word.size > 4 and word.ends_with("ed"))
+}
+
+fn phrases(memory: Str) -> List<Phrase> {
+  var found = List<Phrase>(), phrase = Phrase {}, starts_sentence = true
+  for written in unicode.words(memory) {
+    word = unicode.trim_where(written, letter => unicode.is_punctuation_or_symbol(letter))
+    plain = unicode.lower(word).replace("’", "'")
+    if determiners.has(plain)
+        or small_words.has(plain)
+        or not word.chars.any(letter => unicode.is_letter(letter)) {
+      found.push(replace(edit phrase, Phrase { after_determiner: determiners.has(plain) }))
+    } else {
+      is_proper = not starts_sentence and word.chars.any(letter => unicode.is_upper(letter))
+      if is_proper != phrase.is_proper { found.push(replace(edit phrase, Phrase { is_proper })) }
+      phrase.words.push(word)
+    }
+
+    if not written.ends_with(word) { found.push(replace(edit phrase, Phrase {})) }
+    starts_sentence = written[written.size - 1] is '.' | '!' | '?' | ':'
+  }
+
+  (found + [phrase]).filter(each_phrase => not each_phrase.words.is_empty())
+}
+
+fn capitalized(word: Str) -> Text {
+  initial = unicode.first_graphemes(word, 1)
+  unicode.upper(initial) + word[initial.size..]
+}

@@ -1,0 +1,21 @@
+expect name("Found the blue ball", :cove, 1) == Name { subject: "Blue Ball", kind: "Cove" }
+expect name("Snow", :headland, 3) == Name { subject: "Snow", kind: "Point" }
+
+test "a proper name comes before a thing, and a thing before a long word" {
+  expect subject_of("Took the slow train to Alnmouth") == "Alnmouth"
+  expect subject_of("Soup from Mr Abara downstairs") == "Mr Abara"
+  expect subject_of("Met a heron. Neither would give way") == "Heron"
+  expect subject_of("A cat visited, and stayed") == "Cat"
+  expect subject_of("Made far too much marmalade") == "Marmalade"
+}
+
+test "other languages, and memories with no telling word, still give a name" {
+  expect subject_of("im überfluss") == "Überfluss"
+  expect subject_of("引っ越し") == "引っ越し"
+  expect subject_of("and so on") == "And so on"
+  expect subject_of("...") == "..."
+}
+
+test "any memory has a subject" (text: Text) {
+  if not text.is_empty() { expect not subject_of(text).is_empty() }
+}
