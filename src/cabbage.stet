@@ -14,7 +14,7 @@ const light_from = 0.75 * pi  // the upper left
 const cuts_between_veins = 7
 
 table Whorl | leaves: Int | length: F64 | spread: F64 | veins: Int | tint: Int {
-  outer     | 7           | 420.0       | 0.8         | 9          | 0
+  outer     | 7           | 420.0       | 0.8         | 10         | 0
   middle    | 6           | 220.0       | 0.82        | 6          | 1
   inner     | 5           | 165.0       | 0.95        | 5          | 1
 }
@@ -112,7 +112,7 @@ fn Leaf.edge(self) -> List<Pixels> {
 
 fn Leaf.draw(self, tint: Str, variety: Variety) -> Html {
   gloom = if @wraps_heart { 0.6 } else { 1.0 - 0.3 * (@heading - light_from).cos() }
-  rib = @length.sqrt()
+  rib = min(@length.sqrt(), 14.0)
   var shading = "", veins = svg.cut(t => @place(@heading, 0.96 * @length * t), t => rib * (1.0 - t))
   lines = @veins * cuts_between_veins
   for line in 1 - lines..lines {
@@ -121,7 +121,7 @@ fn Leaf.draw(self, tint: Str, variety: Variety) -> Html {
     // The cuts grow heavier from one vein to the next, which makes a pleat.
     pleat = F64((line.abs() + 3) % cuts_between_veins) / F64(cuts_between_veins)
     if pleat == 0.0 {
-      veins.add(svg.cut(t => @at(fan, 0.97 * t), t => 0.6 + 0.24 * rib * (1.0 - t)))
+      veins.add(svg.cut(t => @at(fan, 0.97 * t), t => 0.5 + 0.19 * rib * (1.0 - t)))
     } else {
       weight = gloom * (0.45 + 1.7 * pleat * pleat)
       shading.add(

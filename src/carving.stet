@@ -9,23 +9,24 @@ pub type Shape = sweep | cove | headland | crag | fjord
 // negative. `lean`, from -1 to 1, tips the bend toward one of its ends.
 pub data Bend { from: Int, to: Int, shape: Shape, depth: F64, lean: F64 = 0.0 } where from < to
 
-// Bends have to fit at this multiple of their depth, which leaves visible room between them.
-const elbow_room = 1.3
+// A bend has to fit with this many pixels to spare, or at twice its depth if it's shallower than
+// that, so that the shore doesn't even look as if it touches itself.
+const elbow_room = 9.0
 
 // Applies bends that are in order and don't overlap. Those that would cross something are made
 // shallower until they don't.
 pub fn carve(shore: Shore, take bends: List<Bend>) -> Shore {
   if bends.is_empty() { return shore }
   _ = settle(shore, edit bends, elbow_room)
-  settle(shore, edit bends, 1.0)
+  settle(shore, edit bends, 0.0)
 }
 
 // This ends, since each crossing involves a bend, and a bend that's shallow enough moves no point.
-fn settle(shore: Shore, edit bends: [Bend], exaggeration: F64) -> Shore {
+fn settle(shore: Shore, edit bends: [Bend], spare: F64) -> Shore {
   loop {
     var points = shore.points
     for bend in bends {
-      apply(edit points[bend.from..=bend.to], bend, bend.depth * exaggeration)
+      apply(edit points[bend.from..=bend.to], bend, bend.depth + bend.depth.clamp(-spare, spare))
     }
 
     return Shore(points) catch crossed {
@@ -71,7 +72,7 @@ fn profile(shape: Shape, t: F64, lean: F64) -> Pixels {
       vec2(0.45 * lean * arch * arch - 0.06 * (tau * t).sin(), (arch * arch + peak) / 2.0)
     :crag => vec2(0.7 * lean * peak, (arch + peak) / 2.0)
     :fjord => {
-      reach = 0.55 * peak * peak + 0.45 * arch * arch
+      reach = 0.25 * peak * peak + 0.75 * arch * arch
       meander = 0.09 * reach.sqrt() * (8.0 * reach + 9.0 * lean).sin()
       vec2(0.25 * lean * reach * reach + meander, reach)
     }

@@ -7,7 +7,7 @@ import ./shore { Point, Shore, polar, turn }
 import ./timeline { Place, Spell, Timeline, closing_share, rim }
 
 // These are in pixels.
-const radius = 292.0
+const radius = 300.0
 const widest_fjord = 105.0
 const tallest_crag = 26.0  // More would leave no sea to write the names in.
 const widest_cove = 120.0
@@ -147,7 +147,14 @@ fn Island.coves_and_headlands(self, edit rng: Rng) -> List<Bend> {
     if is_cove {
       Bend { from, to, shape: :cove, depth: reach - min(bow, 0.0), lean }
     } else {
-      Bend { from, to, shape: :headland, depth: -reach - max(bow, 0.0), lean }
+      // Wide headlands are kept low, or they'd all but close the fjords that they stand in.
+      Bend {
+        from,
+        to,
+        shape: :headland,
+        depth: -min(reach, 9.0 + width / 8.0) - max(bow, 0.0),
+        lean,
+      }
     }
   })
 }
