@@ -148,28 +148,36 @@ fn sights(island: Island) -> List<Sight> {
   ranked.sorted_by(((rank, _)) => -rank).map(((_, sight)) => sight)
 }
 
-// Puts a label in the nearest open water, and returns false if there's none near enough.
+// Puts a label in the nearest open water, and returns false if there's none near enough. Only a
+// bold label, for a date or a fjord, is worth a leader line over land if there's no way by water.
 fn Chart.add(edit self, lines: [Text], style: Style, about: Pixels) -> Bool {
   var width = 0.0
   for line in lines { width = max(width, style.width(line)) }
   half = vec2(width / 2.0 + 4.0, style.line_height() * F64(lines.size) / 2.0 + 1.0)
-  seaward = (-about.x).atan2(about.y)
-  farthest = if style.bold { 230 } else { 130 }
 
+  var found = @find_room(half, about, if style.bold { 230 } else { 120 }, by_water: true)
+  if found is none and style.bold { found = @find_room(half, about, 230, by_water: false) }
+  area = found else return false
+
+  @taken.extend(leader_areas(about, area.nearest_to(about)))
+  @taken.push(Area { ..area, half: half + vec2(3.0, 3.0) })
+  @labels.push(Label { lines, style, about, area })
+  true
+}
+
+fn Chart.find_room(self, half: Pixels, about: Pixels, farthest: Int, by_water: Bool) -> Area? {
+  seaward = (-about.x).atan2(about.y)
   for distance in 24..farthest by 6 {
-    for swing in [0.0, 0.25, -0.25, 0.5, -0.5, 0.8, -0.8] {
+    for swing in [0.0, 0.2, -0.2, 0.4, -0.4, 0.6, -0.6, 0.85, -0.85, 1.1, -1.1] {
       area = Area { center: about + polar(seaward + swing, F64(distance)), half }
       if not @is_free(area) or not @is_at_sea(area) { continue }
       leader = leader_areas(about, area.nearest_to(about))
       if not leader.all(part => @is_free(part)) { continue }
-
-      @taken.extend(leader + [Area { ..area, half: half + vec2(3.0, 3.0) }])
-      @labels.push(Label { lines, style, about, area })
-      return true
+      if not by_water or leader.count(part => @is_land(part.center)) <= 2 { return area }
     }
   }
 
-  false
+  none
 }
 
 fn leader_areas(from: Pixels, to: Pixels) -> List<Area> {
@@ -182,18 +190,19 @@ fn leader_areas(from: Pixels, to: Pixels) -> List<Area> {
 
 fn Chart.is_free(self, area: Area) -> Bool { not @taken.any(other => other.overlaps(area)) }
 
-// An area that's clear of the coast is at sea if a line from it crosses the coast an even number of
-// times.
 fn Chart.is_at_sea(self, area: Area) -> Bool {
-  if (area.center.abs() + area.half).max_abs_component() > @half_size - 2.0 { return false }
-  var crossings = 0
-  for at, point in @coast {
-    if area.distance_to(point) < 9.0 { return false }
-    next = @coast[(at + 1) % @coast.size]
-    if point.x > area.center.x and (point.y > area.center.y) != (next.y > area.center.y) {
-      crossings += 1
-    }
+  (area.center.abs() + area.half).max_abs_component() < @half_size - 2.0
+    and @coast.all(point => area.distance_to(point) >= 9.0)
+    and not @is_land(area.center)
+}
+
+// A line that goes east from a point on land crosses the coast an odd number of times.
+fn Chart.is_land(self, from: Pixels) -> Bool {
+  var crossings = 0, previous = @coast[@coast.size - 1]
+  for point in @coast {
+    if point.x > from.x and (point.y > from.y) != (previous.y > from.y) { crossings += 1 }
+    previous = point
   }
 
-  crossings % 2 == 0
+  crossings % 2 == 1
 }

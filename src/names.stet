@@ -37,7 +37,8 @@ fn word_set(words: Str) -> Set<Text> { Set.of(words.words().map(word => "{word}"
 // A run of telling words, with no small word or punctuation between them.
 data Phrase { words: List<Text> = [], after_determiner: Bool = false, is_proper: Bool = false }
 
-// A proper name is best, then a thing such as "the blue ball", and then the longest word.
+// A proper name is best, then a thing such as "the blue ball", and then the longest word that
+// doesn't look like a verb.
 fn subject_of(memory: Str) -> Text {
   found = phrases(memory)
   best = found.first_where(phrase => phrase.is_proper)
@@ -54,7 +55,8 @@ fn subject_of(memory: Str) -> Text {
   }
 
   words = found.flat_map(phrase => phrase.words)
-  longest = words.max_by(word => word.char_count()) else return capitalized(memory)
+  longest = words.max_by(word => (not is_verb(unicode.lower(word)), word.char_count()))
+    else return capitalized(memory)
   capitalized(longest)
 }
 

@@ -7,6 +7,7 @@ test "a proper name comes before a thing, and a thing before a long word" {
   expect subject_of("Met a heron. Neither would give way") == "Heron"
   expect subject_of("A cat visited, and stayed") == "Cat"
   expect subject_of("Made far too much marmalade") == "Marmalade"
+  expect subject_of("Counted eleven meteors!") == "Meteors"
 }
 
 test "other languages, and memories with no telling word, still give a name" {
