@@ -1,8 +1,9 @@
 // The back of the packet: sowing instructions that measure the shore with three rulers.
 import markup
 import random { Rng }
-import ./diary { Diary, Memory }
-import ./inks { Variety, black, paper }
+import vectors { vec2 }
+import ./diary { Diary }
+import ./inks { Variety, black }
 import ./island { Island }
 import ./lettering { Style, long_date }
 import ./ornaments
@@ -12,7 +13,7 @@ import ./svg
 import ./timeline { silence_before }
 
 // The outlines are this much smaller than the island on the front.
-const scale = 0.41
+const scale = 0.4
 const row_height = 304
 const column = 410.0
 const column_width = 484.0
@@ -21,11 +22,10 @@ pub fn draw(island: Island, variety: Variety, edit rng: Rng) -> Html {
   survey = Survey(island)
   missed_by_years = stepped_over(island, :yearly, :monthly, none)
   missed_by_months = stepped_over(island, :monthly, :daily, missed_by_years)
-  memories = island.diary.memories
   rows: List<Html> = [
-    row(:yearly, survey.yearly, memories[0], variety, edit rng),
-    row(:monthly, survey.monthly, missed_by_years.map(at => memories[at]), variety, edit rng),
-    row(:daily, survey.daily, missed_by_months.map(at => memories[at]), variety, edit rng),
+    row(island, :yearly, survey.yearly, 0, variety, edit rng),
+    row(island, :monthly, survey.monthly, missed_by_years, variety, edit rng),
+    row(island, :daily, survey.daily, missed_by_months, variety, edit rng),
   ]
 
   heading = Style { size: 42.0, spaced: true, bold: true, ink: variety.accent }
@@ -41,9 +41,10 @@ pub fn draw(island: Island, variety: Variety, edit rng: Rng) -> Html {
 }
 
 fn row(
+  island: Island,
   by_ruler: Ruler,
   reading: Reading,
-  memory: Memory?,
+  memory: Int?,
   variety: Variety,
   edit rng: Rng,
 ) -> Html {
@@ -58,7 +59,8 @@ fn row(
   }
 
   advice = body.wrap(advice_for(by_ruler, rng.chance(0.5)), column_width, 2)
-  (lead, quoted) = if memory is some(named) {
+  (lead, quoted) = if memory is some(at) {
+    named = island.diary.memories[at]
     (
       "{lead_in(by_ruler)} {long_date(named.date)}:",
       "“{quote.shorten(named.text, 2.5 * column_width)}”",
@@ -70,11 +72,20 @@ fn row(
     )
   }
 
+  // One star marks the memory on the outline, and its twin stands beside the words.
+  stars: List<Html> = if memory is some(at) {
+    on_outline = vec2(226.0, 152.0) + island.tip(at).pixels().scale(scale)
+    [ornaments.star(on_outline), ornaments.star(vec2(column - 15.0, 136.0))]
+  } else {
+    []
+  }
+
   harvest = "Sown {by_ruler.name}, yields {reading.miles.with_noun("mile", "miles")}."
   """
     <g transform="translate(0 {182 + row_height * by_ruler.fineness})">
     <path d="M70,0 H890" stroke="{black}" stroke-width=".8"/>
     <g transform="translate(226 152) scale({scale})">{figure(by_ruler, reading, variety)}</g>
+    {stars}
     {heading.write(spacing_of(by_ruler), column, 44.0)}
     {body.write_lines(advice, column, 76.0)}
     {body.write(lead, column, 142.0)}
@@ -94,9 +105,9 @@ fn figure(by_ruler: Ruler, reading: Reading, variety: Variety) -> Html {
   }
 
   """
-    <use href="#shore" fill="{variety.wave}" fill-opacity=".22"/>
+    <use href="#shore" fill="{variety.wave}" fill-opacity=".35"/>
     <path class="{by_ruler.name}" d="{svg.exact_outline(reading.outline)}" fill="{variety.leaves[1]}"
-     fill-opacity=".75" stroke="{variety.shade}" stroke-width="2.6"/>
+     fill-opacity=".6" stroke="{variety.shade}" stroke-width="2.6"/>
     <path d="{pegs}" stroke="{variety.accent}" stroke-width="{17 - 5 * by_ruler.fineness}"
      stroke-linecap="round"/>
     """

@@ -4,7 +4,7 @@ import math { tau }
 import ./inks { black, paper }
 import ./lettering { Style }
 import ./ruler { pixels_per_mile }
-import ./shore { polar }
+import ./shore { Pixels, polar }
 import ./svg
 
 // A beaded frame for one side of the packet.
@@ -53,5 +53,12 @@ pub fn rosette(ink: Str) -> Html {
     <circle r="41" fill="{paper}"/><circle r="37" fill="none" stroke="{ink}"/>
     </g>
     {Style { size: 17.0, bold: true, ink }.write_lines(["FIRST", "PRIZE"], 0.0, -4.0)}
+    """
+}
+
+pub fn star(center: Pixels) -> Html {
+  corners = List.filled_by(10, i => center + polar(tau * F64(i) / 10.0, [4.2, 9.5][i % 2]))
+  """
+    <path class="star" d="{svg.outline(corners)}" fill="{inks.gold}" stroke="{black}"/>
     """
 }
