@@ -1,0 +1,127 @@
+#!/usr/bin/env python3
+"""Measures the posters that $PROGRAM prints, as a reader with dividers would.
+
+It goes by the SVG and the log alone, and shares no code with the program.
+"""
+import datetime
+import itertools
+import math
+import os
+import random
+import re
+import subprocess
+from collections import defaultdict
+from xml.etree import ElementTree
+
+
+def run(*arguments, log=""):
+    command = [os.environ["PROGRAM"], *arguments]
+    return subprocess.run(command, input=log.encode(), stdout=subprocess.PIPE, check=True).stdout
+
+
+def millionths(number):
+    return round(float(number) * 1e6)
+
+
+def points_of(path):
+    pairs = re.findall(r"([-\d.]+),([-\d.]+)", path.get("d"))
+    return [(millionths(x), millionths(y)) for x, y in pairs]
+
+
+def edges_of(points):
+    return list(zip(points, points[1:] + points[:1]))
+
+
+def meet(a, b, c, d):
+    """Solves a + s(b - a) = c + t(d - c) exactly."""
+    ab, cd, ac = [(q[0] - p[0], q[1] - p[1]) for p, q in [(a, b), (c, d), (a, c)]]
+    whole, s, t = [u[0] * v[1] - u[1] * v[0] for u, v in [(ab, cd), (ac, cd), (ac, ab)]]
+    if whole == 0:
+        return t == 0 and max(min(a, b), min(c, d)) <= min(max(a, b), max(c, d))
+    return 0 <= s * whole <= whole * whole and 0 <= t * whole <= whole * whole
+
+
+def check_no_crossing(shore):
+    edges, cells = edges_of(shore), defaultdict(list)
+    for number, (a, b) in enumerate(edges):
+        spans = [range(min(p, q) >> 18, (max(p, q) >> 18) + 1) for p, q in zip(a, b)]
+        for cell in itertools.product(*spans):
+            cells[cell].append(number)
+    for numbers in cells.values():
+        for i, j in itertools.combinations(numbers, 2):
+            assert j - i in (1, len(edges) - 1) or not meet(*edges[i], *edges[j]), (i, j)
+
+
+def check(name, log, seed=0):
+    poster = ElementTree.fromstring(run("-", "--seed", str(seed), log=log))
+    entries = sorted((line for line in log.splitlines() if line[0] != "#"), key=lambda line: line[:10])
+    dates = [datetime.date.fromisoformat(entry[:10]) for entry in entries]
+
+    shore = points_of(poster.find(".//*[@id='shore']"))
+    position = {point: number for number, point in enumerate(shore)}
+    check_no_crossing(shore)
+    assert max(max(map(abs, point)) for point in shore) < 425e6, "the island overflows the sea"
+
+    # Every memory is on the shore, in order.
+    dots = poster.findall(".//*[@class='memory']")
+    places = [(millionths(dot.get("cx")), millionths(dot.get("cy"))) for dot in dots]
+    assert [dot[0].text for dot in dots] == entries
+    assert all(position[a] < position[b] for a, b in zip(places, places[1:]))
+
+    bars = poster.findall(".//*[@class='scale']/..")
+    front_mile, back_mile = [float(bar[0].get("width")) / int(bar[1].text.split()[0]) for bar in bars]
+    days = [dates[0] + datetime.timedelta(n) for n in range((dates[-1] - dates[0]).days + 1)]
+    coarser, yields = set(), []
+    for ruler, ending in [("yearly", "-01-01"), ("monthly", "-01"), ("daily", "")]:
+        found = f".//*[@class='{ruler}']"
+        outline = points_of(poster.find(found))
+        row = poster.find(found + "/../..")
+        words = " ".join(" ".join(row.itertext()).split())
+        x, y, scale = map(float, re.findall(r"[\d.]+", poster.find(found + "/..").get("transform")))
+
+        # The outline follows the same shore, with a peg for each step of the calendar.
+        assert all(position[a] < position[b] for a, b in zip(outline, outline[1:]))
+        assert coarser <= set(outline)
+        assert len(outline) == len({days[0], days[-1], *(d for d in days if str(d).endswith(ending))})
+
+        # The printed length is the drawn one, by either scale bar.
+        printed = int(re.search(rf"Sown {ruler}, yields ([\d,]+) miles?\.", words)[1].replace(",", ""))
+        drawn = sum(math.dist(*edge) for edge in edges_of(outline)) / 1e6 * scale / back_mile
+        assert abs(printed - drawn) < 0.505 and math.isclose(front_mile * scale, back_mile)
+        yields.append(printed)
+
+        # The memory that's named is starred, and the ruler before didn't touch it.
+        if "stepped over" in words:
+            date, text = re.search("stepped over (.*?): “(.*)”", words).groups()
+            place = places[entries.index(f"{datetime.datetime.strptime(date, '%d %B %Y').date()} {text}")]
+            assert place not in coarser
+            star = [sum(axis) / len(axis) for axis in zip(*points_of(row.find("*[@class='star']")))]
+            assert math.dist(star, (x * 1e6 + place[0] * scale, y * 1e6 + place[1] * scale)) < 1e5
+        else:
+            assert ruler == "yearly" or len(set(dates)) <= 2
+        coarser = set(outline)
+
+    assert yields == sorted(yields)
+    print(name, yields)
+    return yields
+
+
+def log_with(gaps):
+    days = itertools.accumulate([0, *gaps])
+    start = datetime.date(1931, 3, 9)
+    return "\n".join(f"{start + datetime.timedelta(day)} Walk <{n}> & back" for n, day in enumerate(days))
+
+
+for seed in range(8):
+    invented = run("--seed", str(seed), "--print-log").decode()
+    yearly, monthly, daily = check(f"seed {seed}", invented, seed)
+    assert yearly < monthly < daily
+
+random.seed(1)
+check("one memory", log_with([]))
+check("one crowded day", log_with([0] * 300))
+check("two days", log_with([1]))
+check("a holiday", log_with(random.choices([0, 0, 1], k=25)))
+check("out of order", "\n".join(reversed(log_with([40, 0, 300, 1, 1, 90]).splitlines())))
+check("a walk every day", log_with([1] * 4000))
+check("a long life", log_with(random.choices([0, 1, 2, 30, 200], k=700)))
