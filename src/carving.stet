@@ -3,7 +3,7 @@ import math { pi, tau }
 import vectors { vec2 }
 import ./shore { Pixels, Point, Shore }
 
-pub type Shape = sweep | cove | headland | crag | fjord
+pub type Shape = sweep | cove | headland | crag | fjord | shear
 
 // Moves the points between `from` and `to` inland by up to `depth` pixels, or seaward if it's
 // negative. `lean`, from -1 to 1, tips the bend toward one of its ends.
@@ -52,7 +52,16 @@ fn apply(edit run: [Point], bend: Bend, depth: F64) {
 
   var moved = run.map(point => point.pixels())
   for i in 1..last {
-    offset = profile(bend.shape, F64(i) / F64(last), bend.lean)
+    var t = F64(i) / F64(last)
+    if bend.shape is :shear {
+      // Points that are abreast move together, so even a crinkled run can't fold onto itself.
+      t = ((moved[i] - moved[0]).dot(along) / chord.length()).clamp(0.0, 1.0)
+    } else if bend.shape is :fjord {
+      // A deep fjord starts from a straight mouth, or its walls would wind out of step and cross.
+      moved[i] = moved[i].mix(moved[0] + chord.scale(t), min(2.0 * depth / chord.length(), 1.0))
+    }
+
+    offset = profile(bend.shape, t, bend.lean)
     moved[i] += along.scale(offset.x * depth.abs()) + inland.scale(offset.y * depth)
   }
 
@@ -66,7 +75,7 @@ fn profile(shape: Shape, t: F64, lean: F64) -> Pixels {
   arch = (pi * t).sin()
   peak = 1.0 - (2.0 * t - 1.0).abs()
   match shape {
-    :sweep => vec2(0.5 * lean * arch, arch)
+    :sweep | :shear => vec2(0.5 * lean * arch, arch)
     :cove => vec2(0.4 * lean * arch - 0.24 * (tau * t).sin(), arch)
     :headland =>
       vec2(0.45 * lean * arch * arch - 0.06 * (tau * t).sin(), (arch * arch + peak) / 2.0)

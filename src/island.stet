@@ -163,14 +163,16 @@ fn Island.coves_and_headlands(self, edit rng: Rng) -> List<Bend> {
 // of 1 these bends take it further to the side that it's on. With -1 they take it to the other, for
 // when that was blocked, as by the far wall of a narrow fjord.
 fn Island.second_cuts(self, way: F64) -> List<Bend> {
+  // Turning back may be blocked halfway too, so it's only for those with next to nothing to lose.
+  least = if way > 0.0 { 0.08 } else { 0.025 }
   var bends = List<Bend>()
   for at in 0..@diary.memories.size {
     Place { from, to, .. } = @mouth(at)
     width = @span(from, to)
     depth = @depth(at)
-    if depth.abs() < 0.08 * width {
+    if depth.abs() < least * width {
       side = if depth < 0.0 { -way } else { way }
-      bends.push(Bend { from, to, shape: :headland, depth: side * 0.22 * width - depth })
+      bends.push(Bend { from, to, shape: :shear, depth: side * 0.22 * width - depth })
     }
   }
 

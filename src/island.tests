@@ -5,33 +5,17 @@ fn expect_every_memory_to_show(gaps: [Gap], seed: Int) {
   expect island.shore.points.size == island.timeline.point_count
   for memory in 0..=gaps.size {
     mouth = island.mouth(memory)
-    expect island.depth(memory).abs() > 0.02 * island.span(mouth.from, mouth.to)
+    width = island.span(mouth.from, mouth.to)
+
+    // The tip of a hooked headland can be in line with its mouth, but well past one end.
+    overhang = max(island.span(mouth.from, mouth.tip), island.span(mouth.tip, mouth.to)) - width
+    expect max(island.depth(memory).abs(), overhang) > 0.02 * width
   }
 }
 
 test "every memory cuts a cove or raises a headland" (gaps: List<Gap>, seed: u8) {
   set_time_limit(120s)
   expect_every_memory_to_show(gaps, seed)
-}
-
-test "a cramped cove isn't left level with the shore" {
-  runs: List<(Gap, Int)> = [
-    (:same_day, 2),
-    (:next_day, 1),
-    (:season, 2),
-    (:few_days, 1),
-    (:same_day, 2),
-    (:next_day, 1),
-    (:years, 1),
-    (:weeks, 1),
-    (:few_days, 1),
-    (:same_day, 10),
-    (:weeks, 1),
-    (:few_days, 2),
-    (:years, 1),
-    (:same_day, 3),
-  ]
-  expect_every_memory_to_show(runs.flat_map(((gap, count)) => List.filled(count, gap)), 105)
 }
 
 // How many times longer it is to walk the shore than to go straight.
@@ -41,7 +25,7 @@ fn Island.winding(self, from: Int, to: Int) -> F64 {
   walked / @span(from, to)
 }
 
-test "a busy week is crinkled, and a silence is smooth" (seed: u8) {
+fn expect_a_fjord_and_a_beach(seed: Int) {
   quiet = List.filled(20, Gap.weeks)
   island = island_of(diary_with(quiet + List.filled(5, Gap.next_day) + [Gap.years] + quiet), seed)
   places = island.timeline.places
@@ -50,6 +34,12 @@ test "a busy week is crinkled, and a silence is smooth" (seed: u8) {
   // A long beach curves with the island, so it's judged a short way at a time.
   for at in places[25].to..places[26].from - 20 by 10 { expect island.winding(at, at + 20) < 1.005 }
 }
+
+test "a busy week is crinkled, and a silence is smooth" (seed: u8) {
+  expect_a_fjord_and_a_beach(seed)
+}
+
+test "a fjord on the corner of a gulf keeps its depth" { expect_a_fjord_and_a_beach(104) }
 
 const cheers = "2020-01-01 Yes!\n2020-05-01 No\n2020-09-01 We won!"
 
@@ -62,25 +52,25 @@ test "and does so in a gentle hollow of the rim" {
   expect island_of(diary.parse(cheers), 210).depth(0) < 0.0
 }
 
-test "a memory in a very narrow fjord still shows" {
-  runs: List<(Gap, Int)> = [
-    (:next_day, 2),
-    (:same_day, 3),
-    (:next_day, 1),
-    (:weeks, 1),
-    (:same_day, 10),
-    (:next_day, 1),
-    (:same_day, 2),
-    (:weeks, 1),
-    (:same_day, 2),
-    (:few_days, 1),
-    (:next_day, 2),
-    (:same_day, 1),
-    (:few_days, 1),
-    (:same_day, 3),
-    (:weeks, 1),
-    (:next_day, 1),
-    (:same_day, 64),
+// Each digit is a row of Gap.
+fn gaps_from(digits: Str) -> List<Gap> { digits.bytes.map(digit => Gap.all[digit - '0']) }
+
+test "memories that were once left level with the shore, for want of room" {
+  expect_every_memory_to_show(gaps_from("00144200153200000000003225000"), 105)
+  expect_every_memory_to_show(gaps_from("110001300000000001003002110200031" + "0".repeat(64)), 20)
+  expect_every_memory_to_show(
+    gaps_from("42152001033540154141013340234520230555253020442354503105010542012553"),
+    61,
+  )
+}
+
+test "a crowded log with a hooked headland" {
+  digits = [
+    "333113333313311331311333313133131300000000000000003333311133113133311331313111113313311311",
+    "313131331131111333111300000000000000000000000000000000000000000000000000000000131113133131",
+    "111111133333333313131131311133111113311333331333111333311133311311131113133111313111313313",
+    "111331311131133111111131131111131111110000000331313131131131131331331313133133313311333133",
+    "3331000000033313313131111331133311333100000013331300331111333333331",
   ]
-  expect_every_memory_to_show(runs.flat_map(((gap, count)) => List.filled(count, gap)), 20)
+  expect_every_memory_to_show(gaps_from(digits.join("")), 187)
 }
