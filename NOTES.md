@@ -14,3 +14,19 @@
 5. A memory that's said to have been stepped over really was.
 6. The same log and seed always give the same poster, and any seed alone gives one.
 7. Nothing that I write can break the picture, and the poster never overwrites my log.
+
+## Other rules
+- Every island is drawn at about the same size and to the same scale, so miles tell how eventful a
+  time was, and not how many days it had.
+- The shore isn't shared out evenly by day: a day with memories gets more of it than a silent one.
+- Three memories within seven days make a busy week. Up to nine of the busiest become deep fjords.
+- An entry with a `!` raises a headland, unless the shore there is too bent or cramped. Of the rest,
+  about two in three cut coves. A longer entry reaches further.
+- Memories of one day keep the order of the log, and the day's peg is at the first of them. So a log of
+  a single day yields 0 miles.
+- Up to 26 places are named, as the sea has room: fjords first, then long beaches, then the deepest
+  coves and headlands. A beach is named for the memory before it, and no subject is used twice.
+- Names are picked by rules for English. In other languages, a capitalized or a long word is used.
+- Words that don't fit are cut short with "…". A memory's dot always has its whole text.
+- A log with no title is called "A Time That Was".
+- The seed is 0 if there's a log and none is given. With neither, it's random. The bottom flap shows it.
