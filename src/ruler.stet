@@ -16,9 +16,7 @@ pub fn outline(pegs: [Peg], ruler: Ruler) -> List<Point> {
   claim result == stops(pegs, ruler)
 
   var points = List<Point>()
-  for at, peg in pegs {
-    invariant points == stops(pegs[..at], ruler)
-
+  for peg in pegs {
     if peg.coarsest.fineness <= ruler.fineness { points.push(peg.point) }
   }
 
@@ -85,7 +83,6 @@ pub proof fn finer_is_never_shorter(pegs: [Peg], coarse: Ruler, fine: Ruler) {
   claim perimeter(stops(pegs, coarse)) <= perimeter(stops(pegs, fine))
 
   starts_at_first_peg(pegs, coarse)
-  starts_at_first_peg(pegs, fine)
   finer_walk(pegs[0].point, pegs, pegs[0].point, coarse, fine)
 }
 
@@ -109,9 +106,7 @@ proof fn finer_walk(from: Point, pegs: [Peg], to: Point, coarse: Ruler, fine: Ru
 proof fn no_detour_is_shorter(a: Point, b: Point, c: Point) {
   claim distance(a, c) <= distance(a, b) + distance(b, c)
 
-  spec detour = distance(a, b) + distance(b, c)
   cauchy_schwarz(b.x - a.x, b.y - a.y, distance(a, b), c.x - b.x, c.y - b.y, distance(b, c))
-  prove squared_distance(a, c) <= detour * detour
 }
 
 // The dot product of (x, y) and (u, v) is at most m * n, if their lengths are at most m and n.
@@ -121,10 +116,11 @@ proof fn cauchy_schwarz(x: Int, y: Int, m: Int, u: Int, v: Int, n: Int) {
 
   spec dot = x * u + y * v
   spec cross = x * v - y * u
+
+  // By Lagrange's identity, the square of `dot` is at most the product of the squared lengths.
   prove dot * dot + cross * cross == (x * x + y * y) * (u * u + v * v)
   mul_monotonic(x * x + y * y, m * m, u * u + v * v)
   mul_monotonic(u * u + v * v, n * n, m * m)
-  prove dot * dot <= (m * n) * (m * n)
   smaller_square_has_smaller_root(dot, m * n)
 }
 

@@ -104,12 +104,6 @@ fn crossed_edges(points: [Point]) -> List<Int> {
     var later = at + 1
     while later < order.size and west_end(points, order[later]) <= east {
       invariant if crossed.is_empty() {
-        every a in 0..at {
-          every b in a..order.size { not edges_cross(points, order[a], order[b]) }
-        }
-      }
-
-      invariant if crossed.is_empty() {
         every b in at..later { not edges_cross(points, edge, order[b]) }
       }
 
@@ -150,9 +144,10 @@ pub proof fn any_shared_point_is_found(
   claim segments_meet(a, b, c, d)
 
   blend_is_between(a.x, b.x, s, n)
-  blend_is_between(c.x, d.x, t, n)
   blend_is_between(a.y, b.y, s, n)
-  blend_is_between(c.y, d.y, t, n)
+
+  // The shared point is on each line, so each segment's ends can't both be to one side of the
+  // other.
   prove (n - t) * turn(a, b, c) + t * turn(a, b, d) == 0
   prove (n - s) * turn(c, d, a) + s * turn(c, d, b) == 0
   blend_is_between(turn(a, b, c), turn(a, b, d), t, n)

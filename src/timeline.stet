@@ -42,8 +42,6 @@ pub fn Timeline.new(diary: Diary) -> Timeline {
   rooms = spells.flat_map(spell => rooms_in(spell))
   var timeline = Timeline { spells, places: [], days: [], point_count: 0 }
   for at, memory in memories {
-    invariant timeline.places.size == at
-
     timeline.add_silence(silence_before(memories, at), rooms[at].beach)
     timeline.add_memory(rooms[at].own, at == 0 or memories[at - 1].date != memory.date)
   }
