@@ -10,7 +10,7 @@ import ./shore { Pixels, polar }
 import ./svg
 
 const most_names = 26
-const widest_name = 124.0
+const widest_name = 160.0
 const shortest_named_beach = 70.0
 const name_style = Style { size: 17.0, italic: true }
 const date_style = Style { size: 16.0, bold: true }
