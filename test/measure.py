@@ -41,15 +41,20 @@ def meet(a, b, c, d):
     return 0 <= s * whole <= whole * whole and 0 <= t * whole <= whole * whole
 
 
-def check_no_crossing(shore):
-    edges, cells = edges_of(shore), defaultdict(list)
+def check_no_crossing(line):
+    if len(line) < 3:
+        return  # There and back isn't a crossing.
+    edges, cells = edges_of(line), defaultdict(list)
+    for (a, b), (_, c) in edges_of(edges):
+        assert not meet(a, b, c, c) and not meet(b, c, a, a), f"it doubles back at {b}"
+    width = math.ceil(math.sqrt(sum(math.dist(*edge) ** 2 for edge in edges) / len(edges)))
     for number, (a, b) in enumerate(edges):
-        spans = [range(min(p, q) >> 18, (max(p, q) >> 18) + 1) for p, q in zip(a, b)]
+        spans = [range(min(p, q) // width, max(p, q) // width + 1) for p, q in zip(a, b)]
         for cell in itertools.product(*spans):
             cells[cell].append(number)
     for numbers in cells.values():
         for i, j in itertools.combinations(numbers, 2):
-            assert j - i in (1, len(edges) - 1) or not meet(*edges[i], *edges[j]), (i, j)
+            assert j - i in (1, len(edges) - 1) or not meet(*edges[i], *edges[j]), f"edges {i} and {j} meet"
 
 
 def check(name, log, seed=0):
@@ -112,6 +117,17 @@ def log_with(gaps):
     return "\n".join(f"{start + datetime.timedelta(day)} Walk <{n}> & back" for n, day in enumerate(days))
 
 
+def walks_on(dates):
+    return "\n".join(f"{date} Walk" for date in dates)
+
+
+def check_outlines(name, log, seed=0):
+    poster = ElementTree.fromstring(run("-", "--seed", str(seed), log=log))
+    for ruler in ["yearly", "monthly", "daily"]:
+        check_no_crossing(points_of(poster.find(f".//*[@class='{ruler}']")))
+    return check(name, log, seed)
+
+
 for seed in range(8):
     invented = run("--seed", str(seed), "--print-log").decode()
     yearly, monthly, daily = check(f"seed {seed}", invented, seed)
@@ -125,3 +141,13 @@ check("a holiday", log_with(random.choices([0, 0, 1], k=25)))
 check("out of order", "\n".join(reversed(log_with([40, 0, 300, 1, 1, 90]).splitlines())))
 check("a walk every day", log_with([1] * 4000))
 check("a long life", log_with(random.choices([0, 1, 2, 30, 200], k=700)))
+
+new_years = "2018-12-29 2019-01-03 2019-01-04 2019-12-31 2020-01-03 2020-01-03"
+august = "2020-07-30 2020-08-04 2020-08-04 2020-08-04 2020-08-30 2020-08-31 2020-09-03"
+check_outlines("two new years", walks_on(new_years.split()))
+check_outlines("around August", walks_on(august.split()))
+check_outlines("seed 95", run("--seed", "95", "--print-log").decode(), 95)
+check_outlines("three full years", walks_on(datetime.date(2020, 1, 1) + datetime.timedelta(n) for n in range(1096)))
+yearly, monthly, daily = check_outlines("two pegs", walks_on(["2023-06-05", "2023-06-06"]))
+assert yearly == monthly == daily > 0
+assert check_outlines("one peg", walks_on(["2023-06-05"] * 3)) == [0, 0, 0]
