@@ -19,7 +19,7 @@ pub fn diary_with(gaps: [Gap]) -> Diary {
   var date = time.Date { year: 2019, month: 12, day: 20 }
   var memories: List<Memory> = [Memory { date, text: "The beginning" }]
   for number, gap in gaps {
-    date = date.plus_days(gap.days) else panic("a test's diary ends before the year 9999")
+    date = days_after(date, gap.days)
     memories.push(Memory { date, text: "Memory {number}" })
   }
 
@@ -29,4 +29,40 @@ pub fn diary_with(gaps: [Gap]) -> Diary {
 pub fn island_of(diary: Diary, seed: Int = 0) -> Island {
   var rng = random.new(seed)
   Island(diary, edit rng)
+}
+
+// A few days of writing, near the first of a month. A diary of these has pegs in its coves and
+// fjords, and close to its first and last pegs, which leaves the outlines little room.
+pub data Burst { month: Month, day: NearbyDay, more: MoreMemories, is_one_day: Bool }
+
+pub type NearbyDay = Int where -4 <= it <= 4
+pub type MoreMemories = Int where 0 <= it <= 5
+
+pub table Month | start: Str {
+  new_year      | "2019-01-01"
+  february      | "2019-02-01"
+  next_year     | "2020-01-01"
+}
+
+// With a `routine`, there's also a memory at that interval, all the way through.
+pub fn diary_of(bursts: [Burst], routine: Gap?) -> Diary {
+  var dates = List<time.Date>()
+  for burst in bursts {
+    start = time.Date.parse(burst.month.start) else panic("a month starts on a date")
+    for i in 0..=burst.more {
+      dates.push(days_after(start, burst.day + if burst.is_one_day { 0 } else { i }))
+    }
+  }
+
+  dates.sort()
+  if routine is some(gap) and gap.days > 0 {
+    days = time.days_between(dates[0], dates[dates.size - 1])
+    for day in gap.days..days by gap.days { dates.push(days_after(dates[0], day)) }
+  }
+
+  Diary(none, dates.map(date => Memory { date, text: "Walk" }))
+}
+
+fn days_after(date: time.Date, days: Int) -> time.Date {
+  date.plus_days(days) else panic("a test's diary ends before the year 9999")
 }

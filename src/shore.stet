@@ -25,9 +25,16 @@ pub fn polar(angle: F64, radius: F64) -> Pixels { vec2(-angle.sin(), angle.cos()
 // Edge i runs from point i to the next, and the last edge runs back to the first point.
 pub type Shore { pub readonly points: List<Point> }
   claim @points.size >= 4
-  claim every i in 0..@points.size {
-    every j in 0..@points.size { not edges_cross(@points, i, j) }
+  claim never_meets_itself(@points)
+
+// Whether a closed line is free of crossings and touches. With two points it only goes there and
+// back, which doesn't count. With three, it meets itself if they're in line.
+pub spec fn never_meets_itself(points: [Point]) -> Bool {
+  if points.size == 3 { return turn(points[0], points[1], points[2]) != 0 }
+  every i in 0..points.size {
+    every j in 0..points.size { not edges_cross(points, i, j) }
   }
+}
 
 // The edges that kept a line from being a Shore.
 pub data Crossed { edges: List<Int> }

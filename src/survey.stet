@@ -3,10 +3,11 @@ import time
 import ./diary { Diary }
 import ./island { Island }
 import ./ruler { Peg, Ruler, miles, miles_around, outline, perimeter }
-import ./shore { Point }
+import ./shore { Point, never_meets_itself }
 
 pub type Reading { pub readonly outline: List<Point>, pub readonly miles: Int }
   claim @miles == miles(perimeter(@outline))
+  claim never_meets_itself(@outline)
 
 pub type Survey {
   pub readonly yearly: Reading,

@@ -1,4 +1,4 @@
-import ./helpers { Gap, diary_with, island_of }
+import ./helpers { Burst, Gap, diary_of, diary_with, island_of }
 
 const winter =
   "2019-11-20 Arrived\n2020-01-01 Fireworks\n2020-02-01 Snow\n2020-02-14 A card\n2020-03-05 Left"
@@ -36,4 +36,17 @@ test "a memory that was stepped over isn't on the coarser outline" (gaps: [Gap; 
   if stepped_over(island, :monthly, :daily, none) is some(at) {
     expect not survey.monthly.outline.has(island.tip(at))
   }
+}
+
+fn expect_clear_outlines(island: Island) {
+  survey = Survey(island)
+  for line in [survey.yearly.outline, survey.monthly.outline, survey.daily.outline] {
+    if line is [a, b, c] { expect shore.turn(a, b, c) != 0 }
+    if line.size > 3 { expect shore.Shore(line).points == line }
+  }
+}
+
+test "no outline meets itself" (bursts: [Burst; 3], routine: Gap?, seed: u8) {
+  set_time_limit(120s)
+  expect_clear_outlines(island_of(diary_of(bursts, routine), seed))
 }

@@ -87,6 +87,7 @@ def check(name, log, seed=0):
         # The outline follows the same shore, with a peg for each step of the calendar.
         assert all(position[a] < position[b] for a, b in zip(outline, outline[1:]))
         assert coarser <= set(outline)
+        check_no_crossing(outline)
         assert len(outline) == len({days[0], days[-1], *(d for d in days if str(d).endswith(ending))})
 
         # The printed length is the drawn one, by either scale bar.
@@ -121,13 +122,6 @@ def walks_on(dates):
     return "\n".join(f"{date} Walk" for date in dates)
 
 
-def check_outlines(name, log, seed=0):
-    poster = ElementTree.fromstring(run("-", "--seed", str(seed), log=log))
-    for ruler in ["yearly", "monthly", "daily"]:
-        check_no_crossing(points_of(poster.find(f".//*[@class='{ruler}']")))
-    return check(name, log, seed)
-
-
 for seed in range(8):
     invented = run("--seed", str(seed), "--print-log").decode()
     yearly, monthly, daily = check(f"seed {seed}", invented, seed)
@@ -144,10 +138,10 @@ check("a long life", log_with(random.choices([0, 1, 2, 30, 200], k=700)))
 
 new_years = "2018-12-29 2019-01-03 2019-01-04 2019-12-31 2020-01-03 2020-01-03"
 august = "2020-07-30 2020-08-04 2020-08-04 2020-08-04 2020-08-30 2020-08-31 2020-09-03"
-check_outlines("two new years", walks_on(new_years.split()))
-check_outlines("around August", walks_on(august.split()))
-check_outlines("seed 95", run("--seed", "95", "--print-log").decode(), 95)
-check_outlines("three full years", walks_on(datetime.date(2020, 1, 1) + datetime.timedelta(n) for n in range(1096)))
-yearly, monthly, daily = check_outlines("two pegs", walks_on(["2023-06-05", "2023-06-06"]))
+check("two new years", walks_on(new_years.split()))
+check("around August", walks_on(august.split()))
+check("seed 95", run("--seed", "95", "--print-log").decode(), 95)
+check("three full years", walks_on(datetime.date(2020, 1, 1) + datetime.timedelta(n) for n in range(1096)))
+yearly, monthly, daily = check("two pegs", walks_on(["2023-06-05", "2023-06-06"]))
 assert yearly == monthly == daily > 0
-assert check_outlines("one peg", walks_on(["2023-06-05"] * 3)) == [0, 0, 0]
+assert check("one peg", walks_on(["2023-06-05"] * 3)) == [0, 0, 0]
