@@ -1,19 +1,18 @@
 # Notes
 
 ## Open questions
-- **What does a ruler of years do with a log shorter than a year?** Every ruler has a peg on the first
-  and the last day, so it measures there and back. Two rulers with the same pegs give the same length.
-- **Which memory does the yearly ruler name,** with no ruler before it? It names the first one. If a
-  ruler stepped over no memory at all, the next one says so, and names none.
+None.
 
 ## Rules that must always hold
 1. Every memory that I wrote has its own place on the coast, in the order of the dates.
-2. The shore never crosses or touches itself.
-3. Each printed length is what I'd get by measuring the drawn outline against the scale bar.
-4. A finer ruler never gives less than a coarser one.
-5. A memory that's said to have been stepped over really was.
-6. The same log and seed always give the same poster, and any seed alone gives one.
-7. Nothing that I write can break the picture, and the poster never overwrites my log.
+2. The shore never crosses or touches itself, on the front or in any outline of three or more pegs on
+   the back.
+3. Every peg is on the shore that the front shows, in the order of the dates.
+4. Each printed length is what I'd get by measuring the drawn outline against the scale bar.
+5. A finer ruler never gives less than a coarser one.
+6. A memory that's said to have been stepped over really was.
+7. The same log and seed always give the same poster, and any seed alone gives one.
+8. Nothing that I write can break the picture, and the poster never overwrites my log.
 
 ## Other rules
 - Every island is drawn at about the same size and to the same scale, so miles tell how eventful a
@@ -24,6 +23,10 @@
   about two in three cut coves. A longer entry reaches further.
 - Memories of one day keep the order of the log, and the day's peg is at the first of them. So a log of
   a single day yields 0 miles.
+- A ruler with only two pegs measures there and back, which isn't a crossing. Two rulers with the same
+  pegs give the same length.
+- The yearly row names the first memory. If a ruler stepped over no memory at all, the next one says
+  so, and names none.
 - Up to 26 places are named, as the sea has room: fjords first, then long beaches, then the deepest
   coves and headlands. A beach is named for the memory before it, and no subject is used twice.
 - Names are picked by rules for English. In other languages, a capitalized or a long word is used.

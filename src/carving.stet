@@ -13,8 +13,8 @@ pub data Bend { from: Int, to: Int, shape: Shape, depth: F64, lean: F64 = 0.0 } 
 // that, so that the shore doesn't even look as if it touches itself.
 const elbow_room = 9.0
 
-// Applies bends that are in order and don't overlap. Those that would cross something are made
-// shallower until they don't.
+// Applies bends that are in order and don't overlap. Those that would make the shore or a ruler's
+// outline cross itself are made shallower until they don't.
 pub fn carve(shore: Shore, take bends: List<Bend>) -> Shore {
   if bends.is_empty() { return shore }
   _ = settle(shore, edit bends, elbow_room)
@@ -29,8 +29,8 @@ fn settle(shore: Shore, edit bends: [Bend], spare: F64) -> Shore {
       apply(edit points[bend.from..=bend.to], bend, bend.depth + bend.depth.clamp(-spare, spare))
     }
 
-    return Shore(points) catch crossed {
-      for at in Set.of(crossed.edges.filter_map(edge => bend_at(bends, edge))) {
+    return Shore(points, shore.stations) catch crossed {
+      for at in Set.of(crossed.ends.filter_map(point => bend_that_moves(bends, point))) {
         bends[at].depth *= 0.7
       }
 
@@ -39,9 +39,9 @@ fn settle(shore: Shore, edit bends: [Bend], spare: F64) -> Shore {
   }
 }
 
-fn bend_at(bends: [Bend], edge: Int) -> Int? {
-  at = bends.partition_point(bend => bend.to <= edge)
-  if at < bends.size and bends[at].from <= edge { at } else { none }
+fn bend_that_moves(bends: [Bend], point: Int) -> Int? {
+  at = bends.partition_point(bend => bend.to <= point)
+  if at < bends.size and bends[at].from < point { at } else { none }
 }
 
 fn apply(edit run: [Point], bend: Bend, depth: F64) {

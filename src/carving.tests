@@ -1,6 +1,9 @@
+import ./helpers { shore_of }
+import ./ruler { Ruler }
+
 // A round shore with a radius of 100 pixels. Point 100 is its top.
 fn round_shore() -> Shore {
-  Shore(List.filled_by(200, i => Point.nearest(shore.polar(tau * F64(i) / 200.0, 100.0))))
+  shore_of(List.filled_by(200, i => Point.nearest(shore.polar(tau * F64(i) / 200.0, 100.0))))
 }
 
 test "a bend that has room gets its whole depth, and moves nothing outside it" {
@@ -14,6 +17,22 @@ test "a bend that has room gets its whole depth, and moves nothing outside it" {
 test "a fjord that would cut the island in two stops short of the far side" {
   after = carve(round_shore(), [Bend { from: 90, to: 110, shape: :fjord, depth: 400.0 }])
   expect 0.0 < after.points[100].pixels().y < 70.0
+}
+
+test "a cove stops short of taking its peg across another step of the ruler" {
+  coarsest = each(Ruler.all)
+  stations = [0, 15, 35, 50].map(at => {
+    shore.Station { at, coarsest: if at == 0 { :yearly } else { coarsest } }
+  })
+
+  before = Shore(round_shore().points, stations)
+  cove = Bend { from: 5, to: 25, shape: :cove, depth: 40.0 }
+  elsewhere = Bend { ..cove, from: 90, to: 110 }
+  after = carve(before, [cove, elsewhere])
+
+  // The step from point 50 back to point 0 passes 24 pixels inland of point 15.
+  expect 10.0 < (after.points[15].pixels() - before.points[15].pixels()).length() < 15.0
+  expect (after.points[100].pixels().y + 60.0).abs() < 0.001
 }
 
 test "bends that all want the same room still settle" (shape: Shape, leans: [i8; 9]) {

@@ -3,6 +3,7 @@ import random
 import time
 import ./diary { Diary, Memory }
 import ./island { Island }
+import ./shore { Point, Shore, Station }
 
 // The time from one memory to the next.
 pub table Gap | days: Int {
@@ -30,6 +31,9 @@ pub fn island_of(diary: Diary, seed: Int = 0) -> Island {
   var rng = random.new(seed)
   Island(diary, edit rng)
 }
+
+// With just one peg, only the line itself can be at fault.
+pub fn shore_of(points: [Point]) -> Shore { Shore(points, [Station { at: 0, coarsest: :yearly }]) }
 
 // A few days of writing, near the first of a month. A diary of these has pegs in its coves and
 // fjords, and close to its first and last pegs, which leaves the outlines little room.

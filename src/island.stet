@@ -1,9 +1,11 @@
 // Turns a diary into an island. The dates run clockwise around it, from the bottom.
 import math { tau }
 import random { Rng }
+import time
 import ./carving { Bend, carve }
 import ./diary { Diary }
-import ./shore { Point, Shore, polar, turn }
+import ./ruler { Ruler }
+import ./shore { Point, Shore, Station, polar, turn }
 import ./timeline { Place, Spell, Timeline, closing_share, rim }
 
 // These are in pixels.
@@ -21,7 +23,12 @@ pub fn Island.new(take diary: Diary, edit rng: Rng) -> Island {
   claim result.timeline.places.size == result.diary.memories.size
 
   timeline = Timeline(diary)
-  var island = Island { shore: bare_shore(timeline, edit rng), diary, timeline }
+  var island = Island {
+    shore: bare_shore(timeline, peg_out(diary, timeline), edit rng),
+    diary,
+    timeline,
+  }
+
   island.shore = carve(island.shore, island.crags(135.0, fewest_memories: 3, rng: edit rng))
   island.shore = carve(island.shore, island.beaches_and_fjords(edit rng))
   for size in [70.0, 28.0] {
@@ -64,8 +71,21 @@ pub fn Island.span(self, from: Int, to: Int) -> F64 {
 
 pub fn between(edit rng: Rng, low: F64, high: F64) -> F64 { low + (high - low) * rng.float() }
 
+// One peg for each day.
+fn peg_out(diary: Diary, timeline: Timeline) -> List<Station> {
+  List.filled_by(timeline.days.size, day => {
+    Station { at: timeline.days[day], coarsest: coarsest_ruler(diary, diary.date_of(day)) }
+  })
+}
+
+// The coarsest ruler that stops on a date. They all stop on the diary's first and last days.
+pub fn coarsest_ruler(diary: Diary, date: time.Date) -> Ruler {
+  if date == diary.first_day() or date == diary.last_day() { return :yearly }
+  if date.day != 1 { :daily } else if date.month != 1 { :monthly } else { :yearly }
+}
+
 // A smooth, lobed ring, on which each spell and each beach has the width that the timeline gave it.
-fn bare_shore(timeline: Timeline, edit rng: Rng) -> Shore {
+fn bare_shore(timeline: Timeline, stations: [Station], edit rng: Rng) -> Shore {
   var around = List<F64>(), reached = 0.0
   for spell in timeline.spells {
     spread(edit around, edit reached, timeline.places[spell.first].from, spell.beach_before)
@@ -75,17 +95,23 @@ fn bare_shore(timeline: Timeline, edit rng: Rng) -> Shore {
   spread(edit around, edit reached, timeline.point_count, rim - reached)
 
   lobes = [(2.0, 0.035), (3.0, 0.05), (5.0, 0.04), (7.0, 0.015)]
-  phases = lobes.map(_ => between(edit rng, 0.0, tau))
-  ring = around.map(distance => {
-    angle = tau * (distance / rim + closing_share / 2.0)
-    var swell = 1.0
-    for i, (count, height) in lobes { swell += height * (count * angle + phases[i]).sin() }
-    Point.nearest(polar(angle, radius * swell))
-  })
 
-  Shore(ring) catch _ {
-    panic("a ring that goes once around its center can't cross itself")
+  // A ruler's long step can cut across the hollow between two lobes. So each try has new lobes, a
+  // little flatter than the last.
+  for tries_left in reverse 0..=20 {
+    boldness = F64(tries_left) / 20.0
+    phases = lobes.map(_ => between(edit rng, 0.0, tau))
+    ring = around.map(distance => {
+      angle = tau * (distance / rim + closing_share / 2.0)
+      var swell = 0.0
+      for i, (count, height) in lobes { swell += height * (count * angle + phases[i]).sin() }
+      Point.nearest(polar(angle, radius * (1.0 + boldness * swell)))
+    })
+
+    return Shore(ring, stations) catch _ { continue }
   }
+
+  panic("steps that go once around a circle can't cross")
 }
 
 // Grows the list to `size` distances, evenly over the next `width` pixels of the rim.

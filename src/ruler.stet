@@ -73,6 +73,8 @@ pub spec fn perimeter(points: [Point]) -> Int {
 pub spec fn miles(units: Int) -> Int { (units + 5_000_000) / 10_000_000 }
 
 pub spec fn stops(pegs: [Peg], ruler: Ruler) -> [Point] {
+  claim result.size <= pegs.size
+
   last = pegs.last() else return []
   before = stops(pegs[..pegs.size - 1], ruler)
   if last.coarsest.fineness <= ruler.fineness { before + [last.point] } else { before }

@@ -1,6 +1,8 @@
-// A closed line that never meets itself. Its points are whole numbers, so that the test for a
-// crossing is exact, and the poster can print the very points that were tested.
+// A closed line that never meets itself, whichever ruler it's drawn with. Its points are whole
+// numbers, so that the test for a crossing is exact, and the poster can print the very points that
+// were tested.
 import vectors { Vec2, vec2 }
+import ./ruler { Peg, Ruler, outline, stops }
 
 // The grid is this fine so that each day of a 10,000-year log still gets a point of its own.
 pub const units_per_pixel = 1_000_000
@@ -22,10 +24,21 @@ fn to_units(pixels: F64) -> Coordinate {
 // The angle goes clockwise from straight down, as the dates do.
 pub fn polar(angle: F64, radius: F64) -> Pixels { vec2(-angle.sin(), angle.cos()).scale(radius) }
 
+// Which of a shore's points has a peg on it. The peg goes wherever carving takes that point.
+pub data Station { at: Int, coarsest: Ruler }
+
 // Edge i runs from point i to the next, and the last edge runs back to the first point.
-pub type Shore { pub readonly points: List<Point> }
+pub type Shore {
+  pub readonly points: List<Point>,
+  pub readonly stations: List<Station>,
+  pub readonly pegs: List<Peg>,  // one for each station
+}
   claim @points.size >= 4
   claim never_meets_itself(@points)
+  claim every by_ruler: Ruler { never_meets_itself(stops(@pegs, by_ruler)) }
+  claim @pegs.size == @stations.size
+  claim every i in 0..@pegs.size { @points.get(@stations[i].at) == @pegs[i].point }
+  claim @pegs.size > 0 and @pegs[0].coarsest == :yearly
 
 // Whether a closed line is free of crossings and touches. With two points it only goes there and
 // back, which doesn't count. With three, it meets itself if they're in line.
@@ -36,16 +49,34 @@ pub spec fn never_meets_itself(points: [Point]) -> Bool {
   }
 }
 
-// The edges that kept a line from being a Shore.
-pub data Crossed { edges: List<Int> }
+// What kept a line from being a Shore: the numbers of the points at both ends of each edge, or each
+// step of a ruler, that met another.
+pub data Crossed { ends: List<Int> }
 
-pub fn Shore.new(take points: List<Point>) -> Shore {
+pub fn Shore.new(take points: List<Point>, stations: [Station]) -> Shore {
   require points.size >= 4
-  claim if succeeds { result.points == old points }
+  require stations.size > 0 and stations[0].coarsest == :yearly  // All rulers start together.
+  claim if succeeds { result.points == old points and result.stations == stations }
 
+  var ends = crossed_ends(points)
+  pegs = stations.map(station => Peg { point: points[station.at], coarsest: station.coarsest })
+  for by_ruler in Ruler.all {
+    crossed = crossed_ends(outline(pegs, by_ruler))
+    if crossed.is_empty() { continue }
+    own = stations.filter(station => station.coarsest.fineness <= by_ruler.fineness)
+    ends.append(crossed.map(stop => own[stop].at))
+  }
+
+  if not ends.is_empty() { fail Crossed { ends } }
+  Shore { points, stations, pegs }
+}
+
+fn crossed_ends(points: [Point]) -> List<Int> {
+  claim if result.is_empty() { never_meets_itself(points) }
+
+  if points is [a, b, c] and turn(a, b, c) == 0 { return [0, 1, 2] }
   edges = crossed_edges(points)
-  if not edges.is_empty() { fail Crossed { edges } }
-  Shore { points }
+  edges + edges.map(edge => next_index(points, edge))
 }
 
 fn next_index(points: [Point], i: Int) -> Int {
@@ -55,7 +86,7 @@ fn next_index(points: [Point], i: Int) -> Int {
 }
 
 // Neighbors always share a point, so they don't count. If one doubled back along the other, it
-// would bring an edge that isn't a neighbor into contact too, since there are at least four.
+// would bring an edge that isn't a neighbor into contact too, if there are at least four.
 fn edges_cross(points: [Point], i: Int, j: Int) -> Bool {
   require 0 <= i < points.size, 0 <= j < points.size
 

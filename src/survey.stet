@@ -1,9 +1,9 @@
 // Measures an island by years, by months and by days, and finds what each ruler stepped over.
 import time
 import ./diary { Diary }
-import ./island { Island }
-import ./ruler { Peg, Ruler, miles, miles_around, outline, perimeter }
-import ./shore { Point, never_meets_itself }
+import ./island { Island, coarsest_ruler }
+import ./ruler { Ruler, miles, miles_around, outline, perimeter }
+import ./shore { Point, Shore, never_meets_itself }
 
 pub type Reading { pub readonly outline: List<Point>, pub readonly miles: Int }
   claim @miles == miles(perimeter(@outline))
@@ -17,38 +17,18 @@ pub type Survey {
   claim @yearly.miles <= @monthly.miles <= @daily.miles
 
 pub fn Survey.new(island: Island) -> Survey {
-  pegs = peg_out(island)
-  proof ruler.finer_is_never_shorter(pegs, :yearly, :monthly)
-  proof ruler.finer_is_never_shorter(pegs, :monthly, :daily)
+  proof ruler.finer_is_never_shorter(island.shore.pegs, :yearly, :monthly)
+  proof ruler.finer_is_never_shorter(island.shore.pegs, :monthly, :daily)
   Survey {
-    yearly: measure(pegs, :yearly),
-    monthly: measure(pegs, :monthly),
-    daily: measure(pegs, :daily),
+    yearly: measure(island.shore, :yearly),
+    monthly: measure(island.shore, :monthly),
+    daily: measure(island.shore, :daily),
   }
 }
 
-fn measure(pegs: [Peg], by_ruler: Ruler) -> Reading {
-  points = outline(pegs, by_ruler)
+fn measure(shore: Shore, by_ruler: Ruler) -> Reading {
+  points = outline(shore.pegs, by_ruler)
   Reading { miles: miles_around(points), outline: points }
-}
-
-// One peg for each day.
-fn peg_out(island: Island) -> List<Peg> {
-  var pegs: List<Peg> = [Peg { point: island.tip(0), coarsest: :yearly }]
-  for day in 1..island.timeline.days.size {
-    pegs.push(Peg {
-      point: island.day_point(day),
-      coarsest: coarsest_ruler(island.diary, island.diary.date_of(day)),
-    })
-  }
-
-  pegs
-}
-
-// The coarsest ruler that stops on a date. They all stop on the diary's first and last days.
-fn coarsest_ruler(diary: Diary, date: time.Date) -> Ruler {
-  if date == diary.first_day() or date == diary.last_day() { return :yearly }
-  if date.day != 1 { :daily } else if date.month != 1 { :monthly } else { :yearly }
 }
 
 fn stops_on(by_ruler: Ruler, diary: Diary, date: time.Date) -> Bool {

@@ -1,4 +1,4 @@
-import ./helpers { Burst, Gap, diary_of, diary_with, island_of }
+import ./helpers { Burst, Gap, diary_of, diary_with, island_of, shore_of }
 
 const winter =
   "2019-11-20 Arrived\n2020-01-01 Fireworks\n2020-02-01 Snow\n2020-02-14 A card\n2020-03-05 Left"
@@ -42,7 +42,7 @@ fn expect_clear_outlines(island: Island) {
   survey = Survey(island)
   for line in [survey.yearly.outline, survey.monthly.outline, survey.daily.outline] {
     if line is [a, b, c] { expect shore.turn(a, b, c) != 0 }
-    if line.size > 3 { expect shore.Shore(line).points == line }
+    if line.size > 3 { expect shore_of(line).points == line }
   }
 }
 

@@ -99,10 +99,14 @@ def check(name, log, seed=0):
         # The memory that's named is starred, and the ruler before didn't touch it.
         if "stepped over" in words:
             date, text = re.search("stepped over (.*?): “(.*)”", words).groups()
-            place = places[entries.index(f"{datetime.datetime.strptime(date, '%d %B %Y').date()} {text}")]
-            assert place not in coarser
+            named = f"{datetime.datetime.strptime(date, '%d %B %Y').date()} {text}"
             star = [sum(axis) / len(axis) for axis in zip(*points_of(row.find("*[@class='star']")))]
-            assert math.dist(star, (x * 1e6 + place[0] * scale, y * 1e6 + place[1] * scale)) < 1e5
+            miss, place = min(  # A log may have the same line more than once.
+                (math.dist(star, (x * 1e6 + place[0] * scale, y * 1e6 + place[1] * scale)), place)
+                for entry, place in zip(entries, places)
+                if entry == named
+            )
+            assert miss < 1e5 and place not in coarser
         else:
             assert ruler == "yearly" or len(set(dates)) <= 2
         coarser = set(outline)
