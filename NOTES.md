@@ -19,6 +19,8 @@ None.
   time was, and not how many days it had.
 - The shore isn't shared out evenly by day: a day with memories gets more of it than a silent one.
 - Three memories within seven days make a busy week. Up to nine of the busiest become deep fjords.
+- A cove or a headland is made shallower if it would make the shore or an outline cross. A fjord whose
+  peg would make the yearly or monthly outline cross is made narrower, and leaves that peg at its mouth.
 - An entry with a `!` raises a headland, unless the shore there is too bent or cramped. Of the rest,
   about two in three cut coves. A longer entry reaches further.
 - Memories of one day keep the order of the log, and the day's peg is at the first of them. So a log of

@@ -1,7 +1,7 @@
 // Bends runs of a shore into coves, headlands and fjords, as deeply as there's room for.
 import math { pi, tau }
 import vectors { vec2 }
-import ./shore { Pixels, Point, Shore }
+import ./shore { Crossed, Pixels, Point, Shore }
 
 pub type Shape = sweep | cove | headland | crag | fjord | shear
 
@@ -14,7 +14,7 @@ pub data Bend { from: Int, to: Int, shape: Shape, depth: F64, lean: F64 = 0.0 } 
 const elbow_room = 9.0
 
 // Applies bends that are in order and don't overlap. Those that would make the shore or a ruler's
-// outline cross itself are made shallower until they don't.
+// outline cross itself are made smaller until they don't.
 pub fn carve(shore: Shore, take bends: List<Bend>) -> Shore {
   if bends.is_empty() { return shore }
   _ = settle(shore, edit bends, elbow_room)
@@ -30,11 +30,24 @@ fn settle(shore: Shore, edit bends: [Bend], spare: F64) -> Shore {
     }
 
     return Shore(points, shore.stations) catch crossed {
-      for at in Set.of(crossed.ends.filter_map(point => bend_that_moves(bends, point))) {
-        bends[at].depth *= 0.7
-      }
-
+      give_way(edit bends, crossed)
       continue
+    }
+  }
+}
+
+// Shrinks each bend that had a part in a crossing.
+fn give_way(edit bends: [Bend], crossed: Crossed) {
+  for at in Set.of(crossed.ends.filter_map(point => bend_that_moves(bends, point))) {
+    edit bend = bends[at]
+
+    // A long step that passes just inland of a peg could leave its fjord with no depth at all. So
+    // the fjord gives up some of its width instead, and leaves the peg at its mouth.
+    if bend.shape is :fjord
+        and crossed.long_step_ends.first_where(end => bend.from < end < bend.to) is some(peg) {
+      if peg - bend.from < bend.to - peg { bend.from = peg } else { bend.to = peg }
+    } else {
+      bend.depth *= 0.7
     }
   }
 }

@@ -1,4 +1,4 @@
-import ./helpers { shore_of }
+import ./helpers { shore_of, stations_at }
 import ./ruler { Ruler }
 
 // A round shore with a radius of 100 pixels. Point 100 is its top.
@@ -19,20 +19,25 @@ test "a fjord that would cut the island in two stops short of the far side" {
   expect 0.0 < after.points[100].pixels().y < 70.0
 }
 
-test "a cove stops short of taking its peg across another step of the ruler" {
-  coarsest = each(Ruler.all)
-  stations = [0, 15, 35, 50].map(at => {
-    shore.Station { at, coarsest: if at == 0 { :yearly } else { coarsest } }
-  })
+// The step from point 50 back to point 0 passes 24 pixels inland of point 15.
+fn pegged_shore(by_ruler: Ruler) -> Shore {
+  Shore(round_shore().points, stations_at([0, 15, 35, 50], by_ruler))
+}
 
-  before = Shore(round_shore().points, stations)
+test "a cove stops short of taking its peg across another step of the ruler" {
+  before = pegged_shore(each(Ruler.all))
   cove = Bend { from: 5, to: 25, shape: :cove, depth: 40.0 }
   elsewhere = Bend { ..cove, from: 90, to: 110 }
   after = carve(before, [cove, elsewhere])
-
-  // The step from point 50 back to point 0 passes 24 pixels inland of point 15.
   expect 10.0 < (after.points[15].pixels() - before.points[15].pixels()).length() < 15.0
   expect (after.points[100].pixels().y + 60.0).abs() < 0.001
+}
+
+test "a fjord leaves such a peg at its mouth, and keeps its depth" {
+  before = pegged_shore(each(:yearly, :monthly))
+  after = carve(before, [Bend { from: 5, to: 33, shape: :fjord, depth: 90.0 }])
+  expect after.pegs == before.pegs
+  expect after.points.any(point => point.pixels().length() < 15.0)
 }
 
 test "bends that all want the same room still settle" (shape: Shape, leans: [i8; 9]) {

@@ -3,6 +3,7 @@ import random
 import time
 import ./diary { Diary, Memory }
 import ./island { Island }
+import ./ruler { Ruler }
 import ./shore { Point, Shore, Station }
 
 // The time from one memory to the next.
@@ -32,8 +33,13 @@ pub fn island_of(diary: Diary, seed: Int = 0) -> Island {
   Island(diary, edit rng)
 }
 
+// Pegs for a ruler at these points of a shore. Every ruler stops at point 0.
+pub fn stations_at(numbers: [Int], coarsest: Ruler) -> List<Station> {
+  numbers.map(at => Station { at, coarsest: if at == 0 { :yearly } else { coarsest } })
+}
+
 // With just one peg, only the line itself can be at fault.
-pub fn shore_of(points: [Point]) -> Shore { Shore(points, [Station { at: 0, coarsest: :yearly }]) }
+pub fn shore_of(points: [Point]) -> Shore { Shore(points, stations_at([0], :yearly)) }
 
 // A few days of writing, near the first of a month. A diary of these has pegs in its coves and
 // fjords, and close to its first and last pegs, which leaves the outlines little room.

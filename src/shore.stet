@@ -51,23 +51,28 @@ pub spec fn never_meets_itself(points: [Point]) -> Bool {
 
 // What kept a line from being a Shore: the numbers of the points at both ends of each edge, or each
 // step of a ruler, that met another.
-pub data Crossed { ends: List<Int> }
+pub data Crossed {
+  ends: List<Int>,
+  long_step_ends: List<Int>,  // those of them that end such a step of a month or a year
+}
 
 pub fn Shore.new(take points: List<Point>, stations: [Station]) -> Shore {
   require points.size >= 4
   require stations.size > 0 and stations[0].coarsest == :yearly  // All rulers start together.
   claim if succeeds { result.points == old points and result.stations == stations }
 
-  var ends = crossed_ends(points)
+  var ends = crossed_ends(points), long_step_ends = List<Int>()
   pegs = stations.map(station => Peg { point: points[station.at], coarsest: station.coarsest })
   for by_ruler in Ruler.all {
     crossed = crossed_ends(outline(pegs, by_ruler))
     if crossed.is_empty() { continue }
     own = stations.filter(station => station.coarsest.fineness <= by_ruler.fineness)
-    ends.append(crossed.map(stop => own[stop].at))
+    step_ends = crossed.map(stop => own[stop].at)
+    ends.extend(step_ends)
+    if by_ruler is not :daily { long_step_ends.extend(step_ends) }
   }
 
-  if not ends.is_empty() { fail Crossed { ends } }
+  if not ends.is_empty() { fail Crossed { ends, long_step_ends } }
   Shore { points, stations, pegs }
 }
 

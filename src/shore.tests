@@ -1,4 +1,4 @@
-import ./helpers { shore_of }
+import ./helpers { shore_of, stations_at }
 
 fn line(corners: [(Coordinate, Coordinate)]) -> List<Point> {
   corners.map(((x, y)) => Point { x, y })
@@ -10,20 +10,20 @@ test "a line with an inlet is a shore" {
 }
 
 test "a line that crosses, touches, doubles back or stands still isn't" {
-  expect shore_of(line([(0, 0), (9, 9), (9, 0), (0, 9)])) fails Crossed { ends: [0, 2, 1, 3] }
+  expect shore_of(line([(0, 0), (9, 9), (9, 0), (0, 9)])) fails Crossed { ends: [0, 2, 1, 3], .. }
   expect shore_of(line([(0, 0), (9, 0), (9, 9), (5, 0), (0, 9)])) fails Crossed { .. }
   expect shore_of(line([(0, 0), (9, 0), (5, 0), (0, 9)])) fails Crossed { .. }
   expect shore_of(line([(0, 0), (9, 0), (9, 0), (0, 9)])) fails Crossed { .. }
 }
 
-fn stations_at(numbers: [Int], coarsest: Ruler) -> List<Station> {
-  numbers.map(at => Station { at, coarsest: if at == 0 { :yearly } else { coarsest } })
-}
-
 test "nor is one whose outline crosses, touches or lies flat, by any ruler" {
   by_ruler = each(Ruler.all)
   wave = line([(0, 5), (1, 5), (2, 3), (4, 5), (6, 7), (8, 5), (8, 9), (0, 9)])
-  expect Shore(wave, stations_at([0, 2, 4, 5], by_ruler)) fails Crossed { ends: [5, 2, 0, 4, ..] }
+  expect Shore(wave, stations_at([0, 2, 4, 5], by_ruler)) fails Crossed {
+    ends: [5, 2, 0, 4, ..],
+    ..,
+  }
+
   expect Shore(wave, stations_at([0, 2, 3, 5], by_ruler)) fails Crossed { .. }
   expect Shore(wave, stations_at([0, 3, 5], by_ruler)) fails Crossed { .. }
   expect Shore(wave, stations_at([0, 2, 5], by_ruler)).pegs.size == 3
