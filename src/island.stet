@@ -40,7 +40,12 @@ pub fn Island.new(take diary: Diary, edit rng: Rng) -> Island {
     island.shore = carve(island.shore, island.crags(size, fewest_memories: 0, rng: edit rng))
   }
 
-  for way in [1.0, -1.0] { island.shore = carve(island.shore, island.second_cuts(way)) }
+  for narrowing in [1, 2, 4] {
+    for way in [1.0, -1.0] {
+      island.shore = carve(island.shore, island.second_cuts(way, narrowing))
+    }
+  }
+
   island
 }
 
@@ -187,18 +192,24 @@ fn Island.coves_and_headlands(self, edit rng: Rng) -> List<Bend> {
 
 // A memory that was short of room, or lies on a crag, can end up level with its mouth. With a `way`
 // of 1 these bends take it further to the side that it's on. With -1 they take it to the other, for
-// when that was blocked, as by the far wall of a narrow fjord.
-fn Island.second_cuts(self, way: F64) -> List<Bend> {
+// when that was blocked, as by the far wall of a narrow fjord. A cut takes 1/`narrowing` of the
+// mouth, around its tip, since a narrow one may fit where a wide one didn't.
+fn Island.second_cuts(self, way: F64, narrowing: Int) -> List<Bend> {
   // Turning back may be blocked halfway too, so it's only for those with next to nothing to lose.
   least = if way > 0.0 { 0.08 } else { 0.025 }
   var bends = List<Bend>()
   for at in 0..@diary.memories.size {
-    Place { from, to, .. } = @mouth(at)
+    Place { from, tip, to } = @mouth(at)
     width = @span(from, to)
     depth = @depth(at)
     if depth.abs() < least * width {
       side = if depth < 0.0 { -way } else { way }
-      bends.push(Bend { from, to, shape: :shear, depth: side * 0.22 * width - depth })
+      bends.push(Bend {
+        from: tip - (tip - from) / narrowing,
+        to: tip + (to - tip) / narrowing,
+        shape: :shear,
+        depth: side * 0.22 * width - depth,
+      })
     }
   }
 

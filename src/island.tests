@@ -1,9 +1,12 @@
-import ./helpers { Gap, diary_with, island_of }
+import ./helpers { Burst, Gap, diary_of, diary_with, island_of }
 
 fn expect_every_memory_to_show(gaps: [Gap], seed: Int) {
-  island = island_of(diary_with(gaps), seed)
+  expect_coves_and_headlands(island_of(diary_with(gaps), seed))
+}
+
+fn expect_coves_and_headlands(island: Island) {
   expect island.shore.points.size == island.timeline.point_count
-  for memory in 0..=gaps.size {
+  for memory in 0..island.diary.memories.size {
     mouth = island.mouth(memory)
     width = island.span(mouth.from, mouth.to)
 
@@ -16,6 +19,11 @@ fn expect_every_memory_to_show(gaps: [Gap], seed: Int) {
 test "every memory cuts a cove or raises a headland" (gaps: List<Gap>, seed: u8) {
   set_time_limit(120s)
   expect_every_memory_to_show(gaps, seed)
+}
+
+test "and does so where the pegs crowd together" (bursts: [Burst; 3], routine: Gap?, seed: u8) {
+  set_time_limit(120s)
+  expect_coves_and_headlands(island_of(diary_of(bursts, routine), seed))
 }
 
 // How many times longer it is to walk the shore than to go straight.
@@ -73,4 +81,16 @@ test "a crowded log with a hooked headland" {
     "3331000000033313313131111331133311333100000013331300331111333333331",
   ]
   expect_every_memory_to_show(gaps_from(digits.join("")), 187)
+}
+
+// A walk on every day from 29 December 2018 to 4 January 2020.
+fn year_of_walks() -> Diary {
+  first = Burst { month: :new_year, day: -3, more: 0, is_one_day: true }
+  diary_of([first, Burst { ..first, month: :next_year, day: 3 }], :next_day)
+}
+
+test "memories that only have room for a narrow cut" {
+  expect_coves_and_headlands(
+    island_of(year_of_walks(), each(598, 1094, 1270, 2242, 2316, 2523, 2597, 2696, 3208))
+  )
 }
