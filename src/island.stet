@@ -11,6 +11,7 @@ import ./timeline { Place, Spell, Timeline, closing_share, rim }
 // These are in pixels.
 const radius = 300.0
 const widest_fjord = 105.0
+const deep_enough = 50.0   // for a great fjord
 const tallest_crag = 26.0  // More would leave no sea to write the names in.
 const widest_cove = 120.0
 const shortest_beach = 5.0  // Less than this is only a pause in a rocky stretch.
@@ -22,15 +23,7 @@ pub fn Island.new(take diary: Diary, edit rng: Rng) -> Island {
   claim result.diary == old diary
   claim result.timeline.places.size == result.diary.memories.size
 
-  timeline = Timeline(diary)
-  var island = Island {
-    shore: bare_shore(timeline, peg_out(diary, timeline), edit rng),
-    diary,
-    timeline,
-  }
-
-  island.shore = carve(island.shore, island.crags(135.0, fewest_memories: 3, rng: edit rng))
-  island.shore = carve(island.shore, island.beaches_and_fjords(edit rng))
+  var island = rough_out(diary, edit rng)
   for size in [70.0, 28.0] {
     island.shore = carve(island.shore, island.crags(size, fewest_memories: 5, rng: edit rng))
   }
@@ -49,6 +42,26 @@ pub fn Island.new(take diary: Diary, edit rng: Rng) -> Island {
   island
 }
 
+// An island with only its gulfs, beaches and fjords. If a great fjord finds no room to go deep,
+// this starts again. It asks a little less each time, so that every log gets an island.
+fn rough_out(take diary: Diary, edit rng: Rng) -> Island {
+  claim result.diary == old diary
+  claim result.timeline.places.size == result.diary.memories.size
+
+  timeline = Timeline(diary)
+  stations = peg_out(diary, timeline)
+  var island = Island { shore: bare_shore(timeline, stations, edit rng), diary, timeline }
+  var wanted = deep_enough
+  loop {
+    island.shore = carve(island.shore, island.crags(135.0, fewest_memories: 3, rng: edit rng))
+    island.shore = carve(island.shore, island.beaches_and_fjords(edit rng))
+    if island.great_fjord_depths().all(depth => depth >= wanted) { return island }
+
+    island.shore = bare_shore(island.timeline, stations, edit rng)
+    wanted -= 1.0
+  }
+}
+
 // Where a memory lies on the shore.
 pub fn Island.tip(self, memory: Int) -> Point { @shore.points[@timeline.places[memory].tip] }
 
@@ -58,8 +71,23 @@ pub fn Island.day_point(self, day: Int) -> Point { @shore.points[@timeline.days[
 // How many pixels a memory's cove reaches inland of its mouth. It's negative for a headland.
 pub fn Island.depth(self, memory: Int) -> F64 {
   mouth = @mouth(memory)
-  area = F64(turn(@shore.points[mouth.from], @shore.points[mouth.to], @shore.points[mouth.tip]))
-  area / F64(shore.units_per_pixel).powi(2) / @span(mouth.from, mouth.to)
+  @inland_of(mouth.from, mouth.to, mouth.tip)
+}
+
+// How many pixels each great fjord reaches inland of its mouth.
+fn Island.great_fjord_depths(self) -> List<F64> {
+  @timeline.spells.filter(spell => spell.kind is :great_fjord).map(spell => {
+    (from, to) = @fjord_mouth(spell)
+    var deepest = 0.0
+    for point in from..to { deepest = max(deepest, @inland_of(from, to, point)) }
+    deepest
+  })
+}
+
+// How many pixels a point of the shore is inland of the line through two others.
+fn Island.inland_of(self, from: Int, to: Int, point: Int) -> F64 {
+  area = F64(turn(@shore.points[from], @shore.points[to], @shore.points[point]))
+  area / F64(shore.units_per_pixel).powi(2) / @span(from, to)
 }
 
 // In a very short log, a memory has so much of the rim that only the middle of it is carved.
@@ -141,11 +169,16 @@ fn Island.beaches_and_fjords(self, edit rng: Rng) -> List<Bend> {
   bends
 }
 
-fn Island.fjord(self, spell: Spell, edit rng: Rng) -> Bend {
+fn Island.fjord_mouth(self, spell: Spell) -> (Int, Int) {
   from = @timeline.places[spell.first].from
   to = @timeline.places[spell.end - 1].to
   spare = max(0.0, 1.0 - widest_fjord / spell.width)
   margin = (F64(to - from) * spare / 2.0).to_int() else panic("a spell has some width")
+  (from + margin, to - margin)
+}
+
+fn Island.fjord(self, spell: Spell, edit rng: Rng) -> Bend {
+  (from, to) = @fjord_mouth(spell)
   depth = if spell.kind is :great_fjord {
     min(60.0 + 10.0 * F64(spell.count()), 135.0) * between(edit rng, 0.8, 1.05)
   } else {
@@ -153,7 +186,7 @@ fn Island.fjord(self, spell: Spell, edit rng: Rng) -> Bend {
   }
 
   lean = between(edit rng, -1.0, 1.0)
-  Bend { from: from + margin, to: to - margin, shape: :fjord, depth, lean }
+  Bend { from, to, shape: :fjord, depth, lean }
 }
 
 // An entry with a ! raises a headland, as does one in three of the rest. The more that was

@@ -94,3 +94,25 @@ test "memories that only have room for a narrow cut" {
     island_of(year_of_walks(), each(598, 1094, 1270, 2242, 2316, 2523, 2597, 2696, 3208))
   )
 }
+
+// Crags are cut into a fjord after it's judged deep enough, and may take some of that back.
+fn expect_deep_fjords(island: Island) {
+  for depth in island.great_fjord_depths() { expect depth > 25.0 }
+}
+
+test "the busiest weeks are deep fjords" (bursts: [Burst; 3], routine: Gap?, seed: u8) {
+  set_time_limit(120s)
+  expect_deep_fjords(island_of(diary_of(bursts, routine), seed))
+}
+
+test "even one that had no room on the first island" {
+  expect_deep_fjords(island_of(year_of_walks(), 2572))
+}
+
+test "and one with the last peg in it, and a yearly step just behind" {
+  first = Burst { month: :new_year, day: -3, more: 0, is_one_day: true }
+  last = Burst { month: :next_year, day: 3, more: 5, is_one_day: true }
+  island = island_of(diary_of([first, last, last], :next_day), each(0..8))
+  expect island.timeline.spells.last()?.kind == :great_fjord
+  expect_deep_fjords(island)
+}

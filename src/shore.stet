@@ -124,7 +124,15 @@ pub fn turn(a: Point, b: Point, c: Point) -> Int {
 }
 
 fn west_end(points: [Point], i: Int) -> Int { min(points[i].x, points[next_index(points, i)].x) }
-fn east_end(points: [Point], i: Int) -> Int { max(points[i].x, points[next_index(points, i)].x) }
+
+// The box around an edge.
+data Bounds { west: Coordinate, east: Coordinate, north: Coordinate, south: Coordinate }
+
+fn bounds_of(points: [Point], edge: Int) -> Bounds {
+  a = points[edge]
+  b = points[next_index(points, edge)]
+  Bounds { west: min(a.x, b.x), east: max(a.x, b.x), north: min(a.y, b.y), south: max(a.y, b.y) }
+}
 
 // Sweeps from west to east, and compares each edge with just those that begin before it ends.
 fn crossed_edges(points: [Point]) -> List<Int> {
@@ -135,6 +143,9 @@ fn crossed_edges(points: [Point]) -> List<Int> {
   }
 
   order = west_to_east(points)
+
+  // Most of the carving's time goes here, and these rule out nearly every pair at little cost.
+  boxes = order.map(edge => bounds_of(points, edge))
   var crossed = List<Int>()
   for at, edge in order {
     invariant if crossed.is_empty() {
@@ -143,14 +154,18 @@ fn crossed_edges(points: [Point]) -> List<Int> {
       }
     }
 
-    east = east_end(points, edge)
+    Bounds { east, north, south, .. } = boxes[at]
     var later = at + 1
-    while later < order.size and west_end(points, order[later]) <= east {
+    while later < order.size and boxes[later].west <= east {
       invariant if crossed.is_empty() {
         every b in at..later { not edges_cross(points, edge, order[b]) }
       }
 
-      if edges_cross(points, edge, order[later]) { crossed.extend([edge, order[later]]) }
+      boxes_meet = max(north, boxes[later].north) <= min(south, boxes[later].south)
+      if boxes_meet and edges_cross(points, edge, order[later]) {
+        crossed.extend([edge, order[later]])
+      }
+
       later += 1
     }
   }
