@@ -110,9 +110,9 @@ test "even one that had no room on the first island" {
 }
 
 test "and one with the last peg in it, and a yearly step just behind" {
-  first = Burst { month: :new_year, day: -3, more: 0, is_one_day: true }
-  last = Burst { month: :next_year, day: 3, more: 5, is_one_day: true }
-  island = island_of(diary_of([first, last, last], :next_day), each(0..8))
+  first = Burst { month: :new_year, day: -4, more: 0, is_one_day: true }
+  last = Burst { month: :next_year, day: 1, more: 3, is_one_day: true }
+  island = island_of(diary_of([first, last], :few_days), each(0..8))
   expect island.timeline.spells.last()?.kind == :great_fjord
   expect_deep_fjords(island)
 }
