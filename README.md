@@ -38,21 +38,24 @@ is the way around a ruler's pegs in straight steps, to the nearest mile on the s
 - The yearly length is at most the monthly one, and that is at most the daily one.
 - Each length is the perimeter of its outline, to the nearest mile, with each step rounded up to a
   millionth of a pixel.
+- Every peg is one of the shore's points. That they're in the order of the dates is only tested.
 - Sorting the log by date loses no memory. Each memory then gets its own run of the shore's points,
   after the run of the memory before it.
 - A memory that's chosen as stepped over is on a date that the coarser ruler doesn't stop on, and one
   is chosen whenever there is any. That the outlines stop on just those dates is only tested.
 
-**Checked on every run:** the shore never crosses or touches itself. A cove that would is made
-shallower until the check passes. It's proved that the check misses no contact between two edges that
-aren't neighbors.
+**Checked on every run:** the shore never crosses or touches itself, and nor does any outline of three
+or more pegs. A cove or a fjord that would make one do so is made smaller until the check passes. It's
+proved that each outline that's measured has passed it, and that it misses no flat triangle and no
+contact between two edges that aren't neighbors.
 
 **Only tested:**
 - That the poster shows those points and numbers. test/measure.py measures finished posters against
-  their scale bars, looks for crossings, and finds each memory on the shore.
-- That every memory makes a cove or a headland, that busy weeks wind and that beaches are smooth.
+  their scale bars, looks for crossings on the front and the back, and finds each memory on the shore.
+- That every memory makes a cove or a headland, that the busiest weeks are deep and winding fjords,
+  and that beaches are smooth.
 - Reading the log, inventing one, naming the bays, placing the labels, escaping your words, giving the
   same poster twice, and refusing to overwrite the log.
 
 The poster has a point for every day. Ten years of daily entries take half a second and 2 MB. 200,000
-entries take half a minute and 70 MB, and a span of 10,000 years takes a few seconds and 170 MB.
+entries take about a minute and 70 MB, and a span of 10,000 years takes six seconds and 170 MB.

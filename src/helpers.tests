@@ -73,6 +73,6 @@ pub fn diary_of(bursts: [Burst], routine: Gap?) -> Diary {
   Diary(none, dates.map(date => Memory { date, text: "Walk" }))
 }
 
-fn days_after(date: time.Date, days: Int) -> time.Date {
+pub fn days_after(date: time.Date, days: Int) -> time.Date {
   date.plus_days(days) else panic("a test's diary ends before the year 9999")
 }

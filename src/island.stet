@@ -16,10 +16,36 @@ const tallest_crag = 26.0  // More would leave no sea to write the names in.
 const widest_cove = 120.0
 const shortest_beach = 5.0  // Less than this is only a pause in a rocky stretch.
 
+const most_islands = 3  // to try for one poster
+
 pub data Island { diary: Diary, timeline: Timeline, shore: Shore }
 
-// Carves from the largest features down, so that the small ones ride on the large ones.
+// Once in many thousands of logs, a memory is so hemmed in that no cut can make it show. It's
+// unlikely to be on another island, but no log is refused for that.
 pub fn Island.new(take diary: Diary, edit rng: Rng) -> Island {
+  claim result.diary == old diary
+  claim result.timeline.places.size == result.diary.memories.size
+
+  var island = carve_out(diary, edit rng)
+  for _ in 1..most_islands {
+    if island.shows_every_memory() { break }
+    island = carve_out(island.diary, edit rng)
+  }
+
+  island
+}
+
+fn Island.shows_every_memory(self) -> Bool {
+  for memory in 0..@diary.memories.size {
+    mouth = @mouth(memory)
+    if @depth(memory).abs() <= 0.02 * @span(mouth.from, mouth.to) { return false }
+  }
+
+  true
+}
+
+// Carves from the largest features down, so that the small ones ride on the large ones.
+fn carve_out(take diary: Diary, edit rng: Rng) -> Island {
   claim result.diary == old diary
   claim result.timeline.places.size == result.diary.memories.size
 

@@ -1,4 +1,4 @@
-import ./helpers { Burst, Gap, diary_of, diary_with, island_of }
+import ./helpers { Burst, Gap, days_after, diary_of, diary_with, island_of }
 
 fn expect_every_memory_to_show(gaps: [Gap], seed: Int) {
   expect_coves_and_headlands(island_of(diary_with(gaps), seed))
@@ -115,4 +115,11 @@ test "and one with the last peg in it, and a yearly step just behind" {
   island = island_of(diary_of([first, last], :few_days), each(0..8))
   expect island.timeline.spells.last()?.kind == :great_fjord
   expect_deep_fjords(island)
+}
+
+test "a memory that has room for no cut on the first island" {
+  days = List.filled_by(366, i => 2 * i) + [0, 1, 2, 734, 734, 734, 734]
+  start = time.Date { year: 2019, month: 1, day: 1 }
+  memories = days.map(day => diary.Memory { date: days_after(start, day), text: "Yes!" })
+  expect_coves_and_headlands(island_of(Diary(none, memories), 2633))
 }
