@@ -58,4 +58,5 @@ contact between two edges that aren't neighbors.
   same poster twice, and refusing to overwrite the log.
 
 The poster has a point for every day. Ten years of daily entries take half a second and 2 MB. 200,000
-entries take about a minute and 70 MB, and a span of 10,000 years takes six seconds and 170 MB.
+entries take about a minute and 70 MB, and a span of 10,000 years takes from six seconds to half a
+minute, and 170 MB.

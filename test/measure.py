@@ -76,7 +76,7 @@ def check(name, log, seed=0):
     bars = poster.findall(".//*[@class='scale']/..")
     front_mile, back_mile = [float(bar[0].get("width")) / int(bar[1].text.split()[0]) for bar in bars]
     days = [dates[0] + datetime.timedelta(n) for n in range((dates[-1] - dates[0]).days + 1)]
-    coarser, yields = set(), []
+    coarser, coarser_stops, yields = set(), set(), []
     for ruler, ending in [("yearly", "-01-01"), ("monthly", "-01"), ("daily", "")]:
         found = f".//*[@class='{ruler}']"
         outline = points_of(poster.find(found))
@@ -88,7 +88,8 @@ def check(name, log, seed=0):
         assert all(position[a] < position[b] for a, b in zip(outline, outline[1:]))
         assert coarser <= set(outline)
         check_no_crossing(outline)
-        assert len(outline) == len({days[0], days[-1], *(d for d in days if str(d).endswith(ending))})
+        stops = {days[0], days[-1], *(d for d in days if str(d).endswith(ending))}
+        assert len(outline) == len(stops)
 
         # The printed length is the drawn one, by either scale bar.
         printed = int(re.search(rf"Sown {ruler}, yields ([\d,]+) miles?\.", words)[1].replace(",", ""))
@@ -108,8 +109,8 @@ def check(name, log, seed=0):
             )
             assert miss < 1e5 and place not in coarser
         else:
-            assert ruler == "yearly" or len(set(dates)) <= 2
-        coarser = set(outline)
+            assert ruler == "yearly" or set(dates) <= coarser_stops
+        coarser, coarser_stops = set(outline), stops
 
     assert yields == sorted(yields)
     print(name, yields)
@@ -135,6 +136,7 @@ random.seed(1)
 check("one memory", log_with([]))
 check("one crowded day", log_with([0] * 300))
 check("two days", log_with([1]))
+check("nothing stepped over", walks_on(["2018-12-31", "2019-01-01", "2019-01-02"]))
 check("a holiday", log_with(random.choices([0, 0, 1], k=25)))
 check("out of order", "\n".join(reversed(log_with([40, 0, 300, 1, 1, 90]).splitlines())))
 check("a walk every day", log_with([1] * 4000))
