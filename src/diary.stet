@@ -29,6 +29,7 @@ pub fn Unreadable.message(self) -> Text {
 pub fn Diary.new(take title: Text?, memories: [Memory]) -> Diary {
   require memories.size > 0
   claim is_permutation(result.memories, memories)
+  claim keeps_ties(result.memories, memories, (a, b) => a.date.day_number() < b.date.day_number())
 
   Diary { title, memories: memories.sorted_by(memory => memory.date.day_number()) }
 }

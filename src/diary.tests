@@ -29,3 +29,22 @@ test "whatever follows a date is refused, or reads back the same" (rest: Text) {
   diary = parse("2020-01-01 a{rest}") catch _ { return }
   expect parse(diary.to_log()) == diary
 }
+
+// With so few dates, most logs have ties.
+type Day = Int where 1 <= it <= 3
+
+test "every line of a log is read, and ties stay as they were written" (
+  first: Day,
+  rest: List<Day>,
+) {
+  days = [first] + rest
+  lines = List.filled_by(days.size, at => "2020-01-0{days[at]} Entry {at}\n")
+  var wanted = ""
+  for day in 1..=3 {
+    for at, line in lines {
+      if days[at] == day { wanted.add(line) }
+    }
+  }
+
+  expect parse(lines.join("")).to_log() == wanted
+}
