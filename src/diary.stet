@@ -38,6 +38,21 @@ pub fn Diary.first_day(self) -> time.Date { @memories[0].date }
 pub fn Diary.last_day(self) -> time.Date { @memories[@memories.size - 1].date }
 
 // The first day is day 0.
+pub spec fn Diary.day_of(self, memory: Int) -> Int {
+  require 0 <= memory < @memories.size
+
+  time.epoch_day(@memories[memory].date) - time.epoch_day(@memories[0].date)
+}
+
+// Counts the first day, the last, and all that are between.
+pub spec fn Diary.day_count(self) -> Int { @day_of(@memories.size - 1) + 1 }
+
+pub spec fn Diary.is_first_of_its_day(self, memory: Int) -> Bool {
+  require 0 <= memory < @memories.size
+
+  memory == 0 or @day_of(memory - 1) < @day_of(memory)
+}
+
 pub fn Diary.date_of(self, day: Int) -> time.Date {
   @first_day().plus_days(day) else panic("each day of a diary has a date")
 }

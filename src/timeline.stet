@@ -33,15 +33,39 @@ pub type Timeline {
   claim every i in 1..@places.size { @places[i - 1].to <= @places[i].from }
   claim every place in @places { 0 <= place.from and place.to <= @point_count }
   claim @point_count >= 0
+  claim every i in 1..@days.size { @days[i - 1] < @days[i] }
+  claim every point in @days { 0 <= point < @point_count }
+
+// Whether there's a place for each of the diary's memories, and a point for each of its days.
+pub spec fn Timeline.follows(self, diary: Diary) -> Bool {
+  @places.size == diary.memories.size
+    and @days.size == diary.day_count()
+    and every memory in 0..@places.size { @is_within_its_day(diary, memory) }
+}
+
+// A day's point is the tip of its first memory, and the rest come before the next day's point.
+spec fn Timeline.is_within_its_day(self, diary: Diary, memory: Int) -> Bool {
+  require 0 <= memory < @places.size, memory < diary.memories.size
+
+  day = diary.day_of(memory)
+  tip = @places[memory].tip
+  0 <= day < @days.size
+    and (if diary.is_first_of_its_day(memory) { @days[day] == tip } else { @days[day] < tip })
+    and (day + 1 == @days.size or tip < @days[day + 1])
+}
 
 pub fn Timeline.new(diary: Diary) -> Timeline {
-  claim result.places.size == diary.memories.size
+  claim result.follows(diary)
 
   memories = diary.memories
   spells = measured_spells(diary)
   rooms = spells.flat_map(spell => rooms_in(spell))
   var timeline = Timeline { spells, places: [], days: [], point_count: 0 }
   for at, memory in memories {
+    invariant timeline.places.size == at
+    invariant timeline.days.size == if at == 0 { 0 } else { diary.day_of(at - 1) + 1 }
+    invariant every done in 0..at { timeline.is_within_its_day(diary, done) }
+
     timeline.add_silence(silence_before(memories, at), rooms[at].beach)
     timeline.add_memory(rooms[at].own, at == 0 or memories[at - 1].date != memory.date)
   }
@@ -61,10 +85,21 @@ pub fn Timeline.memories_between(self, from: Int, to: Int) -> Int {
 }
 
 fn Timeline.add_silence(edit self, days: Size, wanted_points: Size) {
-  claim @places == old @places
+  claim @places == old @places and @point_count >= old @point_count
+  claim @days.size == old @days.size + days and (old @days).is_prefix_of(@days)
+  claim every day in old @days.size..@days.size { @days[day] >= old @point_count }
 
   points = max(days, wanted_points)
   for day in 0..days {
+    invariant @days.size == old @days.size + day and (old @days).is_prefix_of(@days)
+    invariant every i in 1..@days.size { @days[i - 1] < @days[i] }
+    invariant every point in @days { 0 <= point < @point_count + points }
+    invariant if 0 < day {
+      @days[@days.size - 1] == @point_count + (2 * day - 1) * points / (2 * days)
+    }
+
+    invariant every i in old @days.size..@days.size { @days[i] >= @point_count }
+
     @days.push(@point_count + (2 * day + 1) * points / (2 * days))
   }
 
@@ -73,7 +108,9 @@ fn Timeline.add_silence(edit self, days: Size, wanted_points: Size) {
 
 fn Timeline.add_memory(edit self, points: Size, starts_day: Bool) {
   require points >= 2
-  claim @places.size == old @places.size + 1
+  claim @places.size == old @places.size + 1 and (old @places).is_prefix_of(@places)
+  claim @places[@places.size - 1].tip > old @point_count
+  claim @days == if starts_day { old @days + [@places[@places.size - 1].tip] } else { old @days }
 
   place = Place { from: @point_count, tip: @point_count + points / 2, to: @point_count + points }
   if starts_day { @days.push(place.tip) }
