@@ -16,6 +16,8 @@ const elbow_room = 9.0
 // Applies bends that are in order and don't overlap. Those that would make the shore or a ruler's
 // outline cross itself are made smaller until they don't.
 pub fn carve(shore: Shore, take bends: List<Bend>) -> Shore {
+  claim result.points.size == shore.points.size and result.stations == shore.stations
+
   if bends.is_empty() { return shore }
   _ = settle(shore, edit bends, elbow_room)
   settle(shore, edit bends, 0.0)
@@ -23,6 +25,8 @@ pub fn carve(shore: Shore, take bends: List<Bend>) -> Shore {
 
 // This ends, since each crossing involves a bend, and a bend that's shallow enough moves no point.
 fn settle(shore: Shore, edit bends: [Bend], spare: F64) -> Shore {
+  claim result.points.size == shore.points.size and result.stations == shore.stations
+
   loop {
     var points = shore.points
     for bend in bends {

@@ -53,7 +53,13 @@ pub spec fn Diary.is_first_of_its_day(self, memory: Int) -> Bool {
   memory == 0 or @day_of(memory - 1) < @day_of(memory)
 }
 
+pub spec fn Diary.date_on(self, day: Int) -> time.Date {
+  time.date_of_epoch_day(time.epoch_day(@memories[0].date) + day)
+}
+
 pub fn Diary.date_of(self, day: Int) -> time.Date {
+  claim result == @date_on(day)
+
   @first_day().plus_days(day) else panic("each day of a diary has a date")
 }
 

@@ -18,13 +18,53 @@ const shortest_beach = 5.0  // Less than this is only a pause in a rocky stretch
 
 const most_islands = 3  // to try for one poster
 
-pub data Island { diary: Diary, timeline: Timeline, shore: Shore }
+pub type Island {
+  pub readonly diary: Diary,
+  pub readonly timeline: Timeline,
+  pub readonly shore: Shore,
+}
+  claim @timeline.follows(@diary)
+  claim @shore.points.size == @timeline.point_count
+  claim is_pegged_out(@shore.stations, @diary, @timeline)
+
+// Whether there's one peg for each day, on that day's point, for just the rulers that stop there.
+pub spec fn is_pegged_out(stations: [Station], diary: Diary, timeline: Timeline) -> Bool {
+  stations.size == timeline.days.size and every day, station in stations {
+    station.at == timeline.days[day] and every by_ruler: Ruler {
+      (station.coarsest.fineness <= by_ruler.fineness)
+        == is_a_stop(by_ruler, diary, diary.date_on(day))
+    }
+  }
+}
+
+// The dates that a ruler has to stop on, as the README gives them.
+pub spec fn is_a_stop(by_ruler: Ruler, diary: Diary, date: time.Date) -> Bool {
+  date == diary.first_day() or date == diary.last_day() or match by_ruler {
+    :yearly => date.month == 1 and date.day == 1
+    :monthly => date.day == 1
+    :daily => true
+  }
+}
+
+// What a reader of the poster sees: a peg for each day, each further along the shore than the last,
+// and on the first memory of its day.
+pub proof fn pegs_follow_the_dates(island: Island) {
+  spec pegs = island.shore.pegs
+  spec days = island.timeline.days
+  claim pegs.size == time.days_between(island.diary.first_day(), island.diary.last_day()) + 1
+  claim every day, peg in pegs { peg.point == island.shore.points[days[day]] }
+  claim every day in 1..pegs.size { days[day - 1] < days[day] }
+  claim every memory in 0..island.diary.memories.size {
+    if island.diary.is_first_of_its_day(memory) {
+      pegs[island.diary.day_of(memory)].point == island.tip(memory)
+    }
+  }
+}
 
 // Once in many thousands of logs, a memory is so hemmed in that no cut can make it show. It's
 // unlikely to be on another island, but no log is refused for that.
 pub fn Island.new(take diary: Diary, edit rng: Rng) -> Island {
   claim result.diary == old diary
-  claim result.timeline.places.size == result.diary.memories.size
 
   var island = carve_out(diary, edit rng)
   for _ in 1..most_islands {
@@ -47,7 +87,6 @@ fn Island.shows_every_memory(self) -> Bool {
 // Carves from the largest features down, so that the small ones ride on the large ones.
 fn carve_out(take diary: Diary, edit rng: Rng) -> Island {
   claim result.diary == old diary
-  claim result.timeline.places.size == result.diary.memories.size
 
   var island = rough_out(diary, edit rng)
   for size in [70.0, 28.0] {
@@ -72,7 +111,6 @@ fn carve_out(take diary: Diary, edit rng: Rng) -> Island {
 // this starts again. It asks a little less each time, so that every log gets an island.
 fn rough_out(take diary: Diary, edit rng: Rng) -> Island {
   claim result.diary == old diary
-  claim result.timeline.places.size == result.diary.memories.size
 
   timeline = Timeline(diary)
   stations = peg_out(diary, timeline)
@@ -132,6 +170,8 @@ pub fn between(edit rng: Rng, low: F64, high: F64) -> F64 { low + (high - low) *
 
 // One peg for each day.
 fn peg_out(diary: Diary, timeline: Timeline) -> List<Station> {
+  claim is_pegged_out(result, diary, timeline)
+
   List.filled_by(timeline.days.size, day => {
     Station { at: timeline.days[day], coarsest: coarsest_ruler(diary, diary.date_of(day)) }
   })
@@ -139,12 +179,18 @@ fn peg_out(diary: Diary, timeline: Timeline) -> List<Station> {
 
 // The coarsest ruler that stops on a date. They all stop on the diary's first and last days.
 pub fn coarsest_ruler(diary: Diary, date: time.Date) -> Ruler {
+  claim every by_ruler: Ruler {
+    (result.fineness <= by_ruler.fineness) == is_a_stop(by_ruler, diary, date)
+  }
+
   if date == diary.first_day() or date == diary.last_day() { return :yearly }
   if date.day != 1 { :daily } else if date.month != 1 { :monthly } else { :yearly }
 }
 
 // A smooth, lobed ring, on which each spell and each beach has the width that the timeline gave it.
 fn bare_shore(timeline: Timeline, stations: [Station], edit rng: Rng) -> Shore {
+  claim result.points.size == timeline.point_count and result.stations == stations
+
   var around = List<F64>(), reached = 0.0
   for spell in timeline.spells {
     spread(edit around, edit reached, timeline.places[spell.first].from, spell.beach_before)
@@ -175,6 +221,9 @@ fn bare_shore(timeline: Timeline, stations: [Station], edit rng: Rng) -> Shore {
 
 // Grows the list to `size` distances, evenly over the next `width` pixels of the rim.
 fn spread(edit distances: List<F64>, edit reached: F64, size: Int, width: F64) {
+  require distances.size <= size
+  claim distances.size == size
+
   count = size - distances.size
   for i in 0..count { distances.push(reached + width * F64(i) / F64(count)) }
   reached += width

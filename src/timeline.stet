@@ -24,7 +24,7 @@ pub fn Spell.count(self) -> Int { @end - @first }
 pub data Place { from: Int, tip: Int, to: Int } where from < tip < to
 
 pub type Timeline {
-  pub spells: List<Spell>,
+  pub readonly spells: List<Spell>,
   pub readonly places: List<Place>,  // one for each memory
   // a point for each day, which is its first memory's tip if it has one
   pub readonly days: List<Int>,
