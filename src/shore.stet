@@ -1,6 +1,8 @@
 // A closed line that never meets itself, whichever ruler it's drawn with. Its points are whole
 // numbers, so that the test for a crossing is exact, and the poster can print the very points that
 // were tested.
+part proofs/shore
+
 import vectors { Vec2, vec2 }
 import ./ruler { Peg, Ruler, outline, stops }
 
@@ -90,8 +92,8 @@ fn next_index(points: [Point], i: Int) -> Int {
   if i == points.size - 1 { 0 } else { i + 1 }
 }
 
-// Neighbors always share a point, so they don't count. If one doubled back along the other, it
-// would bring an edge that isn't a neighbor into contact too, if there are at least four.
+// Neighbors always share a point, so they don't count. `edges_share_only_their_corners` proves that
+// they can't share any more unnoticed.
 fn edges_cross(points: [Point], i: Int, j: Int) -> Bool {
   require 0 <= i < points.size, 0 <= j < points.size
 
@@ -183,36 +185,4 @@ fn west_to_east(points: [Point]) -> List<Int> {
   var order: List<Int> = List.filled_by(points.size, edge => edge)
   order.sort_by_int(edge => west_end(points, edge))
   order
-}
-
-// No contact gets past `segments_meet`. If the point that's s/n of the way from a to b is also t/n
-// of the way from c to d, it says that they meet.
-pub proof fn any_shared_point_is_found(
-  a: Point,
-  b: Point,
-  c: Point,
-  d: Point,
-  s: Int,
-  t: Int,
-  n: Int,
-) {
-  require n > 0, 0 <= s <= n, 0 <= t <= n
-  require (n - s) * a.x + s * b.x == (n - t) * c.x + t * d.x
-  require (n - s) * a.y + s * b.y == (n - t) * c.y + t * d.y
-  claim segments_meet(a, b, c, d)
-
-  blend_is_between(a.x, b.x, s, n)
-  blend_is_between(a.y, b.y, s, n)
-
-  // The shared point is on each line, so each segment's ends can't both be to one side of the
-  // other.
-  prove (n - t) * turn(a, b, c) + t * turn(a, b, d) == 0
-  prove (n - s) * turn(c, d, a) + s * turn(c, d, b) == 0
-  blend_is_between(turn(a, b, c), turn(a, b, d), t, n)
-  blend_is_between(turn(c, d, a), turn(c, d, b), s, n)
-}
-
-proof fn blend_is_between(from: Int, to: Int, s: Int, n: Int) {
-  require 0 <= s <= n
-  claim n * min(from, to) <= (n - s) * from + s * to <= n * max(from, to)
 }
