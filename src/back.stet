@@ -23,9 +23,9 @@ pub fn draw(island: Island, variety: Variety, edit rng: Rng) -> Html {
   missed_by_years = stepped_over(island, :yearly, :monthly, none)
   missed_by_months = stepped_over(island, :monthly, :daily, missed_by_years)
   rows: List<Html> = [
-    row(island, :yearly, survey.yearly, 0, variety, edit rng),
-    row(island, :monthly, survey.monthly, missed_by_years, variety, edit rng),
-    row(island, :daily, survey.daily, missed_by_months, variety, edit rng),
+    row(island, survey.yearly, 0, variety, edit rng),
+    row(island, survey.monthly, missed_by_years, variety, edit rng),
+    row(island, survey.daily, missed_by_months, variety, edit rng),
   ]
 
   heading = Style { size: 42.0, spaced: true, bold: true, ink: variety.accent }
@@ -40,14 +40,10 @@ pub fn draw(island: Island, variety: Variety, edit rng: Rng) -> Html {
     """
 }
 
-fn row(
-  island: Island,
-  by_ruler: Ruler,
-  reading: Reading,
-  memory: Int?,
-  variety: Variety,
-  edit rng: Rng,
-) -> Html {
+fn row(island: Island, reading: Reading, memory: Int?, variety: Variety, edit rng: Rng) -> Html {
+  proved require reading.is_of(island)
+
+  by_ruler = reading.by_ruler
   body = Style { size: 20.0, anchor: :start }
   quote = Style { ..body, size: 22.0, italic: true, ink: variety.shade }
   heading = Style { ..body, size: 16.0, spaced: true, bold: true }
@@ -84,7 +80,7 @@ fn row(
   """
     <g transform="translate(0 {182 + row_height * by_ruler.fineness})">
     <path d="M70,0 H890" stroke="{black}" stroke-width=".8"/>
-    <g transform="translate(226 152) scale({scale})">{figure(by_ruler, reading, variety)}</g>
+    <g transform="translate(226 152) scale({scale})">{figure(reading, variety)}</g>
     {stars}
     {heading.write(spacing_of(by_ruler), column, 44.0)}
     {body.write_lines(advice, column, 76.0)}
@@ -96,7 +92,9 @@ fn row(
 }
 
 // A ruler's outline, over a ghost of the whole shore.
-fn figure(by_ruler: Ruler, reading: Reading, variety: Variety) -> Html {
+fn figure(reading: Reading, variety: Variety) -> Html {
+  by_ruler = reading.by_ruler
+
   // Any more pegs than this would run together and hide the line.
   pegs = if reading.outline.size <= 160 {
     svg.dots(reading.outline.map(point => point.pixels()))

@@ -74,6 +74,7 @@ pub spec fn miles(units: Int) -> Int { (units + 5_000_000) / 10_000_000 }
 
 pub spec fn stops(pegs: [Peg], ruler: Ruler) -> [Point] {
   claim result.size <= pegs.size
+  claim result == pegs.filter(peg => peg.coarsest.fineness <= ruler.fineness).map(peg => peg.point)
 
   last = pegs.last() else return []
   before = stops(pegs[..pegs.size - 1], ruler)

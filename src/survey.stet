@@ -2,21 +2,32 @@
 import time
 import ./diary { Diary }
 import ./island { Island, coarsest_ruler }
-import ./ruler { Ruler, miles, miles_around, outline, perimeter }
+import ./ruler { Ruler, miles, miles_around, outline, perimeter, stops }
 import ./shore { Point, Shore, never_meets_itself }
 
-pub type Reading { pub readonly outline: List<Point>, pub readonly miles: Int }
+pub type Reading {
+  pub readonly by_ruler: Ruler,
+  pub readonly outline: List<Point>,
+  pub readonly miles: Int,
+}
   claim @miles == miles(perimeter(@outline))
   claim never_meets_itself(@outline)
+
+pub spec fn Reading.is_of(self, island: Island) -> Bool {
+  @outline == stops(island.shore.pegs, @by_ruler)
+}
 
 pub type Survey {
   pub readonly yearly: Reading,
   pub readonly monthly: Reading,
   pub readonly daily: Reading,
 }
+  claim @yearly.by_ruler == :yearly and @monthly.by_ruler == :monthly and @daily.by_ruler == :daily
   claim @yearly.miles <= @monthly.miles <= @daily.miles
 
 pub fn Survey.new(island: Island) -> Survey {
+  claim result.yearly.is_of(island) and result.monthly.is_of(island) and result.daily.is_of(island)
+
   proof ruler.finer_is_never_shorter(island.shore.pegs, :yearly, :monthly)
   proof ruler.finer_is_never_shorter(island.shore.pegs, :monthly, :daily)
   Survey {
@@ -28,7 +39,7 @@ pub fn Survey.new(island: Island) -> Survey {
 
 fn measure(shore: Shore, by_ruler: Ruler) -> Reading {
   points = outline(shore.pegs, by_ruler)
-  Reading { miles: miles_around(points), outline: points }
+  Reading { by_ruler, miles: miles_around(points), outline: points }
 }
 
 fn stops_on(by_ruler: Ruler, diary: Diary, date: time.Date) -> Bool {
@@ -64,14 +75,14 @@ pub fn stepped_over(island: Island, coarse: Ruler, fine: Ruler, already_named: I
 // For each memory, its distance in pixels from the step of the ruler that passes its date.
 fn misses(island: Island, by_ruler: Ruler) -> List<F64> {
   diary = island.diary
-  var stops: List<Int> = List.filled_by(island.timeline.days.size, day => day)
-  stops.retain(day => stops_on(by_ruler, diary, diary.date_of(day)))
+  var days: List<Int> = List.filled_by(island.timeline.days.size, day => day)
+  days.retain(day => stops_on(by_ruler, diary, diary.date_of(day)))
 
   List.filled_by(diary.memories.size, at => {
     day = time.days_between(diary.first_day(), diary.memories[at].date)
-    next = stops.partition_point(stop => stop <= day)
-    from = island.day_point(stops[next - 1])
-    to = island.day_point(stops[next % stops.size])
+    next = days.partition_point(stop => stop <= day)
+    from = island.day_point(days[next - 1])
+    to = island.day_point(days[next % days.size])
     distance_to_step(island.tip(at), from, to)
   })
 }
