@@ -7,8 +7,8 @@ import ./inks { Variety, black }
 import ./island { Island }
 import ./lettering { Style, long_date }
 import ./ornaments
-import ./ruler { Ruler }
-import ./survey { Reading, Survey, stepped_over }
+import ./ruler { Ruler, stops }
+import ./survey { Reading, Survey, stepped_over, steps_over, stops_on_every_memory }
 import ./svg
 import ./timeline { silence_before }
 
@@ -19,6 +19,7 @@ const column = 410.0
 const column_width = 484.0
 
 pub fn draw(island: Island, variety: Variety, edit rng: Rng) -> Html {
+  proof ruler.starts_at_first_peg(island.shore.pegs, :yearly)
   survey = Survey(island)
   missed_by_years = stepped_over(island, :yearly, :monthly, none)
   missed_by_months = stepped_over(island, :monthly, :daily, missed_by_years)
@@ -40,8 +41,22 @@ pub fn draw(island: Island, variety: Variety, edit rng: Rng) -> Html {
     """
 }
 
+// Whether a row's words about this memory, or about there being none, would be true.
+spec fn is_true_to_name(island: Island, by_ruler: Ruler, memory: Int?) -> Bool {
+  coarser = match by_ruler {
+    :yearly => return memory == 0 and stops(island.shore.pegs, :yearly).first() == island.tip(0)
+    :monthly => Ruler.yearly
+    :daily => Ruler.monthly
+  }
+
+  match memory {
+    some(at) => steps_over(island, coarser, at)
+    none => stops_on_every_memory(island, coarser)
+  }
+}
+
 fn row(island: Island, reading: Reading, memory: Int?, variety: Variety, edit rng: Rng) -> Html {
-  proved require reading.is_of(island)
+  proved require reading.is_of(island), is_true_to_name(island, reading.by_ruler, memory)
 
   by_ruler = reading.by_ruler
   body = Style { size: 20.0, anchor: :start }

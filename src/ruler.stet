@@ -81,6 +81,14 @@ pub spec fn stops(pegs: [Peg], ruler: Ruler) -> [Point] {
   if last.coarsest.fineness <= ruler.fineness { before + [last.point] } else { before }
 }
 
+pub proof fn stops_are_its_pegs(pegs: [Peg], ruler: Ruler, point: Point) {
+  claim stops(pegs, ruler).has(point) == any i in 0..pegs.size {
+    pegs[i].point == point and pegs[i].coarsest.fineness <= ruler.fineness
+  }
+
+  if pegs.size > 0 { stops_are_its_pegs(pegs[..pegs.size - 1], ruler, point) }
+}
+
 pub proof fn finer_is_never_shorter(pegs: [Peg], coarse: Ruler, fine: Ruler) {
   require pegs.size > 0 and pegs[0].coarsest == :yearly, coarse.fineness <= fine.fineness
   claim perimeter(stops(pegs, coarse)) <= perimeter(stops(pegs, fine))
@@ -89,7 +97,7 @@ pub proof fn finer_is_never_shorter(pegs: [Peg], coarse: Ruler, fine: Ruler) {
   finer_walk(pegs[0].point, pegs, pegs[0].point, coarse, fine)
 }
 
-proof fn starts_at_first_peg(pegs: [Peg], ruler: Ruler) {
+pub proof fn starts_at_first_peg(pegs: [Peg], ruler: Ruler) {
   require pegs.size > 0 and pegs[0].coarsest == :yearly
   claim stops(pegs, ruler).size > 0 and stops(pegs, ruler)[0] == pegs[0].point
 }

@@ -40,6 +40,7 @@ pub type Shore {
   claim every by_ruler: Ruler { never_meets_itself(stops(@pegs, by_ruler)) }
   claim @pegs.size == @stations.size
   claim every i in 0..@pegs.size { @points.get(@stations[i].at) == @pegs[i].point }
+  claim every i in 0..@pegs.size { @stations[i].coarsest == @pegs[i].coarsest }
   claim @pegs.size > 0 and @pegs[0].coarsest == :yearly
 
 // Whether a closed line is free of crossings and touches. With two points it only goes there and

@@ -1,7 +1,9 @@
 // Measures an island by years, by months and by days, and finds what each ruler stepped over.
+part proofs/survey
+
 import time
 import ./diary { Diary }
-import ./island { Island, coarsest_ruler }
+import ./island { Island, coarsest_ruler, is_a_stop }
 import ./ruler { Ruler, miles, miles_around, outline, perimeter, stops }
 import ./shore { Point, Shore, never_meets_itself }
 
@@ -46,15 +48,41 @@ fn stops_on(by_ruler: Ruler, diary: Diary, date: time.Date) -> Bool {
   coarsest_ruler(diary, date).fineness <= by_ruler.fineness
 }
 
+// Whether a ruler skips a memory's date, and its outline has no corner on the memory.
+pub spec fn steps_over(island: Island, by_ruler: Ruler, memory: Int) -> Bool {
+  0 <= memory < island.diary.memories.size
+    and not is_a_stop(by_ruler, island.diary, island.diary.memories[memory].date)
+    and not stops(island.shore.pegs, by_ruler).has(island.tip(memory))
+}
+
+// Whether a ruler's outline has the peg of every day that has a memory.
+pub spec fn stops_on_every_memory(island: Island, by_ruler: Ruler) -> Bool {
+  every memory in 0..island.diary.memories.size { has_peg_for_its_day(island, by_ruler, memory) }
+}
+
+spec fn has_peg_for_its_day(island: Island, by_ruler: Ruler, memory: Int) -> Bool {
+  require 0 <= memory < island.diary.memories.size
+
+  is_a_stop(by_ruler, island.diary, island.diary.memories[memory].date)
+    and stops(island.shore.pegs, by_ruler).has(island.day_point(island.diary.day_of(memory)))
+}
+
 // Of the memories on days that `coarse` doesn't stop on, the one that `fine` does most to get
 // nearer to. `already_named` is only chosen if there's no other.
 pub fn stepped_over(island: Island, coarse: Ruler, fine: Ruler, already_named: Int?) -> Int? {
-  claim if result is some(at) {
-    not stops_on(coarse, island.diary, island.diary.memories[at].date)
+  claim match result {
+    some(at) => steps_over(island, coarse, at)
+    none => stops_on_every_memory(island, coarse)
   }
 
-  claim if result is none {
-    every memory in island.diary.memories { stops_on(coarse, island.diary, memory.date) }
+  prove every at in 0..island.diary.memories.size {
+    if stops_on(coarse, island.diary, island.diary.memories[at].date) {
+      has_peg_for_its_day(island, coarse, at)
+    } else {
+      steps_over(island, coarse, at)
+    }
+  } by {
+    memory_and_outline(island, coarse, at)
   }
 
   before = misses(island, coarse)

@@ -1,0 +1,46 @@
+// Proves that what's true of a ruler's dates is true of the outline that's drawn for it.
+part of survey
+
+// An outline has a corner at a point of the shore just if that's the peg of one of its dates.
+pub proof fn corners_are_the_stops(island: Island, by_ruler: Ruler, point: Int) {
+  require 0 <= point < island.shore.points.size
+
+  spec days = island.timeline.days
+  claim stops(island.shore.pegs, by_ruler).has(island.shore.points[point])
+    == any day in 0..days.size {
+      days[day] == point and is_a_stop(by_ruler, island.diary, island.diary.date_on(day))
+    }
+
+  prove every day in 0..days.size {
+    if island.shore.pegs[day].point == island.shore.points[point] { days[day] == point }
+  } by {
+    shore.no_point_is_repeated(island.shore.points, days[day], point)
+  }
+
+  ruler.stops_are_its_pegs(island.shore.pegs, by_ruler, island.shore.points[point])
+}
+
+proof fn memory_and_outline(island: Island, by_ruler: Ruler, memory: Int) {
+  require 0 <= memory < island.diary.memories.size
+  claim if is_a_stop(by_ruler, island.diary, island.diary.memories[memory].date) {
+    has_peg_for_its_day(island, by_ruler, memory)
+  } else {
+    steps_over(island, by_ruler, memory)
+  }
+
+  spec days = island.timeline.days
+  spec own_day = island.diary.day_of(memory)
+  spec tip = island.timeline.places[memory].tip
+  time.epoch_day_round_trip(island.diary.memories[memory].date)
+  prove island.diary.date_on(own_day) == island.diary.memories[memory].date
+  prove every b in 0..days.size {
+    every a in 0..b { days[a] < days[b] }
+  }
+
+  prove every day in 0..days.size {
+    if days[day] == tip { day == own_day }
+  }
+
+  corners_are_the_stops(island, by_ruler, tip)
+  corners_are_the_stops(island, by_ruler, days[own_day])
+}
