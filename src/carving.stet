@@ -13,6 +13,9 @@ pub data Bend { from: Int, to: Int, shape: Shape, depth: F64, lean: F64 = 0.0 } 
 // that, so that the shore doesn't even look as if it touches itself.
 const elbow_room = 9.0
 
+// A bend that has given way this often is far too shallow to move a point by one unit.
+const most_setbacks = 100
+
 // Applies bends that are in order and don't overlap. Those that would make the shore or a ruler's
 // outline cross itself are made smaller until they don't.
 pub fn carve(shore: Shore, take bends: List<Bend>) -> Shore {
@@ -23,26 +26,39 @@ pub fn carve(shore: Shore, take bends: List<Bend>) -> Shore {
   settle(shore, edit bends, 0.0)
 }
 
-// This ends, since each crossing involves a bend, and a bend that's shallow enough moves no point.
+// Each crossing involves a bend that can still give way, as long as the bends are in order. If one
+// didn't, the shore would be left as it was.
 fn settle(shore: Shore, edit bends: [Bend], spare: F64) -> Shore {
+  claim terminates
   claim result.points.size == shore.points.size and result.stations == shore.stations
 
+  var setbacks_left: List<Size> = List.filled(bends.size, most_setbacks)
   loop {
+    decreases setbacks_left.sum()
+
     var points = shore.points
     for bend in bends {
       apply(edit points[bend.from..=bend.to], bend, bend.depth + bend.depth.clamp(-spare, spare))
     }
 
     return Shore(points, shore.stations) catch crossed {
-      give_way(edit bends, crossed)
+      if not give_way(edit bends, edit setbacks_left, crossed) { return shore }
       continue
     }
   }
 }
 
-// Shrinks each bend that had a part in a crossing.
-fn give_way(edit bends: [Bend], crossed: Crossed) {
+// Shrinks each bend that had a part in a crossing, and returns false if there was none to shrink.
+fn give_way(edit bends: [Bend], edit setbacks_left: [Size], crossed: Crossed) -> Bool {
+  claim if result { setbacks_left.sum() < old setbacks_left.sum() }
+
+  var gave_way = false
   for at in Set.of(crossed.ends.filter_map(point => bend_that_moves(bends, point))) {
+    invariant setbacks_left.sum() + (if gave_way { 1 } else { 0 }) <= old setbacks_left.sum()
+
+    if setbacks_left[at] == 0 { continue }
+    setbacks_left[at] -= 1
+    gave_way = true
     edit bend = bends[at]
 
     // A long step that passes just inland of a peg could leave its fjord with no depth at all. So
@@ -54,6 +70,8 @@ fn give_way(edit bends: [Bend], crossed: Crossed) {
       bend.depth *= 0.7
     }
   }
+
+  gave_way
 }
 
 fn bend_that_moves(bends: [Bend], point: Int) -> Int? {

@@ -40,6 +40,20 @@ test "a fjord leaves such a peg at its mouth, and keeps its depth" {
   expect after.points.any(point => point.pixels().length() < 15.0)
 }
 
+test "a crossing that no bend can be blamed for leaves the shore as it was" {
+  too_deep = Bend { from: 90, to: 110, shape: :fjord, depth: 400.0 }
+  slight = Bend { from: 40, to: 45, shape: :crag, depth: 1.0 }
+  expect carve(round_shore(), [too_deep, slight]).points == round_shore().points
+}
+
+test "the deepest bend that's used moves nothing once it has run out of setbacks" {
+  depth = 300.0 * 0.7.powi(most_setbacks - 10)  // Some setbacks may narrow it instead.
+  var points = round_shore().points
+  bend = Bend { from: 90, to: 110, shape: each(Shape.all), depth, lean: each(-1.0, 1.0) }
+  apply(edit points[90..=110], bend, depth)
+  expect points == round_shore().points
+}
+
 test "bends that all want the same room still settle" (shape: Shape, leans: [i8; 9]) {
   bends = List.filled_by(9, i => {
     Bend { from: 20 * i, to: 20 * i + 20, shape, depth: 300.0, lean: F64(leans[i]) / 128.0 }

@@ -11,7 +11,7 @@ import ./timeline { Place, Spell, Timeline, closing_share, rim }
 // These are in pixels.
 const radius = 300.0
 const widest_fjord = 105.0
-const deep_enough = 50.0   // for a great fjord
+const deep_enough = 50     // for a great fjord
 const tallest_crag = 26.0  // More would leave no sea to write the names in.
 const widest_cove = 120.0
 const shortest_beach = 5.0  // Less than this is only a pause in a rocky stretch.
@@ -64,6 +64,7 @@ pub proof fn pegs_follow_the_dates(island: Island) {
 // Once in many thousands of logs, a memory is so hemmed in that no cut can make it show. It's
 // unlikely to be on another island, but no log is refused for that.
 pub fn Island.new(take diary: Diary, edit rng: Rng) -> Island {
+  claim terminates
   claim result.diary == old diary
 
   var island = carve_out(diary, edit rng)
@@ -115,15 +116,15 @@ fn rough_out(take diary: Diary, edit rng: Rng) -> Island {
   timeline = Timeline(diary)
   stations = peg_out(diary, timeline)
   var island = Island { shore: bare_shore(timeline, stations, edit rng), diary, timeline }
-  var wanted = deep_enough
-  loop {
+  for wanted in reverse 0..=deep_enough {
     island.shore = carve(island.shore, island.crags(135.0, fewest_memories: 3, rng: edit rng))
     island.shore = carve(island.shore, island.beaches_and_fjords(edit rng))
-    if island.great_fjord_depths().all(depth => depth >= wanted) { return island }
+    if wanted == 0 or island.great_fjord_depths().all(depth => depth >= F64(wanted)) { break }
 
     island.shore = bare_shore(island.timeline, stations, edit rng)
-    wanted -= 1.0
   }
+
+  island
 }
 
 // Where a memory lies on the shore.
