@@ -5,7 +5,7 @@ import time
 import ./carving { Bend, carve }
 import ./diary { Diary }
 import ./ruler { Ruler }
-import ./shore { Point, Shore, Station, polar, turn }
+import ./shore { Point, Shore, Station, go_round_in_order, polar, turn }
 import ./timeline { Place, Spell, Timeline, closing_share, rim }
 
 // These are in pixels.
@@ -171,7 +171,9 @@ pub fn between(edit rng: Rng, low: F64, high: F64) -> F64 { low + (high - low) *
 
 // One peg for each day.
 fn peg_out(diary: Diary, timeline: Timeline) -> List<Station> {
+  proved require timeline.follows(diary)
   claim is_pegged_out(result, diary, timeline)
+  claim go_round_in_order(result, timeline.point_count)
 
   List.filled_by(timeline.days.size, day => {
     Station { at: timeline.days[day], coarsest: coarsest_ruler(diary, diary.date_of(day)) }
@@ -190,6 +192,7 @@ pub fn coarsest_ruler(diary: Diary, date: time.Date) -> Ruler {
 
 // A smooth, lobed ring, on which each spell and each beach has the width that the timeline gave it.
 fn bare_shore(timeline: Timeline, stations: [Station], edit rng: Rng) -> Shore {
+  proved require go_round_in_order(stations, timeline.point_count)
   claim result.points.size == timeline.point_count and result.stations == stations
 
   var around = List<F64>(), reached = 0.0
@@ -199,6 +202,13 @@ fn bare_shore(timeline: Timeline, stations: [Station], edit rng: Rng) -> Shore {
   }
 
   spread(edit around, edit reached, timeline.point_count, rim - reached)
+  lobed_ring(around, stations, edit rng)
+}
+
+// Has a point at each of these distances round the rim.
+fn lobed_ring(around: [F64], stations: [Station], edit rng: Rng) -> Shore {
+  proved require go_round_in_order(stations, around.size)
+  claim result.points.size == around.size and result.stations == stations
 
   lobes = [(2.0, 0.035), (3.0, 0.05), (5.0, 0.04), (7.0, 0.015)]
 
@@ -217,7 +227,8 @@ fn bare_shore(timeline: Timeline, stations: [Station], edit rng: Rng) -> Shore {
     return Shore(ring, stations) catch _ { continue }
   }
 
-  panic("steps that go once around a circle can't cross")
+  // Even a circle fails if all the pegs are so close together that rounding hides its curve.
+  Shore.round(around.size, stations)
 }
 
 // Grows the list to `size` distances, evenly over the next `width` pixels of the rim.

@@ -1,7 +1,7 @@
 // A closed line that never meets itself, whichever ruler it's drawn with. Its points are whole
 // numbers, so that the test for a crossing is exact, and the poster can print the very points that
 // were tested.
-part proofs/shore
+part round, proofs/round, proofs/shore
 
 import vectors { Vec2, vec2 }
 import ./ruler { Peg, Ruler, outline, stops }

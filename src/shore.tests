@@ -40,3 +40,31 @@ test "the sweep finds what comparing every pair does" (corners: List<(Small, Sma
     expect crossed.has(i) == any j in 0..points.size { edges_cross(points, i, j) }
   }
 }
+
+type Stride = Int where 1 <= it <= 4
+
+test "a round shore passes the check, wherever its pegs are" (
+  before: Small,
+  strides: List<(Stride, Ruler)>,
+  after: Small,
+) {
+  var at: Int = before
+  var stations: List<Station> = [Station { at, coarsest: :yearly }]
+  for number, (stride, coarsest) in strides {
+    at += stride
+    stations.push(Station {
+      at,
+      coarsest: if number == strides.size - 1 { :yearly } else { coarsest },
+    })
+  }
+
+  round = Shore.round(max(4, at + 1 + after), stations)
+  expect Shore(round.points, stations).pegs == round.pegs
+  expect round.points.all(point => (point.pixels().length() - 300.0).abs() < 0.001)
+}
+
+test "a round shore runs clockwise, from its first peg in the west" {
+  radius = 300 * units_per_pixel
+  expect Shore.round(4, stations_at([0, 2], :yearly)).points
+    == line([(-radius, 0), (0, -radius), (radius, 0), (0, radius)])
+}
