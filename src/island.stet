@@ -100,6 +100,10 @@ fn carve_out(take diary: Diary, edit rng: Rng) -> Island {
   }
 
   for narrowing in [1, 2, 4] {
+    island.shore = carve(island.shore, island.second_fjords(narrowing))
+  }
+
+  for narrowing in [1, 2, 4] {
     for way in [1.0, -1.0] {
       island.shore = carve(island.shore, island.second_cuts(way, narrowing))
     }
@@ -141,12 +145,14 @@ pub fn Island.depth(self, memory: Int) -> F64 {
 
 // How many pixels each great fjord reaches inland of its mouth.
 fn Island.great_fjord_depths(self) -> List<F64> {
-  @timeline.spells.filter(spell => spell.kind is :great_fjord).map(spell => {
-    (from, to) = @fjord_mouth(spell)
-    var deepest = 0.0
-    for point in from..to { deepest = max(deepest, @inland_of(from, to, point)) }
-    deepest
-  })
+  @timeline.spells.filter(spell => spell.kind is :great_fjord).map(spell => @fjord_depth(spell))
+}
+
+fn Island.fjord_depth(self, spell: Spell) -> F64 {
+  (from, to) = @fjord_mouth(spell)
+  var deepest = 0.0
+  for point in from..to { deepest = max(deepest, @inland_of(from, to, point)) }
+  deepest
 }
 
 // How many pixels a point of the shore is inland of the line through two others.
@@ -308,6 +314,23 @@ fn Island.coves_and_headlands(self, edit rng: Rng) -> List<Bend> {
       }
     }
   })
+}
+
+// A small fjord that was short of room, or has a crag raised across it, can end up nearly flat.
+// These bends cut the middle 1/`narrowing` of each such fjord again.
+fn Island.second_fjords(self, narrowing: Int) -> List<Bend> {
+  var bends = List<Bend>()
+  for spell in @timeline.spells {
+    if spell.kind is not :fjord { continue }
+    (from, to) = @fjord_mouth(spell)
+    width = @span(from, to)
+    if @fjord_depth(spell) < 0.2 * width {
+      margin = (to - from) * (narrowing - 1) / (2 * narrowing)
+      bends.push(Bend { from: from + margin, to: to - margin, shape: :shear, depth: 0.5 * width })
+    }
+  }
+
+  bends
 }
 
 // A memory that was short of room, or lies on a crag, can end up level with its mouth. With a `way`

@@ -117,6 +117,44 @@ test "and one with the last peg in it, and a yearly step just behind" {
   expect_deep_fjords(island)
 }
 
+// How far each busy week reaches inland, and how far to either side, in widths of its mouth. This
+// leaves out the busiest weeks, which are measured in pixels.
+fn Island.reach_of_busy_weeks(self) -> List<(F64, F64)> {
+  @timeline.spells.filter(spell => spell.kind is :fjord).map(spell => {
+    (from, to) = @fjord_mouth(spell)
+    var inland = 0.0, either_way = 0.0
+    for point in from..to {
+      reach = @inland_of(from, to, point) / @span(from, to)
+      inland = max(inland, reach)
+      either_way = max(either_way, reach.abs())
+    }
+
+    (inland, either_way)
+  })
+}
+
+type Pause = Int where 0 <= it <= 2
+
+test "in a near-daily log, no busy week is flat, and most are deep" (rhythm: [Pause; 5], seed: u8) {
+  set_time_limit(120s)
+  var date = time.Date { year: 2019, month: 1, day: 1 }, memories = List<diary.Memory>()
+  for at in 0..360 {
+    memories.push(diary.Memory { date, text: "Walk" })
+    date = days_after(date, if at % 6 == 5 { 2 } else { rhythm[at % 6] })
+  }
+
+  weeks = island_of(Diary(none, memories), seed).reach_of_busy_weeks()
+  expect weeks.size >= 5
+  expect weeks.all(((_, either_way)) => either_way > 0.1)
+  expect 2 * weeks.count(((inland, _)) => inland > 0.4) > weeks.size
+}
+
+test "busy weeks that a crag once left flat" {
+  island = island_of(year_of_walks(), each(44, 444, 618, 890, 1082, 1104))
+  weeks = island.reach_of_busy_weeks()
+  expect weeks.size == 44 and weeks.all(((inland, _)) => inland > 0.15)
+}
+
 test "a memory that has room for no cut on the first island" {
   days = List.filled_by(366, i => 2 * i) + [0, 1, 2, 734, 734, 734, 734]
   start = time.Date { year: 2019, month: 1, day: 1 }

@@ -117,6 +117,30 @@ def check(name, log, seed=0):
     return yields
 
 
+def check_weeks(name, log):
+    """In a log with one memory on every day, each seven in turn are a busy week."""
+    poster = ElementTree.fromstring(run("-", log=log))
+    shore = points_of(poster.find(".//*[@id='shore']"))
+    position = {point: number for number, point in enumerate(shore)}
+    dots = poster.findall(".//*[@class='memory']")
+    tips = [position[millionths(dot.get("cx")), millionths(dot.get("cy"))] for dot in dots]
+
+    weeks = []
+    for first in range(0, len(tips) - 6, 7):
+        half = (tips[first + 1] - tips[first]) // 2
+        walls = shore[tips[first] - half : tips[first + 6] + half + 1]
+        (ax, ay), (bx, by) = walls[0], walls[-1]
+        mouth = math.dist(walls[0], walls[-1])
+        depth = max((bx - ax) * (y - ay) - (by - ay) * (x - ax) for x, y in walls) / mouth
+        weeks.append((depth / 1e6, depth / mouth))
+
+    pixels, shapes = map(sorted, zip(*weeks))
+    assert pixels[-9] > 25, "the nine busiest weeks aren't deep"
+    assert shapes[0] > 0.15, "a busy week is flat"
+    assert shapes[len(shapes) // 2] > 0.6, "most busy weeks are shallow"
+    print(name, len(weeks), "fjords")
+
+
 def log_with(gaps):
     days = itertools.accumulate([0, *gaps])
     start = datetime.date(1931, 3, 9)
@@ -140,6 +164,8 @@ check("nothing stepped over", walks_on(["2018-12-31", "2019-01-01", "2019-01-02"
 check("a holiday", log_with(random.choices([0, 0, 1], k=25)))
 check("out of order", "\n".join(reversed(log_with([40, 0, 300, 1, 1, 90]).splitlines())))
 check("a walk every day", log_with([1] * 4000))
+check_weeks("a year of walks", log_with([1] * 363))
+check_weeks("ten years of walks", log_with([1] * 3653))
 check("a long life", log_with(random.choices([0, 1, 2, 30, 200], k=700)))
 
 new_years = "2018-12-29 2019-01-03 2019-01-04 2019-12-31 2020-01-03 2020-01-03"
