@@ -58,3 +58,9 @@ expect exact_outline([Point { x: -5, y: 12_500_000 }]) == "M-0.000005,12.500000 
 
 expect band([vec2(1.0, 5.0), vec2(9.0, 5.0)], t => 2.0 + 2.0 * t)
   == "M1.0,6.0 9.0,7.0 9.0,3.0 1.0,4.0Z"
+
+test "a coordinate is printed exactly" (units: shore.Coordinate) {
+  (whole, fraction) = exact(units).cut('.')
+  digits = fraction else ""
+  expect digits.size == 6 and "{whole}{digits}".to_int() == units
+}

@@ -91,6 +91,10 @@ def check(name, log, seed=0):
         stops = {days[0], days[-1], *(d for d in days if str(d).endswith(ending))}
         assert len(outline) == len(stops)
 
+        # Each of those steps that has memories has its peg on the first of them.
+        first_places = dict(zip(reversed(dates), reversed(places)))
+        assert all(peg == first_places.get(day, peg) for day, peg in zip(sorted(stops), outline))
+
         # The printed length is the drawn one, by either scale bar.
         printed = int(re.search(rf"Sown {ruler}, yields ([\d,]+) miles?\.", words)[1].replace(",", ""))
         drawn = sum(math.dist(*edge) for edge in edges_of(outline)) / 1e6 * scale / back_mile
@@ -151,6 +155,26 @@ def walks_on(dates):
     return "\n".join(f"{date} Walk" for date in dates)
 
 
+def check_hostile_words():
+    """Every character up to U+2FFF and the oddest of the rest, as a title and as memories."""
+    codes = [*range(0x3000), 0xD7FF, 0xE000, 0xFDD0, 0xFEFF, 0xFFFD, 0xFFFE, 0xFFFF, 0x1FFFE, 0x10FFFF]
+    letters = "".join(chr(code) for code in codes if code != 10)
+    lines = [letters[at : at + 200] for at in range(0, len(letters), 200)]
+    lines += ["]]>", "<!--", "--><?x", "&#0;&lt", "\"'/><script>", "\u200b", "\u0301" * 500, "W" * 5000]
+
+    def tags(title, texts):
+        log = f"# {title}\n" + "\n".join(f"{1900 + n}-02-03 {text}" for n, text in enumerate(texts))
+        poster = ElementTree.fromstring(run("-", log=log))
+        assert len(poster.findall(".//*[@class='memory']")) == len(texts)
+        return {element.tag for element in poster.iter()}
+
+    plain = tags("Plain", ["Walk"] * len(lines))
+    assert tags(letters, lines) == plain
+    for line in [lines[0], *lines[-9:]]:
+        assert tags(line, [line] * 3) <= plain  # With so few, each is quoted and names a bay.
+
+
+check_hostile_words()
 for seed in range(8):
     invented = run("--seed", str(seed), "--print-log").decode()
     yearly, monthly, daily = check(f"seed {seed}", invented, seed)

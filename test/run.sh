@@ -12,3 +12,17 @@ if "$PROGRAM" - --out log < log 2> err; then exit 1; fi
 grep -q 'is the log itself' err
 "$PROGRAM" - --out saved < log
 cmp out saved
+
+# It's safe under another name too, whichever of the two is the log.
+cp log original
+ln -s log soft
+ln log hard
+for names in 'log soft' 'soft log' 'log hard' 'hard log'; do
+  set -- $names
+  if "$PROGRAM" "$1" --out "$2" 2> err; then exit 1; fi
+  grep -q 'is the log itself' err
+  if "$PROGRAM" - --print-log --out "$2" < "$1" 2> err; then exit 1; fi
+  grep -q 'is the log itself' err
+  cmp log original
+  cmp hard original
+done
