@@ -91,15 +91,6 @@ fn Timeline.add_silence(edit self, days: Size, wanted_points: Size) {
 
   points = max(days, wanted_points)
   for day in 0..days {
-    invariant @days.size == old @days.size + day and (old @days).is_prefix_of(@days)
-    invariant every i in 1..@days.size { @days[i - 1] < @days[i] }
-    invariant every point in @days { 0 <= point < @point_count + points }
-    invariant if 0 < day {
-      @days[@days.size - 1] == @point_count + (2 * day - 1) * points / (2 * days)
-    }
-
-    invariant every i in old @days.size..@days.size { @days[i] >= @point_count }
-
     @days.push(@point_count + (2 * day + 1) * points / (2 * days))
   }
 

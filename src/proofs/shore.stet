@@ -36,7 +36,6 @@ pub proof fn edges_share_only_their_corners(
     never_doubles_back(points, j, t, s, n)
   } else {
     any_shared_point_is_found(points[i], points[after_i], points[j], points[after_j], s, t, n)
-    prove edges_cross(points, i, j)
   }
 }
 

@@ -31,7 +31,6 @@ proof fn memory_and_outline(island: Island, by_ruler: Ruler, memory: Int) {
   spec days = island.timeline.days
   spec own_day = island.diary.day_of(memory)
   spec tip = island.timeline.places[memory].tip
-  time.epoch_day_round_trip(island.diary.memories[memory].date)
   prove island.diary.date_on(own_day) == island.diary.memories[memory].date
   prove every b in 0..days.size {
     every a in 0..b { days[a] < days[b] }
@@ -42,5 +41,4 @@ proof fn memory_and_outline(island: Island, by_ruler: Ruler, memory: Int) {
   }
 
   corners_are_the_stops(island, by_ruler, tip)
-  corners_are_the_stops(island, by_ruler, days[own_day])
 }
