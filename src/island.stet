@@ -319,12 +319,14 @@ fn Island.coves_and_headlands(self, edit rng: Rng) -> List<Bend> {
 // A small fjord that was short of room, or has a crag raised across it, can end up nearly flat.
 // These bends cut the middle 1/`narrowing` of each such fjord again.
 fn Island.second_fjords(self, narrowing: Int) -> List<Bend> {
+  // Any bend at all has the whole shore checked again, so the narrow cuts are only for the worst.
+  least = if narrowing == 1 { 0.2 } else { 0.15 }
   var bends = List<Bend>()
   for spell in @timeline.spells {
     if spell.kind is not :fjord { continue }
     (from, to) = @fjord_mouth(spell)
     width = @span(from, to)
-    if @fjord_depth(spell) < 0.2 * width {
+    if @fjord_depth(spell) < least * width {
       margin = (to - from) * (narrowing - 1) / (2 * narrowing)
       bends.push(Bend { from: from + margin, to: to - margin, shape: :shear, depth: 0.5 * width })
     }
