@@ -19,8 +19,12 @@ None.
   time was, and not how many days it had.
 - The shore isn't shared out evenly by day: a day with memories gets more of it than a silent one.
 - Three memories within seven days make a busy week. Up to nine of the busiest become deep fjords.
-- If one of those fjords is under 5 miles deep when it's first cut, or a memory has no room to show,
+- Any other busy week is a fjord about as deep as it's wide, where there's room. One that comes out
+  less than a fifth as deep as its mouth is wide is cut again.
+- If one of the nine fjords is under 5 miles deep when it's first cut, or a memory has no room to show,
   another island is tried. In the end one is accepted as it is, so no log is refused.
+- If the pegs are too close together for any lobed island, as when a week's log has millions of entries
+  on its last day, the island starts as a circle, with the first day due west and the last due east.
 - A cove or a headland is made shallower if it would make the shore or an outline cross. A fjord whose
   peg would make the yearly or monthly outline cross is made narrower, and leaves that peg at its mouth.
 - An entry with a `!` raises a headland, unless the shore there is too bent or cramped. Of the rest,

@@ -34,28 +34,41 @@ each month, the yearly one those for 1 January, and both keep the log's first an
 is the way around a ruler's pegs in straight steps, to the nearest mile on the scale bar.
 
 ## What you can rely on
-**Proved,** for every log:
-- The yearly length is at most the monthly one, and that is at most the daily one.
+**Proved,** of the island and the measurements behind every poster:
+- Sorting the log by date loses no memory, and those of one day keep their order. Each memory then
+  gets its own run of the shore's points, after the run of the memory before it.
+- There's one peg for each day from the first to the last. Each is a point of the shore, further along
+  than the day before's, and a day with memories has its peg on the first of them.
+- Each row on the back is given this island's outline by the ruler that the row is named for. That
+  outline goes through the pegs of the ruler's dates, in order, and has no other corner.
 - Each length is the perimeter of its outline, to the nearest mile, with each step rounded up to a
   millionth of a pixel.
-- Every peg is one of the shore's points. That they're in the order of the dates is only tested.
-- Sorting the log by date loses no memory. Each memory then gets its own run of the shore's points,
-  after the run of the memory before it.
-- A memory that's chosen as stepped over is on a date that the coarser ruler doesn't stop on, and one
-  is chosen whenever there is any. That the outlines stop on just those dates is only tested.
+- The yearly length is at most the monthly one, and that is at most the daily one.
+- A memory that a row is given as stepped over is on a date that the coarser ruler skips, and isn't a
+  corner of that ruler's outline. A row is given none only if that outline has the peg of every day
+  with a memory. The yearly row is given the first memory, which is where its outline starts.
+- Once the log is read, drawing never loops forever. That doesn't say how long it takes, or that it
+  can't stop with a panic.
+- There's always a shore to start carving from. If no lobed ring passes the check below, a plain circle
+  is used that can't meet itself by any ruler. It has room for about 70 million entries.
+
+These proofs stop where points, numbers and words are written into the SVG.
 
 **Checked on every run:** the shore never crosses or touches itself, and nor does any outline of three
 or more pegs. A cove or a fjord that would make one do so is made smaller until the check passes. It's
-proved that each outline that's measured has passed it, and that it misses no flat triangle and no
-contact between two edges that aren't neighbors.
+proved that the shore and each measured outline meet this rule, and that it's the whole rule: no two
+edges share any point, except the corner where one ends and the next begins.
 
 **Only tested:**
-- That the poster shows those points and numbers. test/measure.py measures finished posters against
-  their scale bars, looks for crossings on the front and the back, and finds each memory on the shore.
+- That the poster shows those points, numbers and memories, in three rows. test/measure.py measures
+  finished posters against their scale bars, looks for crossings on the front and the back, and finds
+  each memory and each peg on the shore.
+- That no log is refused by a panic, as from an index or a floating-point position that's out of range.
 - That every memory makes a cove or a headland, that the busiest weeks are deep and winding fjords,
-  and that beaches are smooth.
+  that other busy weeks aren't flat and most of them are deep, and that beaches are smooth. In logs of
+  many years, about one small fjord in 7,000 still bulges out to sea.
 - Reading the log, inventing one, naming the bays, placing the labels, escaping your words, giving the
-  same poster twice, and refusing to overwrite the log.
+  same poster twice, and refusing to overwrite the log, even through a link.
 
 The poster has a point for every day. Ten years of daily entries take half a second and 2 MB. 200,000
 entries take about a minute and 70 MB, and a span of 10,000 years takes from six seconds to half a
