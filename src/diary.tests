@@ -48,3 +48,8 @@ test "every line of a log is read, and ties stay as they were written" (
 
   expect parse(lines.join("")).to_log() == wanted
 }
+
+test "a log with the line endings of an old Mac keeps its memories apart" {
+  expect parse("2020-01-01 Came\r2021-01-05 Left\r").to_log()
+    == "2020-01-01 Came\n2021-01-05 Left\n"
+}
