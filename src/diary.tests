@@ -53,3 +53,23 @@ test "a log with the line endings of an old Mac keeps its memories apart" {
   expect parse("2020-01-01 Came\r2021-01-05 Left\r").to_log()
     == "2020-01-01 Came\n2021-01-05 Left\n"
 }
+
+table Ending | text: Str {
+  unix       | "\n"
+  windows    | "\r\n"
+  old_mac    | "\r"
+}
+
+table Line | text: Str {
+  memory   | "2020-01-01 Walk"
+  comment  | "# A note"
+  blank    | " "
+}
+
+test "however each line ends, it's read and counted as one line" (lines: List<(Line, Ending)>) {
+  log = lines.map(((line, ending)) => "{line.text}{ending.text}").join("")
+  walks = lines.count(((line, _)) => line is :memory)
+  expect parse("{log}2020-01-01 Walk").memories.map(memory => memory.text)
+    == List.filled(walks + 1, "Walk")
+  expect parse("{log}Undated") fails Unreadable.line(lines.size + 1, :no_date)
+}
