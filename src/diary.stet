@@ -74,7 +74,7 @@ pub fn Diary.to_log(self) -> Text {
 // before everything else is the title.
 pub fn parse(log: [u8]) -> Diary {
   var title: Text? = none, memories = List<Memory>(), number = 0
-  for bytes in (log.strip_prefix("\u{feff}") else log).split('\n') {
+  for bytes in with_plain_lines(log).split('\n') {
     number += 1
     line = tidy(bytes.utf8() else fail Unreadable.line(number, :not_utf8))
     if line.starts_with("#") {
@@ -87,6 +87,11 @@ pub fn parse(log: [u8]) -> Diary {
 
   if memories.is_empty() { fail Unreadable.empty }
   Diary(title, memories)
+}
+
+// Drops a byte-order mark, and turns each CR LF or lone CR into an LF.
+fn with_plain_lines(log: [u8]) -> List<u8> {
+  (log.strip_prefix("\u{feff}") else log).replace("\r\n", "\n").replace("\r", "\n")
 }
 
 // Trims the text, and leaves one space between its words.
