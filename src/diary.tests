@@ -73,3 +73,8 @@ test "however each line ends, it's read and counted as one line" (lines: List<(L
     == List.filled(walks + 1, "Walk")
   expect parse("{log}Undated") fails Unreadable.line(lines.size + 1, :no_date)
 }
+
+test "a title keeps a # that's part of a word" {
+  title = each("Learning C#", "#1 Dog")
+  expect parse("# {title}\n2020-01-01 a").title == title
+}
