@@ -78,3 +78,31 @@ test "a title keeps a # that's part of a word" {
   title = each("Learning C#", "#1 Dog")
   expect parse("# {title}\n2020-01-01 a").title == title
 }
+
+// Characters that mean something in a log, and two that don't.
+table Mark | text: Str {
+  hash     | "#"
+  colon    | ":"
+  comma    | ","
+  hyphen   | "-"
+  en_dash  | "–"
+  em_dash  | "—"
+  bar      | "|"
+  space    | " "
+  letter   | "a"
+  digit    | "5"
+}
+
+fn text_of(marks: [Mark]) -> Text { marks.map(mark => mark.text).join("") }
+
+test "a title's words are kept as written, whatever marks the heading" (marks: List<Mark>) {
+  title = tidy(text_of(marks))
+  words = title.words().list()
+  if words.is_empty()
+      or [words[0], words[words.size - 1]].any(word => word.count("#") == word.size) {
+    return  // A word that's all #s, at either end, is one of the heading's marks.
+  }
+
+  heading = each("# {title}", "## {title} ##", "# # {title} # #")
+  expect parse("{heading}\n2020-01-01 a").title == title
+}
