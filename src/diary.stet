@@ -78,7 +78,7 @@ pub fn parse(log: [u8]) -> Diary {
     number += 1
     line = tidy(bytes.utf8() else fail Unreadable.line(number, :not_utf8))
     if line.starts_with("#") {
-      comment = line.trim_chars(heading_marks)
+      comment = words_of_comment(line)
       if title is none and memories.is_empty() and not comment.is_empty() { title = comment }
     } else if not line.is_empty() {
       memories.push(parse_memory(line) catch mistake { fail Unreadable.line(number, mistake) })
@@ -97,7 +97,17 @@ fn with_plain_lines(log: [u8]) -> List<u8> {
 // Trims the text, and leaves one space between its words.
 pub fn tidy(text: Str) -> Text { unicode.words(text).join(" ") }
 
-const heading_marks = ascii_set("# ")
+// Drops the #s that open a comment, and any that stand apart at either end, as in "## Flat ##".
+fn words_of_comment(line: Str) -> Text {
+  (_, comment) = unicode.split_prefix_where(line, letter => letter == '#')
+  words = unicode.words(comment)
+  first = words.find_where(word => not is_all_hashes(word)) else return ""
+  last = words.find_last_where(word => not is_all_hashes(word)) else panic("the first is one")
+  words[first..=last].join(" ")
+}
+
+fn is_all_hashes(word: Str) -> Bool { word.bytes.all(byte => byte == '#') }
+
 const date_size = "2019-04-27".size
 
 // What may stand between a date and its words. The first that matches is taken.
