@@ -106,3 +106,7 @@ test "a title's words are kept as written, whatever marks the heading" (marks: L
   heading = each("# {title}", "## {title} ##", "# # {title} # #")
   expect parse("{heading}\n2020-01-01 a").title == title
 }
+
+test "a dash may touch the date" {
+  expect parse("2020-01-01—Moved in").memories[0].text == "Moved in"
+}
