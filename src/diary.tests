@@ -110,3 +110,9 @@ test "a title's words are kept as written, whatever marks the heading" (marks: L
 test "a dash may touch the date" {
   expect parse("2020-01-01—Moved in").memories[0].text == "Moved in"
 }
+
+test "each mark may follow the date, touching it or between spaces" {
+  mark = each(":", ",", "-", "–", "—", "|")
+  separator = each("{mark}", "{mark} ", " {mark} ")
+  expect parse("2020-01-01{separator}Moved in").memories[0].text == "Moved in"
+}
