@@ -40,5 +40,6 @@ None.
 - Names are picked by rules for English. In other languages, a capitalized or a long word is used.
 - Words that don't fit are cut short with "…". A memory's dot always has its whole text.
 - A line ends at LF, CR LF or a lone CR. Any other break, such as a word processor's soft one, is a space.
+- A mark after the date is dropped, unless it touches only the words, as in `2020-01-01 -5 outside`.
 - A log with no title is called "A Time That Was".
 - The seed is 0 if there's a log and none is given. With neither, it's random. The bottom flap shows it.

@@ -110,8 +110,10 @@ fn is_all_hashes(word: Str) -> Bool { word.bytes.all(byte => byte == '#') }
 
 const date_size = "2019-04-27".size
 
-// What may stand between a date and its words. The first that matches is taken.
-const separators: List<Text> = [" - ", " – ", " — ", " | ", " : ", ":", ",", "|", " "]
+// What may stand between a date and its words. The first that matches is taken. A mark that
+// touches only the words is part of them, as in "2020-01-01 -5 outside".
+const marks: List<Text> = [":", ",", "-", "–", "—", "|"]
+const separators: List<Text> = marks.map(mark => " {mark} ") + marks + [" "]
 
 fn parse_memory(line: Str) -> Memory {
   date = time.Date.parse(line.first_bytes(date_size)) else fail Mistake.no_date
