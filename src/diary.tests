@@ -116,3 +116,8 @@ test "each mark may follow the date, touching it or between spaces" {
   separator = each("{mark}", "{mark} ", " {mark} ")
   expect parse("2020-01-01{separator}Moved in").memories[0].text == "Moved in"
 }
+
+test "a memory that begins with a dash is printed so that it keeps it" {
+  diary = parse("2020-01-01: - 5 outside")
+  expect parse(diary.to_log()).memories[0].text == "- 5 outside"
+}
