@@ -121,3 +121,12 @@ test "a memory that begins with a dash is printed so that it keeps it" {
   diary = parse("2020-01-01: - 5 outside")
   expect parse(diary.to_log()).memories[0].text == "- 5 outside"
 }
+
+test "a printed log reads back the same, whatever marks it has" (
+  title: List<Mark>,
+  memory: List<Mark>,
+) {
+  separator = each(" ", ":", " - ")
+  diary = parse("#{text_of(title)}\n2020-01-01{separator}{text_of(memory)}.")
+  expect parse(diary.to_log()) == diary
+}
