@@ -66,7 +66,12 @@ pub fn Diary.date_of(self, day: Int) -> time.Date {
 // Writes the diary in the form that `parse` reads.
 pub fn Diary.to_log(self) -> Text {
   var log = if @title is some(title) { "# {title}\n" } else { "" }
-  for memory in @memories { log.add("{memory.date} {memory.text}\n") }
+  for memory in @memories {
+    // Words that begin like a separator need a real one before them.
+    separator = if separator_in(" {memory.text}") == " " { " " } else { " - " }
+    log.add("{memory.date}{separator}{memory.text}\n")
+  }
+
   log
 }
 
@@ -115,11 +120,15 @@ const date_size = "2019-04-27".size
 const marks: List<Text> = [":", ",", "-", "–", "—", "|"]
 const separators: List<Text> = marks.map(mark => " {mark} ") + marks + [" "]
 
+fn separator_in(after_date: Str) -> Text? {
+  separators.first_where(separator => after_date.starts_with(separator))
+}
+
 fn parse_memory(line: Str) -> Memory {
   date = time.Date.parse(line.first_bytes(date_size)) else fail Mistake.no_date
   rest = line[date_size..]
   if rest.is_empty() { fail Mistake.no_words }
-  separator = separators.first_where(mark => rest.starts_with(mark)) else fail Mistake.no_date
+  separator = separator_in(rest) else fail Mistake.no_date
   text = rest.trim_prefix(separator).trim()
   if text.is_empty() { fail Mistake.no_words }
   Memory { date, text }
