@@ -47,3 +47,10 @@ test "--out saves the poster, but never over the log, nor for a bad log" with sc
     expect read_file("flat") == flat
   })
 }
+
+test "a log that comes through a pipe isn't replaced by its poster" with scenarios {
+  with_tool(() => {
+    expect run_command("- -o flat", input: flat).exit_code == 2
+    expect read_file("flat") == flat
+  })
+}
