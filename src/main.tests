@@ -1,5 +1,5 @@
 // These tests run the real main on a simulated machine.
-import server/scenarios { CommandResult, read_file, run_command }
+import server/scenarios { CommandResult, read_file, run_command, write_file }
 
 const flat = "# The Flat\n2018-05-02 Got the keys\n2019-07-14 Painted the hall\n2021-02-20 Left\n"
 
@@ -52,5 +52,25 @@ test "a log that comes through a pipe isn't replaced by its poster" with scenari
   with_tool(() => {
     expect run_command("- -o flat", input: flat).exit_code == 2
     expect read_file("flat") == flat
+  })
+}
+
+test "no command line replaces a file that has a memory in it" with scenarios {
+  kept = each(flat, "\u{feff}2020-01-01,Walk", "date,what\r2020-01-01,Walk\roops")
+  source = each("", "-", "flat", "kept")
+  product = each("", "--print-log")
+  with_tool(() => {
+    write_file("kept", kept)
+    expect run_command("--seed 1 {source} {product} -o kept", input: flat).exit_code == 2
+    expect read_file("kept") == kept
+  })
+}
+
+test "any other file is replaced, even a poster that quotes memories" with scenarios {
+  before = each("", "# A title\n2020-01-01\n", poster.draw(diary.parse(flat), 1))
+  with_tool(() => {
+    write_file("old", before)
+    expect run_command("flat --print-log -o old") == CommandResult {}
+    expect read_file("old") == flat
   })
 }
