@@ -12,7 +12,7 @@ None.
 5. A finer ruler never gives less than a coarser one.
 6. A memory that's said to have been stepped over really was.
 7. The same log and seed always give the same poster, and any seed alone gives one.
-8. Nothing that I write can break the picture, and the poster never overwrites my log.
+8. Nothing that I write can break the picture, and `--out` never overwrites a log of mine.
 
 ## Other rules
 - Every island is drawn at about the same size and to the same scale, so miles tell how eventful a

@@ -26,7 +26,8 @@ the top is the title. A colon, a comma, a dash or a bar may follow the date.
     2021-10-02 Hung the lead on its hook
 
 It exits with 1 for a mistake in the log, and names the line. It exits with 2 for a wrong option, a
-file that can't be read or written, or an `--out` that is the log itself.
+file that can't be read or written, or an `--out` that's a log. `--out` never replaces a file that has
+a memory on any line, but nothing can stop your shell's `>` or `>>` from doing so.
 
 ## How it measures
 The daily ruler has a peg on the shore for each day. The monthly ruler keeps the pegs for the first of
@@ -68,7 +69,7 @@ edges share any point, except the corner where one ends and the next begins.
   that other busy weeks aren't flat and most of them are deep, and that beaches are smooth. In logs of
   many years, about one small fjord in 7,000 still bulges out to sea.
 - Reading the log, inventing one, naming the bays, placing the labels, escaping your words, giving the
-  same poster twice, and refusing to overwrite the log, even through a link.
+  same poster twice, and refusing to overwrite a log, even through a link or a pipe.
 
 The poster has a point for every day. Ten years of daily entries take half a second and 2 MB. 200,000
 entries take about a minute and 70 MB, and a span of 10,000 years takes from six seconds to half a

@@ -94,6 +94,16 @@ pub fn parse(log: [u8]) -> Diary {
   Diary(title, memories)
 }
 
+// Whether any line reads as a memory, even if others have mistakes.
+pub fn has_a_memory(file: [u8]) -> Bool {
+  for line in with_plain_lines(file).split('\n') {
+    _ = parse_memory(tidy(line.utf8_lossy())) catch _ { continue }
+    return true
+  }
+
+  false
+}
+
 // Drops a byte-order mark, and turns each CR LF or lone CR into an LF.
 fn with_plain_lines(log: [u8]) -> List<u8> {
   (log.strip_prefix("\u{feff}") else log).replace("\r\n", "\n").replace("\r", "\n")

@@ -21,27 +21,17 @@ Options is cli.Cli { log as "LOG", seed as "-s --seed N", out as "-o --out FILE"
 
 type WouldOverwriteLog {}
 
-// Refuses a log that `out` would replace, even one that comes by `< file`.
-fn read_log(log: cli.FileOrDash, out: cli.File?) -> List<u8> {
-  if log.path() is some(path) {
-    if out is some(named) and io.is_same_file(path, named.path()) { fail WouldOverwriteLog {} }
-    return io.reader(path).read_all()
-  }
-
-  file = io.open_stdin() else return io.read_stdin()
-  if out is some(named)
-      and io.stat(named.path()) is some(target)
-      and target.is_same_file(file.stat()) {
-    fail WouldOverwriteLog {}
-  }
-
-  file.read_all()
+// This goes by what's in the file, since a log that comes through a pipe has no name to compare.
+fn holds_a_log(path: Path) -> Bool {
+  io.stat(path)?.kind == :file and diary.has_a_memory(io.read(path))
 }
 
 fn run(options: Options) {
+  if options.out is some(out) and holds_a_log(out.path()) { fail WouldOverwriteLog {} }
+
   seed = options.seed else if options.log is none { Random.below(100_000) } else { 0 }
   memories = if options.log is some(log) {
-    diary.parse(read_log(log, options.out))
+    diary.parse(io.reader_or_stdin(log.path()).read_all())
   } else {
     invent.diary_from(seed)
   }
@@ -55,7 +45,7 @@ fn main() -> u8 {
   run(options) catch e {
     return match e {
       diary.Unreadable(why) => io.report(1, "how-long: {system.unquoted_line(why.message())}")
-      WouldOverwriteLog(_) => io.report(2, "how-long: --out is the log itself")
+      WouldOverwriteLog(_) => io.report(2, "how-long: --out is a log, so it was left alone")
       io.Error(why) => io.report(2, "how-long: {why}")
     }
   }

@@ -43,7 +43,7 @@ test "--out saves the poster, but never over the log, nor for a bad log" with sc
     expect run_command("bad -o flat.svg").exit_code == 1
     expect read_file("flat.svg") == run_command("flat").stdout
     expect run_command("flat -o ./flat")
-      == CommandResult { exit_code: 2, stderr: "how-long: --out is the log itself\n" }
+      == CommandResult { exit_code: 2, stderr: "how-long: --out is a log, so it was left alone\n" }
     expect read_file("flat") == flat
   })
 }

@@ -9,7 +9,9 @@ grep -q '<svg' out
 # The log is safe even when it comes by standard input.
 echo '2020-01-01 Moved in' > log
 if "$PROGRAM" - --out log < log 2> err; then exit 1; fi
-grep -q 'is the log itself' err
+grep -q 'is a log' err
+if cat log | "$PROGRAM" - --out log 2> err; then exit 1; fi
+grep -q 'is a log' err
 "$PROGRAM" - --out saved < log
 cmp out saved
 
@@ -20,9 +22,19 @@ ln log hard
 for names in 'log soft' 'soft log' 'log hard' 'hard log'; do
   set -- $names
   if "$PROGRAM" "$1" --out "$2" 2> err; then exit 1; fi
-  grep -q 'is the log itself' err
+  grep -q 'is a log' err
   if "$PROGRAM" - --print-log --out "$2" < "$1" 2> err; then exit 1; fi
-  grep -q 'is the log itself' err
+  grep -q 'is a log' err
   cmp log original
   cmp hard original
 done
+
+# Looking for a log in --out doesn't get in the way of a stream.
+"$PROGRAM" log --out /dev/stdout | cmp - out
+"$PROGRAM" log --out /dev/stdout > saved
+cmp out saved
+mkfifo pipe
+timeout 60 cat pipe > saved &
+"$PROGRAM" log --out pipe
+wait
+cmp out saved
