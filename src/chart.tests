@@ -1,3 +1,5 @@
+import time
+import ./diary
 import ./helpers { diary_with, island_of }
 import ./invent
 
@@ -23,4 +25,21 @@ test "the dates around the shore are years, months or days, to suit the log" {
 
 fn dates_on(gaps: [helpers.Gap]) -> Text {
   milestones(island_of(diary_with(gaps))).map(((text, _)) => text).join(", ")
+}
+
+// A walk on each of 600 days, and a memory of a new sight on these ones.
+fn names_among_walks(days: [Int], seed: Int) -> List<Text> {
+  start = time.Date { year: 2016, month: 3, day: 9 }
+  memories = List.filled_by(600, day => diary.Memory {
+    date: helpers.days_after(start, day),
+    text: if days.has(day) { "Saw a kite{day}" } else { "Walk" },
+  })
+
+  chart = lay_out(island_of(diary.Diary(none, memories), seed), inks.varieties[0], 425.0, [])
+  chart.labels.filter(label => label.style.italic).map(label => label.lines[0])
+}
+
+test "a few sights among many walks get their names" {
+  expect names_among_walks([40, 220, 400, 580], 0).sorted()
+    == ["Kite220", "Kite40", "Kite400", "Kite580", "Walk"]
 }
