@@ -28,18 +28,31 @@ fn dates_on(gaps: [helpers.Gap]) -> Text {
 }
 
 // A walk on each of 600 days, and a memory of a new sight on these ones.
-fn names_among_walks(days: [Int], seed: Int) -> List<Text> {
+fn island_among_walks(days: [Int], seed: Int) -> Island {
   start = time.Date { year: 2016, month: 3, day: 9 }
   memories = List.filled_by(600, day => diary.Memory {
     date: helpers.days_after(start, day),
     text: if days.has(day) { "Saw a kite{day}" } else { "Walk" },
   })
 
-  chart = lay_out(island_of(diary.Diary(none, memories), seed), inks.varieties[0], 425.0, [])
-  chart.labels.filter(label => label.style.italic).map(label => label.lines[0])
+  island_of(diary.Diary(none, memories), seed)
 }
 
 test "a few sights among many walks get their names" {
-  expect names_among_walks([40, 220, 400, 580], 0).sorted()
+  chart = lay_out(island_among_walks([40, 220, 400, 580], 0), inks.varieties[0], 425.0, [])
+  expect chart.labels.filter(label => label.style.italic).map(label => label.lines[0]).sorted()
     == ["Kite220", "Kite40", "Kite400", "Kite580", "Walk"]
+}
+
+type WalkDay = Int where 0 <= it < 600
+
+test "a new subject is named wherever it falls, unless the sea there has no room" (
+  day: WalkDay,
+  seed: u8,
+) {
+  set_time_limit(120s)
+  island = island_among_walks([day], seed)
+  var chart = lay_out(island, inks.varieties[0], 425.0, [])
+  named = chart.labels.any(label => label.lines[0] == "Kite{day}")
+  expect named or not chart.add(["Kite{day}", "Haven"], name_style, island.tip(day).pixels())
 }
