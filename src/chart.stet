@@ -10,6 +10,7 @@ import ./shore { Pixels, polar }
 import ./svg
 
 const most_names = 26
+const most_misses = 130  // The sea counts as full once this many names have found no room.
 const widest_name = 160.0
 const shortest_named_beach = 70.0
 const name_style = Style { size: 17.0, italic: true }
@@ -75,15 +76,17 @@ fn lay_out(island: Island, variety: Variety, half_size: F64, ornaments: [Area]) 
     )
   }
 
-  var subjects = Set<Text>()
-  for turn, sight in sights(island).first_items(5 * most_names) {
-    if subjects.size == most_names { break }
+  var subjects = Set<Text>(), misses = 0
+  for turn, sight in sights(island) {
+    if subjects.size == most_names or misses == most_misses { break }
     name = names.name(island.diary.memories[sight.memory].text, sight.feature, turn)
     if subjects.has(name.subject) { continue }
     lines = [name_style.shorten(name.subject, widest_name), name.kind]
     style = Style { ..name_style, bold: sight.feature is :fjord }
     if chart.add(lines, style, island.shore.points[sight.point].pixels()) {
       subjects.add(name.subject)
+    } else {
+      misses += 1
     }
   }
 

@@ -39,9 +39,15 @@ fn island_among_walks(days: [Int], seed: Int) -> Island {
 }
 
 test "a few sights among many walks get their names" {
-  chart = lay_out(island_among_walks([40, 220, 400, 580], 0), inks.varieties[0], 425.0, [])
+  island = island_among_walks([40, 220, 400, 580], 0)
+  var chart = lay_out(island, inks.varieties[0], 425.0, [])
   expect chart.labels.filter(label => label.style.italic).map(label => label.lines[0]).sorted()
-    == ["Kite220", "Kite40", "Kite400", "Kite580", "Walk"]
+    == ["Kite220", "Kite40", "Walk"]
+
+  // Other labels have taken the water beside these two.
+  for day in [400, 580] {
+    expect not chart.add(["Kite{day}", "Bay"], name_style, island.tip(day).pixels())
+  }
 }
 
 type WalkDay = Int where 0 <= it < 600
