@@ -20,3 +20,7 @@ test "other languages, and memories with no telling word, still give a name" {
 test "any memory has a subject" (text: Text) {
   if not text.is_empty() { expect not subject_of(text).is_empty() }
 }
+
+test "a name goes on past the full stop of St." {
+  expect subject_of("Trip to St. Ives") == "St Ives"
+}
