@@ -24,3 +24,10 @@ test "any memory has a subject" (text: Text) {
 test "a name goes on past the full stop of St." {
   expect subject_of("Trip to St. Ives") == "St Ives"
 }
+
+test "a title's full stop makes no difference, wherever the name stands" {
+  title = each("Mr", "Mrs", "Ms", "Mx", "Dr", "Prof", "Rev", "St", "Mt")
+  before = each("", "Met ", "Rain. ", "Soup from the ", "Lunch (")
+  after = each("", " came round", ", and a heron", ". Snow later")
+  expect subject_of("{before}{title}. Abara{after}") == subject_of("{before}{title} Abara{after}")
+}
