@@ -32,6 +32,9 @@ const small_words: Set<Text> = word_set("""
   when where which while who will with without would yet you didn't don't wasn't couldn't can't won't
   """)
 
+// The full stop after one of these ends neither a sentence nor a name.
+const titles: Set<Text> = word_set("Mr Mrs Ms Mx Dr Prof Rev St Mt")
+
 fn word_set(words: Str) -> Set<Text> { Set.of(words.words().map(word => "{word}")) }
 
 // A run of telling words, with no small word or punctuation between them.
@@ -81,6 +84,11 @@ fn phrases(memory: Str) -> List<Phrase> {
       is_proper = not starts_sentence and word.chars.any(letter => unicode.is_upper(letter))
       if is_proper != phrase.is_proper { found.push(replace(edit phrase, Phrase { is_proper })) }
       phrase.words.push(word)
+    }
+
+    if titles.has(word) and written.ends_with("{word}.") {
+      starts_sentence = false
+      continue
     }
 
     if not written.ends_with(word) { found.push(replace(edit phrase, Phrase {})) }
