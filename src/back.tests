@@ -34,3 +34,8 @@ test "the aftercare gives the longest silence" {
     .starts_with("After 21 December 2019 the ground lay fallow for 99 days.")
   expect aftercare_advice(diary_with([:next_day])).starts_with("This ground never lay fallow")
 }
+
+test "a memory with no spaces in it is quoted whole, if it fits in three lines" {
+  page = back_of(island_of(diary.parse("2020-01-01 {"雨".repeat(35)}")))
+  expect page.count("雨") == 35 and page.count("”") == 1
+}
