@@ -39,3 +39,26 @@ test "a memory with no spaces in it is quoted whole, if it fits in three lines" 
   page = back_of(island_of(diary.parse("2020-01-01 {"雨".repeat(35)}")))
   expect page.count("雨") == 35 and page.count("”") == 1
 }
+
+table Piece | text: Str {
+  short     | " to"
+  long      | " Llanfairpwllgwyngyllgogerychwyrndrobwll"
+  link      | " https://example.com/a/long/way/round/to/the/sea"
+  unspaced  | "引っ越しの日は雨"
+}
+
+test "a quotation is always closed, and only cut short on its third line" (pieces: List<Piece>) {
+  set_time_limit(120s)
+  written = "Went{pieces.map(piece => piece.text).join("")}"
+  page = back_of(island_of(diary.parse("2020-01-01 {written}")))
+  (_, some(opened)) = page.cut_text("“") else panic("the first memory is quoted")
+  (quotation, closed) = opened.cut_text("”")
+  expect closed is not none
+
+  lines = quotation.split_text("</text>").map(line => "{line.cut_last('>').1 else line}")
+  shown = lines.join("").replace(" ", "")
+  whole = written.replace(" ", "")
+  expect lines.size <= 3
+  expect shown == whole
+    or (lines.size == 3 and shown.ends_with("…") and whole.starts_with(shown.trim_suffix("…")))
+}
