@@ -72,14 +72,11 @@ fn row(island: Island, reading: Reading, memory: Int?, variety: Variety, edit rn
   advice = body.wrap(advice_for(by_ruler, rng.chance(0.5)), column_width, 2)
   (lead, quoted) = if memory is some(at) {
     named = island.diary.memories[at]
-    (
-      "{lead_in(by_ruler)} {long_date(named.date)}:",
-      "“{quote.shorten(named.text, 2.5 * column_width)}”",
-    )
+    ("{lead_in(by_ruler)} {long_date(named.date)}:", quote.wrap_quoted(named.text, column_width, 3))
   } else {
     (
       "The last ruler stopped on every day that you wrote of.",
-      "Some seasons are small enough to keep whole.",
+      quote.wrap("Some seasons are small enough to keep whole.", column_width, 3),
     )
   }
 
@@ -100,7 +97,7 @@ fn row(island: Island, reading: Reading, memory: Int?, variety: Variety, edit rn
     {heading.write(spacing_of(by_ruler), column, 44.0)}
     {body.write_lines(advice, column, 76.0)}
     {body.write(lead, column, 142.0)}
-    {quote.write_lines(quote.wrap(quoted, column_width, 3), column, 170.0)}
+    {quote.write_lines(quoted, column, 170.0)}
     {verdict.write_within(harvest, column, 270.0, column_width)}
     </g>
     """

@@ -3,7 +3,7 @@ import markup
 import time
 import unicode
 import zone
-import unicode/wrapping
+import extra/ucd/breaks
 import ./inks
 
 // These have the same widths, which `Style.width` estimates.
@@ -72,13 +72,18 @@ pub fn Style.shorten(self, text: Str, room: F64) -> Text {
 }
 
 pub fn Style.wrap(self, text: Str, room: F64, most_lines: Int) -> List<Text> {
-  var lines = wrapping.at_spaces(text, room, line => @width(line))
-  if lines.size > most_lines {
-    rest = lines.split_off(most_lines - 1)
-    lines.push(rest.join(" "))
-  }
+  rows = breaks.wrap_with_measure(text, room, line => @width(line))
+  var lines = rows.first_items(most_lines).map(row => row.to_text())
+  if rows.size > most_lines { lines[most_lines - 1] = text[rows[most_lines - 1].offset..] }
 
   lines.map(line => @shorten(line, room))
+}
+
+// Wraps the text between quotation marks, which are kept even if it's cut short.
+pub fn Style.wrap_quoted(self, text: Str, room: F64, most_lines: Int) -> List<Text> {
+  var lines = @wrap("“{text}", room - @width("”"), most_lines)
+  lines[lines.size - 1].add("”")
+  lines
 }
 
 pub fn Style.line_height(self) -> F64 { 1.2 * @size }
