@@ -12,3 +12,4 @@ for day in range(30000):
     print(datetime.date(1940, 1, 1) + datetime.timedelta(day), "Walk", day)
 ' | "$PROGRAM" - > full.svg
 test "$(grep -o 'class="memory"' full.svg | wc -l)" -eq 30000
+if grep -q ' r="0.00"' full.svg; then echo 'a dot has no size' >&2; exit 1; fi
