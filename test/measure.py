@@ -71,6 +71,7 @@ def check(name, log, seed=0):
     dots = poster.findall(".//*[@class='memory']")
     places = [(millionths(dot.get("cx")), millionths(dot.get("cy"))) for dot in dots]
     assert [dot[0].text for dot in dots] == entries
+    assert all(float(dot.get("r")) > 0 for dot in dots), "a dot has no size"
     assert all(position[a] < position[b] for a, b in zip(places, places[1:]))
 
     bars = poster.findall(".//*[@class='scale']/..")
@@ -183,6 +184,7 @@ for seed in range(8):
 random.seed(1)
 check("one memory", log_with([]))
 check("one crowded day", log_with([0] * 300))
+check("a very crowded day, and then a week", log_with([0] * 25000 + [1] * 6))
 check("two days", log_with([1]))
 check("nothing stepped over", walks_on(["2018-12-31", "2019-01-01", "2019-01-02"]))
 check("a holiday", log_with(random.choices([0, 0, 1], k=25)))
