@@ -13,6 +13,7 @@ const most_names = 26
 const most_misses = 130  // The sea counts as full once this many names have found no room.
 const widest_name = 160.0
 const shortest_named_beach = 70.0
+const smallest_dot = 0.01  // Any less could be printed as 0, and not drawn.
 const name_style = Style { size: 17.0, italic: true }
 const date_style = Style { size: 16.0, bold: true }
 
@@ -49,7 +50,7 @@ fn mark(island: Island, at: Int) -> Html {
   memory = island.diary.memories[at]
   place = island.timeline.places[at]
   tip = island.tip(at)
-  size = min(island.span(place.from, place.to) / 5.0, 2.2)
+  size = (island.span(place.from, place.to) / 5.0).clamp(smallest_dot, 2.2)
   """
     <circle class="memory" cx="{svg.exact(tip.x)}" cy="{svg.exact(tip.y)}" r="{size.to_fixed(2)}"
      stroke-width="{(size / 3.0).to_fixed(2)}"><title>{memory.date} {memory.text}</title></circle>
