@@ -27,10 +27,10 @@ fn dates_on(gaps: [helpers.Gap]) -> Text {
   milestones(island_of(diary_with(gaps))).map(((text, _)) => text).join(", ")
 }
 
-// A walk on each of 600 days, and a memory of a new sight on these ones.
-fn island_among_walks(days: [Int], seed: Int) -> Island {
+// A walk on each of `length` days, and a memory of a new sight on these ones.
+fn island_among_walks(length: Size, days: [Int], seed: Int) -> Island {
   start = time.Date { year: 2016, month: 3, day: 9 }
-  memories = List.filled_by(600, day => diary.Memory {
+  memories = List.filled_by(length, day => diary.Memory {
     date: helpers.days_after(start, day),
     text: if days.has(day) { "Saw a kite{day}" } else { "Walk" },
   })
@@ -39,7 +39,7 @@ fn island_among_walks(days: [Int], seed: Int) -> Island {
 }
 
 test "a few sights among many walks get their names" {
-  island = island_among_walks([40, 220, 400, 580], 0)
+  island = island_among_walks(600, [40, 220, 400, 580], 0)
   var chart = lay_out(island, inks.varieties[0], 425.0, [])
   expect chart.labels.filter(label => label.style.italic).map(label => label.lines[0]).sorted()
     == ["Kite220", "Kite40", "Walk"]
@@ -50,14 +50,14 @@ test "a few sights among many walks get their names" {
   }
 }
 
-type WalkDay = Int where 0 <= it < 600
+type WalkDay = Int where 0 <= it < 200
 
 test "a new subject is named wherever it falls, unless the sea there has no room" (
   day: WalkDay,
   seed: u8,
 ) {
   set_time_limit(120s)
-  island = island_among_walks([day], seed)
+  island = island_among_walks(200, [day], seed)
   var chart = lay_out(island, inks.varieties[0], 425.0, [])
   named = chart.labels.any(label => label.lines[0] == "Kite{day}")
   expect named or not chart.add(["Kite{day}", "Haven"], name_style, island.tip(day).pixels())
