@@ -1,7 +1,17 @@
 # Notes
 
 ## Open questions
-None.
+1. Should a name that's in most entries give way to their other words? A proper name comes first, and no
+   subject is used twice, so twenty entries like "Took Moss to see the heron" name one place, Moss Bay.
+   The alternative is to fall back to Heron, Kite and so on.
+2. Should the daily ruler go round all of a day's memories? It has one peg a day, so a log of one day
+   yields 0 miles, and a week with thousands of entries on its first day yields about 20. The alternative
+   is a peg for each memory, which would no longer be a measure by days.
+3. Should the yearly row name something that was stepped over? No ruler comes before it, so it names the
+   first memory. The alternative is one that the yearly ruler itself misses.
+4. Is a rare shallow fjord acceptable? About one small fjord in 5,000 is nearly flat or bulges out to sea,
+   and one of the busiest weeks in 18,000 is under 2.5 miles deep. Another seed gives another island. The
+   alternative is to redraw by itself, which would slow long logs and change their posters.
 
 ## Rules that must always hold
 1. Every memory that I wrote has its own place on the coast, in the order of the dates.
@@ -38,8 +48,12 @@ None.
 - Up to 26 places are named, as the sea has room: fjords first, then long beaches, then the deepest
   coves and headlands. A beach is named for the memory before it, and no subject is used twice.
 - Names are picked by rules for English. In other languages, a capitalized or a long word is used.
-- Words that don't fit are cut short with "…". A memory's dot always has its whole text.
-- A line ends at LF, CR LF or a lone CR. Any other break, such as a word processor's soft one, is a space.
+- The full stop in a title such as St. or Dr. doesn't end a name.
+- A quotation has up to three lines. Words that don't fit are cut short with "…".
+- A memory's dot always has its whole text. Crowded dots are tiny, and need zooming in.
+- A line ends at LF, CR LF or a lone CR. Any other break, such as a word processor's soft one, is read
+  as a space.
 - A mark after the date is dropped, unless it touches only the words, as in `2020-01-01 -5 outside`.
+- A title loses the `#`s that open its line, and any that stand apart at either end.
 - A log with no title is called "A Time That Was".
 - The seed is 0 if there's a log and none is given. With neither, it's random. The bottom flap shows it.

@@ -26,8 +26,8 @@ the top is the title. A colon, a comma, a dash or a bar may follow the date.
     2021-10-02 Hung the lead on its hook
 
 It exits with 1 for a mistake in the log, and names the line. It exits with 2 for a wrong option, a
-file that can't be read or written, or an `--out` that's a log. `--out` never replaces a file that has
-a memory on any line, but nothing can stop your shell's `>` or `>>` from doing so.
+file that can't be read or written, or an `--out` that's a log. `--out` never replaces a file with a
+memory on any line, even for `--print-log`. Your shell's `>` and `>>` aren't checked.
 
 ## How it measures
 The daily ruler has a peg on the shore for each day. The monthly ruler keeps the pegs for the first of
@@ -53,7 +53,8 @@ is the way around a ruler's pegs in straight steps, to the nearest mile on the s
 - There's always a shore to start carving from. If no lobed ring passes the check below, a plain circle
   is used that can't meet itself by any ruler. It has room for about 70 million entries.
 
-These proofs stop where points, numbers and words are written into the SVG.
+These proofs start once the log's lines have been read as memories, and stop where points, numbers and
+words are written into the SVG.
 
 **Checked on every run:** the shore never crosses or touches itself, and nor does any outline of three
 or more pegs. A cove or a fjord that would make one do so is made smaller until the check passes. It's
@@ -67,7 +68,8 @@ edges share any point, except the corner where one ends and the next begins.
 - That no log is refused by a panic, as from an index or a floating-point position that's out of range.
 - That every memory makes a cove or a headland, that the busiest weeks are deep and winding fjords,
   that other busy weeks aren't flat and most of them are deep, and that beaches are smooth. In logs of
-  many years, about one small fjord in 7,000 still bulges out to sea.
+  many years, about one small fjord in 5,000 is still nearly flat or bulges out to sea. Far more
+  rarely, one of the busiest weeks is shallow.
 - Reading the log, inventing one, naming the bays, placing the labels, escaping your words, giving the
   same poster twice, and refusing to overwrite a log, even through a link or a pipe.
 
