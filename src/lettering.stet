@@ -3,7 +3,7 @@ import markup
 import time
 import unicode
 import zone
-import extra/ucd/breaks
+import unicode/wrapping
 import ./inks
 
 // These have the same widths, which `Style.width` estimates.
@@ -72,11 +72,30 @@ pub fn Style.shorten(self, text: Str, room: F64) -> Text {
 }
 
 pub fn Style.wrap(self, text: Str, room: F64, most_lines: Int) -> List<Text> {
-  rows = breaks.wrap_with_measure(text, room, line => @width(line))
-  var lines = rows.first_items(most_lines).map(row => row.to_text())
-  if rows.size > most_lines { lines[most_lines - 1] = text[rows[most_lines - 1].offset..] }
+  var lines =
+    wrapping.at_spaces(text, room, line => @width(line)).flat_map(line => @split(line, room))
+  if lines.size > most_lines {
+    rest = lines.split_off(most_lines - 1)
+    lines.push(rest.join(" "))
+  }
 
   lines.map(line => @shorten(line, room))
+}
+
+// Breaks a line between letters wherever it would be wider than `room`.
+fn Style.split(self, line: Str, room: F64) -> List<Text> {
+  var pieces = List<Text>(), piece = "", used = 0.0
+  for letter in unicode.graphemes(line) {
+    if used + @width(letter) > room and not piece.is_empty() {
+      pieces.push(replace(edit piece, ""))
+      used = 0.0
+    }
+
+    piece.add(letter)
+    used += @width(letter)
+  }
+
+  pieces + [piece]
 }
 
 // Wraps the text between quotation marks, which are kept even if it's cut short.
