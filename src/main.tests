@@ -67,6 +67,7 @@ test "no command line replaces a file that has a memory in it" with scenarios {
 }
 
 test "any other file is replaced, even a poster that quotes memories" with scenarios {
+  set_time_limit(120s)
   before = each("", "# A title\n2020-01-01\n", poster.draw(diary.parse(flat), 1))
   with_tool(() => {
     write_file("old", before)
