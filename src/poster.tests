@@ -35,3 +35,91 @@ test "no log is refused, whatever its words, dates and seed" (
     entries.map(((day, text)) => diary.Memory { date: days_after(start, day), text: "{text}." })
   expect draw(Diary(title, memories), seed).ends_with("</svg>\n")
 }
+
+const walks_with_moss = """
+  # Walks with Moss
+  2016-03-09 Brought Moss home in a laundry basket
+  2016-03-12 Moss met the postman
+  2016-03-14 Moss ate a slipper
+  2016-05-21 Took Moss to see the heron
+  2016-08-02 Lost Moss in the barley for an hour
+  2016-12-26 Walked Moss along the canal
+  2017-02-11 Taught Moss to cross the stile
+  2017-07-14 Threw a stick and Moss swam, by accident!
+  2017-10-29 Carried Moss past the bullocks
+  2018-03-01 Dug Moss out of a snowdrift
+  2018-06-17 Took Moss on the ferry
+  2018-11-05 Sat with Moss under the stairs
+  2019-04-27 Found the blue ball with Moss
+  2019-09-08 Took Moss up the lighthouse
+  2020-04-04 Only Moss and me on the golf course
+  2020-10-18 Bought Moss a raincoat
+  2021-03-22 Lifted Moss over the gate
+  2021-08-30 Pushed Moss round in the wheelbarrow
+  2021-09-28 Took Moss to the vet
+  2021-10-02 Hung Moss's lead on its hook
+  """
+
+const bus_rides = """
+  2018-02-12 Took the bus to the market
+  2018-08-21 Took the bus to the harbour
+  2019-01-10 Took the bus to the castle
+  2019-05-20 Took the bus to the station
+  2019-10-05 Took the bus to the library
+  2020-03-15 Took the bus to the museum
+  """
+
+const crete = """
+  # Two weeks in Crete
+  2023-06-05 Landed at Chania, lost the suitcase
+  2023-06-06 Swam before breakfast
+  2023-06-08 Walked the Samaria gorge!
+  2023-06-09 Could not walk
+  2023-06-13 The suitcase came
+  2023-06-18 Flew home
+  """
+
+// The lines of each place's label, which are its subject and a word such as Bay. A date has one
+// line.
+fn places_on(log: Str) -> List<List<Text>> {
+  picture = draw(diary.parse(log), 0)
+  var labels = List<List<Text>>()
+  for rest in picture.split_text(`aria-hidden="true">`)[1..] {
+    lines = rest.cut_text("</g>").0.split_text("</text>")
+    labels.push(lines[..lines.size - 1].map(line => "{line.cut_last('>').1 else line}"))
+  }
+
+  labels.filter(lines => lines.size == 2)
+}
+
+fn subjects_on(log: Str) -> List<Text> { places_on(log).map(lines => lines[0]).sorted() }
+
+fn four_times(memory: Str) -> Text {
+  "2019-01-10 {memory}\n2019-05-20 {memory}\n2019-10-05 {memory}\n2020-03-15 {memory}"
+}
+
+test "a dog who's in every entry names one place, and what he saw names the rest" {
+  subjects = subjects_on(walks_with_moss)
+  expect subjects.size >= 15
+  expect subjects.count(subject => subject == "Moss") == 1
+}
+
+test "a second friend names a second place" {
+  expect subjects_on(four_times("Walked with Sam and Priya")) == ["Priya", "Sam"]
+}
+
+test "a memory with no other name or thing leaves its place unnamed" {
+  expect subjects_on(four_times("Walked Moss")) == ["Moss"]
+}
+
+test "a thing that's taken gives way to the next thing" {
+  subjects = subjects_on(bus_rides)
+  stops: List<Text> = ["Market", "Harbour", "Castle", "Station", "Library", "Museum"]
+  expect subjects.count(subject => subject == "Bus") == 1
+  expect subjects.count(subject => stops.has(subject)) >= 3
+}
+
+test "where no two memories have the same first choice, only first choices are used" {
+  expect places_on(crete).map(lines => lines.join(" "))
+    == ["Suitcase Strand", "Walk Cove", "Chania Point", "Samaria Head"]
+}
