@@ -62,3 +62,76 @@ test "a new subject is named wherever it falls, unless the sea there has no room
   named = chart.labels.any(label => label.lines[0] == "Kite{day}")
   expect named or not chart.add(["Kite{day}", "Haven"], name_style, island.tip(day).pixels())
 }
+
+// Each subject is wider than any word such as Strand, so it alone sets the size of its label.
+table Mention | words: Str             | subject: Str | is_proper: Bool {
+  dog         | " with Barnaby"        | "Barnaby"    | true
+  friend      | " to see Mrs Okafor"   | "Mrs Okafor" | true
+  town        | " near Alnmouth"       | "Alnmouth"   | true
+  postman     | " past the postman"    | "Postman"    | false
+  snowdrift   | " into a snowdrift"    | "Snowdrift"  | false
+  ball        | " after his blue ball" | "Blue Ball"  | false
+  no_thing    | " for marmalade"       | ""           | false
+}
+
+data Outing { gap: helpers.Gap, mentions: [Mention; 3] }
+
+fn island_of_outings(outings: [Outing], seed: Int) -> Island {
+  var date = time.Date { year: 2016, month: 3, day: 9 }, memories = List<diary.Memory>()
+  for outing in outings {
+    date = helpers.days_after(date, outing.gap.days)
+    words = outing.mentions.map(mention => mention.words).join("")
+    memories.push(diary.Memory { date, text: "Walked{words}" })
+  }
+
+  island_of(diary.Diary(none, memories), seed)
+}
+
+// The subjects that the notes allow for an outing, best first.
+fn Outing.offers(self) -> List<Text> {
+  proper = @mentions.filter(mention => mention.is_proper)
+  things = @mentions.filter(mention => not mention.is_proper and mention is not :no_thing)
+  if proper.is_empty() and things.is_empty() { return ["Marmalade"] }
+  (proper + things).map(mention => "{mention.subject}")
+}
+
+test "each place takes its memory's first free subject, unless it has none or there's no room" (
+  outings: [Outing; 8],
+  seed: u8,
+) {
+  set_time_limit(120s)
+  island = island_of_outings(outings, seed)
+  var chart = lay_out(island, inks.varieties[0], 425.0, [])
+  places = chart.labels.filter(label => label.style.italic)
+
+  // The subject and the memory of each place that's been accounted for.
+  var used = List<Text>(), named = List<Int>()
+  for sight in sights(island) {
+    if named.has(sight.memory) { continue }
+    offers = outings[sight.memory].offers()
+    free = offers.first_where(subject => not used.has(subject)) else continue
+    point = island.shore.points[sight.point].pixels()
+    if places.get(used.size) is some(place) and place.about == point {
+      expect place.lines[0] == free
+      used.push(free)
+      named.push(sight.memory)
+    } else {
+      style = Style { ..name_style, bold: sight.feature is :fjord }
+      has_room = chart.add([free, "Bay"], style, point)
+      expect not has_room
+    }
+  }
+
+  expect places.map(place => place.lines[0]) == used
+}
+
+test "a log with one name in every entry still fills the sea, up to 26 places" {
+  start = time.Date { year: 2016, month: 3, day: 9 }
+  memories = List.filled_by(60, at => diary.Memory {
+    date: helpers.days_after(start, 19 * at),
+    text: "Showed Moss a k{at}",
+  })
+
+  chart = lay_out(island_of(diary.Diary(none, memories)), inks.varieties[0], 425.0, [])
+  expect chart.labels.count(label => label.style.italic) == 26
+}
