@@ -1,15 +1,12 @@
 # Notes
 
 ## Open questions
-1. Should a name that's in most entries give way to their other words? A proper name comes first, and no
-   subject is used twice, so twenty entries like "Took Moss to see the heron" name one place, Moss Bay.
-   The alternative is to fall back to Heron, Kite and so on.
-2. Should the daily ruler go round all of a day's memories? It has one peg a day, so a log of one day
+1. Should the daily ruler go round all of a day's memories? It has one peg a day, so a log of one day
    yields 0 miles, and a week with thousands of entries on its first day yields about 20. The alternative
    is a peg for each memory, which would no longer be a measure by days.
-3. Should the yearly row name something that was stepped over? No ruler comes before it, so it names the
+2. Should the yearly row name something that was stepped over? No ruler comes before it, so it names the
    first memory. The alternative is one that the yearly ruler itself misses.
-4. Is a rare shallow fjord acceptable? About one small fjord in 5,000 is nearly flat or bulges out to sea,
+3. Is a rare shallow fjord acceptable? About one small fjord in 5,000 is nearly flat or bulges out to sea,
    and one of the busiest weeks in 18,000 is under 2.5 miles deep. Another seed gives another island. The
    alternative is to redraw by itself, which would slow long logs and change their posters.
 
@@ -23,6 +20,9 @@
 6. A memory that's said to have been stepped over really was.
 7. The same log and seed always give the same poster, and any seed alone gives one.
 8. Nothing that I write can break the picture, and `--out` never overwrites a log of mine.
+9. Every place's name comes from the words of its own memory, or for a beach the memory before it, and
+   no subject names two places.
+10. Naming never changes the shore, a yield or a quotation.
 
 ## Other rules
 - Every island is drawn at about the same size and to the same scale, so miles tell how eventful a
@@ -46,7 +46,10 @@
 - The yearly row names the first memory. If a ruler stepped over no memory at all, the next one says
   so, and names none.
 - Up to 26 places are named, as the sea has room: fjords first, then long beaches, then the deepest
-  coves and headlands. A beach is named for the memory before it, and no subject is used twice.
+  coves and headlands. A memory names one place at most.
+- A memory offers its proper names, and then its things, such as "the heron", each in the order written.
+  The first that doesn't already name a place is used. If none is free, the place stays unnamed. Only a
+  memory with no name or thing offers another word, its longest, and a verb only if it has no other.
 - Names are picked by rules for English. In other languages, a capitalized or a long word is used.
 - The full stop in a title such as St. or Dr. doesn't end a name.
 - A quotation has up to three lines. Words that don't fit are cut short with "…".

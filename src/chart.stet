@@ -77,15 +77,19 @@ fn lay_out(island: Island, variety: Variety, half_size: F64, ornaments: [Area]) 
     )
   }
 
-  var subjects = Set<Text>(), misses = 0
+  var subjects = Set<Text>(), named_memories = Set<Int>(), misses = 0
   for turn, sight in sights(island) {
     if subjects.size == most_names or misses == most_misses { break }
-    name = names.name(island.diary.memories[sight.memory].text, sight.feature, turn)
-    if subjects.has(name.subject) { continue }
+
+    // A memory that's followed by a beach comes up twice.
+    if named_memories.has(sight.memory) { continue }
+    text = island.diary.memories[sight.memory].text
+    name = names.name(text, sight.feature, turn, subjects) else continue
     lines = [name_style.shorten(name.subject, widest_name), name.kind]
     style = Style { ..name_style, bold: sight.feature is :fjord }
     if chart.add(lines, style, island.shore.points[sight.point].pixels()) {
       subjects.add(name.subject)
+      named_memories.add(sight.memory)
     } else {
       misses += 1
     }

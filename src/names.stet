@@ -6,10 +6,12 @@ pub type Feature = cove | headland | fjord | beach
 // `subject` comes from the memory, and `kind` is a word such as Bay.
 pub data Name { subject: Text, kind: Text }
 
-// `turn` picks among the words for the feature, so that neighbors can differ.
-pub fn name(memory: Str, feature: Feature, turn: Size) -> Name {
+// Gives the memory's best subject that isn't `taken`, or none if they all are. `turn` picks among
+// the words for the feature, so that neighbors can differ.
+pub fn name(memory: Str, feature: Feature, turn: Size, taken: Set<Text>) -> Name? {
+  subject = try subjects_of(memory).first_where(offered => not taken.has(offered))
   kinds = words_for(feature).words().list()
-  Name { subject: subject_of(memory), kind: kinds[turn % kinds.size] }
+  Name { subject, kind: kinds[turn % kinds.size] }
 }
 
 table words_for(feature: Feature) -> Str {
@@ -40,27 +42,23 @@ fn word_set(words: Str) -> Set<Text> { Set.of(words.words().map(word => "{word}"
 // A run of telling words, with no small word or punctuation between them.
 data Phrase { words: List<Text> = [], after_determiner: Bool = false, is_proper: Bool = false }
 
-// A proper name is best, then a thing such as "the blue ball", and then the longest word that
-// doesn't look like a verb.
-fn subject_of(memory: Str) -> Text {
+// A memory's proper names, and then its things, such as "the blue ball", each in the order written.
+// Only a memory with neither offers its longest word that doesn't look like a verb.
+fn subjects_of(memory: Str) -> List<Text> {
   found = phrases(memory)
-  best = found.first_where(phrase => phrase.is_proper)
-    else found.first_where(phrase => phrase.after_determiner)
-  if best is some(phrase) {
-    // In "the cat visited", the second word is no part of the thing.
-    size = if not phrase.is_proper and phrase.words.get(1) is some(next) and is_verb(next) {
-      1
-    } else {
-      2
-    }
-
-    return phrase.words.first_items(size).map(word => capitalized(word)).join(" ")
-  }
+  best = found.filter(phrase => phrase.is_proper) + found.filter(phrase => phrase.after_determiner)
+  if not best.is_empty() { return best.map(phrase => phrase.subject()) }
 
   words = found.flat_map(phrase => phrase.words)
   longest = words.max_by(word => (not is_verb(unicode.lower(word)), word.char_count()))
-    else return capitalized(memory)
-  capitalized(longest)
+    else return [capitalized(memory)]
+  [capitalized(longest)]
+}
+
+fn Phrase.subject(self) -> Text {
+  // In "the cat visited", the second word is no part of the thing.
+  size = if not @is_proper and @words.get(1) is some(next) and is_verb(next) { 1 } else { 2 }
+  @words.first_items(size).map(word => capitalized(word)).join(" ")
 }
 
 const past_tenses: Set<Text> = word_set(
