@@ -17,6 +17,17 @@ test "a subject that's taken gives way to the other names, then to the things, a
   expect name(memory, :cove, 0, Set.of(in_order[..count]))?.subject == in_order.get(count)
 }
 
+test "what someone did is no thing to fall back on, though a thing may look like a verb" {
+  who = each("We both", "Both", "No one")
+  did = each("walked", "met", "walked home with")
+  expect subjects_of("{who} {did} Moss by the canal") == ["Moss", "Canal"]
+  expect subjects_of("Took Moss over the seaweed to one gate and two spotted cows")
+    == ["Moss", "Seaweed", "Gate", "Spotted Cows"]
+
+  // A first choice is kept, whatever it is.
+  expect subjects_of("We both walked the canal") == ["Walked", "Canal"]
+}
+
 test "other languages, and memories with no telling word, still give a name" {
   expect subjects_of("im überfluss") == ["Überfluss"]
   expect subjects_of("引っ越し") == ["引っ越し"]
