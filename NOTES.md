@@ -50,6 +50,8 @@
 - A memory offers its proper names, and then its things, such as "the heron", each in the order written.
   The first that doesn't already name a place is used. If none is free, the place stays unnamed. Only a
   memory with no name or thing offers another word, its longest, and a verb only if it has no other.
+- A thing is the word or two after one such as "the", "a", "my" or "both". A verb after "both" or "one",
+  as in "We both walked Moss", is never fallen back on.
 - Names are picked by rules for English. In other languages, a capitalized or a long word is used.
 - The full stop in a title such as St. or Dr. doesn't end a name.
 - A quotation has up to three lines. Words that don't fit are cut short with "…".

@@ -40,14 +40,18 @@ const titles: Set<Text> = word_set("Mr Mrs Ms Mx Dr Prof Rev St Mt")
 fn word_set(words: Str) -> Set<Text> { Set.of(words.words().map(word => "{word}")) }
 
 // A run of telling words, with no small word or punctuation between them.
-data Phrase { words: List<Text> = [], after_determiner: Bool = false, is_proper: Bool = false }
+data Phrase { words: List<Text> = [], determiner: Text? = none, is_proper: Bool = false }
 
 // A memory's proper names, and then its things, such as "the blue ball", each in the order written.
 // Only a memory with neither offers its longest word that doesn't look like a verb.
 fn subjects_of(memory: Str) -> List<Text> {
   found = phrases(memory)
-  best = found.filter(phrase => phrase.is_proper) + found.filter(phrase => phrase.after_determiner)
-  if not best.is_empty() { return best.map(phrase => phrase.subject()) }
+  best =
+    found.filter(phrase => phrase.is_proper) + found.filter(phrase => phrase.determiner is not none)
+  if best.first() is some(first) {
+    others = best[1..].filter(phrase => not phrase.is_action())
+    return [first.subject()] + others.map(phrase => phrase.subject())
+  }
 
   words = found.flat_map(phrase => phrase.words)
   longest = words.max_by(word => (not is_verb(unicode.lower(word)), word.char_count()))
@@ -59,6 +63,11 @@ fn Phrase.subject(self) -> Text {
   // In "the cat visited", the second word is no part of the thing.
   size = if not @is_proper and @words.get(1) is some(next) and is_verb(next) { 1 } else { 2 }
   @words.first_items(size).map(word => capitalized(word)).join(" ")
+}
+
+// In "we both walked" or "no one noticed", the determiner stands alone, and no thing follows it.
+fn Phrase.is_action(self) -> Bool {
+  (@determiner == "both" or @determiner == "one") and is_verb(unicode.lower(@words[0]))
 }
 
 const past_tenses: Set<Text> = word_set(
@@ -77,7 +86,8 @@ fn phrases(memory: Str) -> List<Phrase> {
     if determiners.has(plain)
         or small_words.has(plain)
         or not word.chars.any(letter => unicode.is_letter(letter)) {
-      found.push(replace(edit phrase, Phrase { after_determiner: determiners.has(plain) }))
+      determiner: Text? = if determiners.has(plain) { plain } else { none }
+      found.push(replace(edit phrase, Phrase { determiner }))
     } else {
       is_proper = not starts_sentence and word.chars.any(letter => unicode.is_upper(letter))
       if is_proper != phrase.is_proper { found.push(replace(edit phrase, Phrase { is_proper })) }
