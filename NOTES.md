@@ -23,6 +23,8 @@
 9. Every place's name comes from the words of its own memory, or for a beach the memory before it, and
    no subject names two places.
 10. Naming never changes the shore, a yield or a quotation.
+11. Of the memories that the coarser ruler skipped, the monthly and daily rows each quote the one that
+    their own ruler does most to get nearer to. A row only repeats the row above's if there's no other.
 
 ## Other rules
 - Every island is drawn at about the same size and to the same scale, so miles tell how eventful a
@@ -45,6 +47,8 @@
   pegs give the same length.
 - The yearly row names the first memory. If a ruler stepped over no memory at all, the next one says
   so, and names none.
+- How near a ruler gets to a memory is the distance from its dot to the step that passes its date, or
+  that starts on it. If a finer ruler gains as much on two memories, its row quotes the earlier.
 - Up to 26 places are named, as the sea has room: fjords first, then long beaches, then the deepest
   coves and headlands. A memory names one place at most.
 - A memory offers its proper names, and then its things, such as "the heron", each in the order written.

@@ -123,3 +123,9 @@ test "where no two memories have the same first choice, only first choices are u
   expect places_on(crete).map(lines => lines.join(" "))
     == ["Suitcase Strand", "Walk Cove", "Chania Point", "Samaria Head"]
 }
+
+test "the rows quote the memories that their rulers do most for, and not the earliest" {
+  picture = draw(diary.parse(walks_with_moss), 0)
+  expect picture.contains("The yearly ruler stepped over 8 September 2019:")
+  expect picture.contains("The monthly ruler stepped over 12 March 2016:")
+}

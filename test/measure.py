@@ -3,6 +3,7 @@
 
 It goes by the SVG and the log alone, and shares no code with the program.
 """
+import bisect
 import datetime
 import itertools
 import math
@@ -57,6 +58,17 @@ def check_no_crossing(line):
             assert j - i in (1, len(edges) - 1) or not meet(*edges[i], *edges[j]), f"edges {i} and {j} meet"
 
 
+def misses_of(outline, stops, dates, places):
+    """How far each memory is from the step of an outline that passes its date."""
+    steps, misses = edges_of([complex(*peg) for peg in outline]), []
+    for date, place in zip(dates, places):
+        start, end = steps[bisect.bisect_right(stops, date) - 1]
+        offset, step = complex(*place) - start, end - start
+        along = min(max((offset / step).real, 0), 1) if step else 0
+        misses.append(abs(offset - along * step))
+    return misses
+
+
 def check(name, log, seed=0):
     poster = ElementTree.fromstring(run("-", "--seed", str(seed), log=log))
     entries = sorted((line for line in log.splitlines() if line[0] != "#"), key=lambda line: line[:10])
@@ -77,7 +89,7 @@ def check(name, log, seed=0):
     bars = poster.findall(".//*[@class='scale']/..")
     front_mile, back_mile = [float(bar[0].get("width")) / int(bar[1].text.split()[0]) for bar in bars]
     days = [dates[0] + datetime.timedelta(n) for n in range((dates[-1] - dates[0]).days + 1)]
-    coarser, coarser_stops, yields = set(), set(), []
+    coarser, coarser_stops, coarser_misses, quoted_above, yields = set(), set(), [], 0, []
     for ruler, ending in [("yearly", "-01-01"), ("monthly", "-01"), ("daily", "")]:
         found = f".//*[@class='{ruler}']"
         outline = points_of(poster.find(found))
@@ -103,6 +115,7 @@ def check(name, log, seed=0):
         yields.append(printed)
 
         # The memory that's named is starred, and the ruler before didn't touch it.
+        misses = misses_of(outline, sorted(stops), dates, places)
         if "stepped over" in words:
             date, text = re.search("stepped over (.*?): “(.*)”", words).groups()
             named = f"{datetime.datetime.strptime(date, '%d %B %Y').date()} {text}"
@@ -113,9 +126,17 @@ def check(name, log, seed=0):
                 if entry == named
             )
             assert miss < 1e5 and place not in coarser
+
+            # This ruler does no more for any other skipped memory, apart from the row above's.
+            quoted = places.index(place)
+            skipped = {at for at, day in enumerate(dates) if day not in coarser_stops}
+            gains = {at: coarser_misses[at] - misses[at] for at in skipped - {quoted_above} or skipped}
+            assert quoted in gains, f"the {ruler} row repeats a memory, or quotes one that wasn't skipped"
+            assert gains[quoted] > max(gains.values()) - 1, f"the {ruler} row has a better memory to quote"
+            quoted_above = quoted
         else:
             assert ruler == "yearly" or set(dates) <= coarser_stops
-        coarser, coarser_stops = set(outline), stops
+        coarser, coarser_stops, coarser_misses = set(outline), stops, misses
 
     assert yields == sorted(yields)
     print(name, yields)
@@ -187,6 +208,8 @@ check("one crowded day", log_with([0] * 300))
 check("a very crowded day, and then a week", log_with([0] * 25000 + [1] * 6))
 check("two days", log_with([1]))
 check("nothing stepped over", walks_on(["2018-12-31", "2019-01-01", "2019-01-02"]))
+check("one memory stepped over", walks_on(["2019-01-10", "2019-05-20", "2019-10-05"]))
+check("two stepped over", walks_on(["2019-01-10", "2019-05-20", "2019-08-02", "2019-10-05"]))
 check("a holiday", log_with(random.choices([0, 0, 1], k=25)))
 check("out of order", "\n".join(reversed(log_with([40, 0, 300, 1, 1, 90]).splitlines())))
 check("a walk every day", log_with([1] * 4000))
