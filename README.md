@@ -48,6 +48,9 @@ is the way around a ruler's pegs in straight steps, to the nearest mile on the s
 - A memory that a row is given as stepped over is on a date that the coarser ruler skips, and isn't a
   corner of that ruler's outline. A row is given none only if that outline has the peg of every day
   with a memory. The yearly row is given the first memory, which is where its outline starts.
+- The search for that memory picks one with the greatest gain in nearness, of all that were skipped.
+  It leaves out one that it's told is already quoted, unless there's no other. Working out the gains,
+  and telling it the finer ruler and the row above's memory, are only tested.
 - Once the log is read, drawing never loops forever. That doesn't say how long it takes, or that it
   can't stop with a panic.
 - There's always a shore to start carving from. If no lobed ring passes the check below, a plain circle
@@ -65,6 +68,8 @@ edges share any point, except the corner where one ends and the next begins.
 - That the poster shows those points, numbers and memories, in three rows. test/measure.py measures
   finished posters against their scale bars, looks for crossings on the front and the back, and finds
   each memory and each peg on the shore.
+- That the monthly and daily rows each quote the skipped memory that their own ruler does most to get
+  nearer to, and differ where they can. test/measure.py works this out again from finished posters.
 - That no log is refused by a panic, as from an index or a floating-point position that's out of range.
 - That every memory makes a cove or a headland, that the busiest weeks are deep and winding fjords,
   that other busy weeks aren't flat and most of them are deep, and that beaches are smooth. In logs of

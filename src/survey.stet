@@ -67,12 +67,34 @@ spec fn has_peg_for_its_day(island: Island, by_ruler: Ruler, memory: Int) -> Boo
     and stops(island.shore.pegs, by_ruler).has(island.day_point(island.diary.day_of(memory)))
 }
 
+// Whether `chosen` gains as much as any memory that `coarse` skips, leaving out `already_named`,
+// and is only that one if there's no other.
+spec fn gains_most(
+  island: Island,
+  coarse: Ruler,
+  gains: [F64],
+  already_named: Int?,
+  chosen: Int,
+) -> Bool {
+  gains.size == island.diary.memories.size
+    and 0 <= chosen < gains.size
+    and every other, memory in island.diary.memories {
+      if already_named != other and not is_a_stop(coarse, island.diary, memory.date) {
+        already_named != chosen and not (gains[other] > gains[chosen])
+      }
+    }
+}
+
 // Of the memories on days that `coarse` doesn't stop on, the one that `fine` does most to get
 // nearer to. `already_named` is only chosen if there's no other.
 pub fn stepped_over(island: Island, coarse: Ruler, fine: Ruler, already_named: Int?) -> Int? {
   claim match result {
     some(at) => steps_over(island, coarse, at)
     none => stops_on_every_memory(island, coarse)
+  }
+
+  claim if result is some(at) {
+    gains_most(island, coarse, gains_from(island, coarse, fine), already_named, at)
   }
 
   prove every at in 0..island.diary.memories.size {
@@ -85,19 +107,35 @@ pub fn stepped_over(island: Island, coarse: Ruler, fine: Ruler, already_named: I
     memory_and_outline(island, coarse, at)
   }
 
-  before = misses(island, coarse)
-  after = misses(island, fine)
-  var best: Int? = none, best_gain = 0.0
+  gains = gains_from(island, coarse, fine)
+  var best: Int? = none
   for at, memory in island.diary.memories {
-    if stops_on(coarse, island.diary, memory.date) { continue }
-    gain = if already_named == at { -F64.infinity() } else { before[at] - after[at] }
-    if best is none or gain > best_gain {
-      best = at
-      best_gain = gain
+    invariant every other in 0..at {
+      if already_named != other
+          and not is_a_stop(coarse, island.diary, island.diary.memories[other].date) {
+        best is some(chosen) and already_named != chosen and not (gains[other] > gains[chosen])
+      }
     }
+
+    if stops_on(coarse, island.diary, memory.date) { continue }
+    is_better = match best {
+      some(chosen) => already_named == chosen or (already_named != at and gains[at] > gains[chosen])
+      none => true
+    }
+
+    if is_better { best = at }
   }
 
   best
+}
+
+// For each memory, how many pixels nearer to it `fine` gets than `coarse` does.
+fn gains_from(island: Island, coarse: Ruler, fine: Ruler) -> List<F64> {
+  claim result.size == island.diary.memories.size
+
+  before = misses(island, coarse)
+  after = misses(island, fine)
+  List.filled_by(island.diary.memories.size, at => before[at] - after[at])
 }
 
 // For each memory, its distance in pixels from the step of the ruler that passes its date.
