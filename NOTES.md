@@ -1,14 +1,10 @@
 # Notes
 
 ## Open questions
-1. Should the daily ruler go round all of a day's memories? It has one peg a day, so a log of one day
-   yields 0 miles, and a week with thousands of entries on its first day yields about 20. The alternative
-   is a peg for each memory, which would no longer be a measure by days.
-2. Should the yearly row name something that was stepped over? No ruler comes before it, so it names the
-   first memory. The alternative is one that the yearly ruler itself misses.
-3. Is a rare shallow fjord acceptable? About one small fjord in 5,000 is nearly flat or bulges out to sea,
-   and one of the busiest weeks in 18,000 is under 2.5 miles deep. Another seed gives another island. The
-   alternative is to redraw by itself, which would slow long logs and change their posters.
+1. Should "Moss's" count as the subject Moss? They're two subjects, so an island can have both Moss Sands
+   and Moss's Strand. Joining them would change some posters in which no first choice is repeated.
+2. Should a word between "the" and a proper name count as a thing? It does, so "the old Mill" offers Mill
+   and then Old. Leaving it out would also lose River from "the river Tay".
 
 ## Rules that must always hold
 1. Every memory that I wrote has its own place on the coast, in the order of the dates.

@@ -14,7 +14,9 @@ Build it with `stet build -o tmp/how-long`. Then:
     tmp/how-long boat.txt --out boat.svg             # a poster from a log, or - for standard input
     tmp/how-long boat.txt --seed 3 --out boat.svg    # the same log, with another island and inks
 
-Open the poster in a browser, and rest the pointer on a dot on the shore to read its memory.
+Open the poster in a browser, and rest the pointer on a dot on the shore to read its memory. Places
+are named from your words, and no subject is used twice: once Moss has a bay, "Took Moss to see the
+heron" names one for the heron.
 
 A log has one memory on each line, in any order. Lines that begin with `#` are comments, and one at
 the top is the title. A colon, a comma, a dash or a bar may follow the date.
