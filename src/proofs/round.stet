@@ -88,6 +88,8 @@ proof fn arch_never_meets_itself(pegs: [Peg], by_ruler: Ruler) {
   line = stops(pegs, by_ruler)
   if line.size >= 3 {
     stops_go_east(pegs, by_ruler)
+
+    // Each peg is on the side of the axis that a lens asks for.
     prove every at, point in line { is_on_its_side(point, at, line.size - 1) }
 
     // So the outline is a lens too, whose underside is the one step back along the axis.

@@ -36,6 +36,7 @@ proof fn memory_and_outline(island: Island, by_ruler: Ruler, memory: Int) {
     every a in 0..b { days[a] < days[b] }
   }
 
+  // No other day's peg is on the memory.
   prove every day in 0..days.size {
     if days[day] == tip { day == own_day }
   }
