@@ -1,10 +1,7 @@
 # Notes
 
 ## Open questions
-1. Should "Moss's" count as the subject Moss? They're two subjects, so an island can have both Moss Sands
-   and Moss's Strand. Joining them would change some posters in which no first choice is repeated.
-2. Should a word between "the" and a proper name count as a thing? It does, so "the old Mill" offers Mill
-   and then Old. Leaving it out would also lose River from "the river Tay".
+None.
 
 ## Rules that must always hold
 1. Every memory that I wrote has its own place on the coast, in the order of the dates.
@@ -13,14 +10,20 @@
 3. Every peg is on the shore that the front shows, in the order of the dates.
 4. Each printed length is what I'd get by measuring the drawn outline against the scale bar.
 5. A finer ruler never gives less than a coarser one.
-6. A memory that's said to have been stepped over really was.
+6. A memory that's said to have been stepped over really was, and a ruler that skipped one never says
+   that it skipped none.
 7. The same log and seed always give the same poster, and any seed alone gives one.
 8. Nothing that I write can break the picture, and `--out` never overwrites a log of mine.
-9. Every place's name comes from the words of its own memory, or for a beach the memory before it, and
-   no subject names two places.
+9. Every name that I didn't choose comes from the words of its own memory, or for a beach the memory
+   before it. Its subject names no other place, and doesn't stand in a name that I chose.
 10. Naming never changes the shore, a yield or a quotation.
-11. Of the memories that the coarser ruler skipped, the monthly and daily rows each quote the one that
-    their own ruler does most to get nearer to. A row only repeats the row above's if there's no other.
+11. Unless I chose its quotation, the monthly or daily row takes the memory that its own ruler does most
+    to get nearer to, of those that the coarser ruler skipped. It only repeats another row's if the rest
+    are quiet or there's no other, and only takes a quiet one if they all are.
+12. Every note that I write is obeyed, or the log is refused.
+13. No word of a quiet memory gets into the poster from it.
+14. Notes never change the shore, the yields or the inks.
+15. What `--print-log` prints gives the same poster as the log did.
 
 ## Other rules
 - Every island is drawn at about the same size and to the same scale, so miles tell how eventful a
@@ -41,12 +44,23 @@
   a single day yields 0 miles.
 - A ruler with only two pegs measures there and back, which isn't a crossing. Two rulers with the same
   pegs give the same length.
-- The yearly row names the first memory. If a ruler stepped over no memory at all, the next one says
-  so, and names none.
+- Unless its quotation is chosen, the yearly row names the first memory. If a ruler stepped over no
+  memory at all, the next one says so, and names none.
+- If neither the monthly nor the daily row has a chosen quotation, the monthly row picks first.
+- Of two chosen quotations on one day, the later in the log counts as the latest.
+- A row that gives just a date ends it with a full stop, and still stars the memory.
 - How near a ruler gets to a memory is the distance from its dot to the step that passes its date, or
   that starts on it. If a finer ruler gains as much on two memories, its row quotes the earlier.
-- Up to 26 places are named, as the sea has room: fjords first, then long beaches, then the deepest
-  coves and headlands. A memory names one place at most.
+- Up to 26 places are named, as the sea has room: chosen names first, then fjords, then long beaches,
+  then the deepest coves and headlands. A memory names one place at most.
+- A deep fjord is named by its middle memory, so it has no bold name if that one is quiet or has a
+  chosen name.
+- A chosen name may be broken into lines at its spaces, but is never cut short or set smaller. If there's
+  no room beside its dot, it goes in the nearest open water. Its line may then cross land and other
+  lines, but never a label.
+- In looking for a subject in a chosen name, punctuation around a word is ignored, and ’ counts as '.
+- "Moss's" and "Moss" are two subjects, so an island can have both, and Moss's Leap leaves Moss free.
+- A word between "the" and a proper name is a thing, so "the old Mill" offers Mill and then Old.
 - A memory offers its proper names, and then its things, such as "the heron", each in the order written.
   The first that doesn't already name a place is used. If none is free, the place stays unnamed. Only a
   memory with no name or thing offers another word, its longest, and a verb only if it has no other.
@@ -59,6 +73,9 @@
 - A line ends at LF, CR LF or a lone CR. Any other break, such as a word processor's soft one, is read
   as a space.
 - A mark after the date is dropped, unless it touches only the words, as in `2020-01-01 -5 outside`.
+- The words `name:`, `quote` and `quiet` are only known in lower case. The space after `name:` is optional.
+- With too many names or quotations, the line that's named is the first one, from the top, that doesn't
+  fit. Quotations are counted once the rest of the log has been read without a mistake.
 - A title loses the `#`s that open its line, and any that stand apart at either end.
 - A log with no title is called "A Time That Was".
 - The seed is 0 if there's a log and none is given. With neither, it's random. The bottom flap shows it.
