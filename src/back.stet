@@ -72,7 +72,11 @@ fn row(island: Island, reading: Reading, memory: Int?, variety: Variety, edit rn
   advice = body.wrap(advice_for(by_ruler, rng.chance(0.5)), column_width, 2)
   (lead, quoted) = if memory is some(at) {
     named = island.diary.memories[at]
-    ("{lead_in(by_ruler)} {long_date(named.date)}:", quote.wrap_quoted(named.text, column_width, 3))
+    dated = "{lead_in(by_ruler)} {long_date(named.date)}"
+    match named.public_words() {
+      some(words) => ("{dated}:", quote.wrap_quoted(words, column_width, 3))
+      none => ("{dated}.", List<Text>())
+    }
   } else {
     (
       "The last ruler stopped on every day that you wrote of.",

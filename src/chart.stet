@@ -51,9 +51,15 @@ fn mark(island: Island, at: Int) -> Html {
   place = island.timeline.places[at]
   tip = island.tip(at)
   size = (island.span(place.from, place.to) / 5.0).clamp(smallest_dot, 2.2)
+  title = if memory.public_words() is some(words) {
+    "{memory.date} {words}"
+  } else {
+    "{memory.date}"
+  }
+
   """
     <circle class="memory" cx="{svg.exact(tip.x)}" cy="{svg.exact(tip.y)}" r="{size.to_fixed(2)}"
-     stroke-width="{(size / 3.0).to_fixed(2)}"><title>{memory.date} {memory.text}</title></circle>
+     stroke-width="{(size / 3.0).to_fixed(2)}"><title>{title}</title></circle>
     """
 }
 
@@ -83,7 +89,7 @@ fn lay_out(island: Island, variety: Variety, half_size: F64, ornaments: [Area]) 
 
     // A memory that's followed by a beach comes up twice.
     if named_memories.has(sight.memory) { continue }
-    text = island.diary.memories[sight.memory].text
+    text = island.diary.memories[sight.memory].public_words() else continue
     name = names.name(text, sight.feature, turn, subjects) else continue
     lines = [name_style.shorten(name.subject, widest_name), name.kind]
     style = Style { ..name_style, bold: sight.feature is :fjord }

@@ -2,7 +2,15 @@
 import time
 import unicode
 
-pub data Memory { date: time.Date, text: Text }
+pub data Memory { date: time.Date, text: Text, voice: Voice = :plain }
+
+// What the writer's notes ask for a memory's words.
+pub type Voice = plain | quiet
+
+// The words that the poster may show. Whatever writes on the poster uses these, and not `text`.
+pub fn Memory.public_words(self) -> Str? {
+  if @voice is :quiet { none } else { @text }
+}
 
 pub type Diary { pub title: Text?, pub readonly memories: List<Memory> }
   claim @memories.size > 0
@@ -14,6 +22,9 @@ pub table Mistake | message: Str {
   not_utf8        | "this isn't UTF-8 text"
   no_date         | "expected a real date and then a memory, as in: 2019-04-27 Found the blue ball"
   no_words        | "there's a date here, but no memory after it"
+  unknown_note    | "expected a note, which is: > quiet"
+  stray_note      | "there's a note here, but no memory above it"
+  repeated_note   | "this memory already has a note of this kind"
 }
 
 pub type Unreadable = empty | line(number: Int, mistake: Mistake)
@@ -64,19 +75,27 @@ pub fn Diary.date_of(self, day: Int) -> time.Date {
 }
 
 // Writes the diary in the form that `parse` reads.
-pub fn Diary.to_log(self) -> Text {
+pub fn Diary.to_log(self, with_notes: Bool = true) -> Text {
   var log = if @title is some(title) { "# {title}\n" } else { "" }
   for memory in @memories {
     // Words that begin like a separator need a real one before them.
     separator = if separator_in(" {memory.text}") == " " { " " } else { " - " }
     log.add("{memory.date}{separator}{memory.text}\n")
+    if with_notes { log.add(memory.note_lines()) }
   }
 
   log
 }
 
+fn Memory.note_lines(self) -> Text {
+  match @voice {
+    :plain => ""
+    :quiet => "> quiet\n"
+  }
+}
+
 // Reads one memory from each line. Lines that begin with # are comments, and a comment that comes
-// before everything else is the title.
+// before everything else is the title. A line that begins with > is a note on the memory above it.
 pub fn parse(log: [u8]) -> Diary {
   var title: Text? = none, memories = List<Memory>(), number = 0
   for bytes in with_plain_lines(log).split('\n') {
@@ -85,6 +104,10 @@ pub fn parse(log: [u8]) -> Diary {
     if line.starts_with("#") {
       comment = words_of_comment(line)
       if title is none and memories.is_empty() and not comment.is_empty() { title = comment }
+    } else if line.strip_prefix(">") is some(note) {
+      if memories.is_empty() { fail Unreadable.line(number, :stray_note) }
+      edit memory = memories[memories.size - 1]
+      memory.add_note(note.trim()) catch mistake { fail Unreadable.line(number, mistake) }
     } else if not line.is_empty() {
       memories.push(parse_memory(line) catch mistake { fail Unreadable.line(number, mistake) })
     }
@@ -142,4 +165,10 @@ fn parse_memory(line: Str) -> Memory {
   text = rest.trim_prefix(separator).trim()
   if text.is_empty() { fail Mistake.no_words }
   Memory { date, text }
+}
+
+fn Memory.add_note(edit self, note: Str) {
+  if note != "quiet" { fail Mistake.unknown_note }
+  if @voice is :quiet { fail Mistake.repeated_note }
+  @voice = :quiet
 }

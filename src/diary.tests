@@ -130,3 +130,20 @@ test "a printed log reads back the same, whatever marks it has" (
   diary = parse("#{text_of(title)}\n2020-01-01{separator}{text_of(memory)}.")
   expect parse(diary.to_log()) == diary
 }
+
+test "a note belongs to the nearest memory above it, however it's spaced" {
+  note = each("> quiet", ">quiet", " \t>\u{a0} quiet ", "\n# a comment\n> quiet")
+  expect parse("2020-03-01 b\n{note}\n2019-01-05 > a").to_log()
+    == "2019-01-05 > a\n2020-03-01 b\n> quiet\n"
+}
+
+test "an unknown note is refused by its line" {
+  note = each(">", "> hush", "> Quiet", "> quiet please", ">> quiet", "> 2020-01-02 b")
+  expect parse("2020-01-01 a\n\n{note}") fails Unreadable.line(3, :unknown_note)
+}
+
+test "a note is refused before any memory, or twice on one" {
+  note = "> quiet"
+  expect parse("# Title\n{note}\n2020-01-01 a") fails Unreadable.line(2, :stray_note)
+  expect parse("2020-01-01 a\n{note}\n\n{note}") fails Unreadable.line(4, :repeated_note)
+}

@@ -12,7 +12,9 @@ pub fn draw(take diary: Diary, seed: Int) -> Text uses nothing {
   claim terminates
 
   // The log is stirred in, so that two logs don't get the same lobes and inks from the same seed.
-  fingerprint = sha256.sha256(diary.to_log()).be32(0) else panic("a hash has 32 bytes")
+  // Its notes are left out, so that adding one doesn't redraw the island.
+  fingerprint =
+    sha256.sha256(diary.to_log(with_notes: false)).be32(0) else panic("a hash has 32 bytes")
   var rng = random.stream(seed, fingerprint)
 
   title = diary.title else "A Time That Was"

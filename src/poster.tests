@@ -129,3 +129,21 @@ test "the rows quote the memories that their rulers do most for, and not the ear
   expect picture.contains("The yearly ruler stepped over 8 September 2019:")
   expect picture.contains("The monthly ruler stepped over 12 March 2016:")
 }
+
+test "a log of quiet memories has dots and dates, but no names or quotations" {
+  log = """
+    2019-01-10 Told Ingrid everything
+    > quiet
+    2019-06-20 Waited at the clinic
+    > quiet
+    2020-03-15 Burned the letters
+    > quiet
+    """
+  picture = draw(diary.parse(log), 0)
+  expect places_on(log).is_empty()
+  expect ["“", "ingrid", "clinic", "letters"].all(word => not picture.lower_ascii().contains(word))
+  expect picture.contains("<title>2019-06-20</title>") and picture.contains("CONTAINS 3 MEMORIES")
+  expect picture.contains("Set the first peg at 10 January 2019.")
+  expect picture.contains("The yearly ruler stepped over 20 June 2019.")
+  expect picture.contains("The monthly ruler stepped over 20 June 2019.")
+}

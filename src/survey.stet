@@ -67,8 +67,7 @@ spec fn has_peg_for_its_day(island: Island, by_ruler: Ruler, memory: Int) -> Boo
     and stops(island.shore.pegs, by_ruler).has(island.day_point(island.diary.day_of(memory)))
 }
 
-// Whether `chosen` gains as much as any memory that `coarse` skips, leaving out `already_named`,
-// and is only that one if there's no other.
+// Whether `chosen` is as good to name as any memory that `coarse` skips.
 spec fn gains_most(
   island: Island,
   coarse: Ruler,
@@ -79,14 +78,30 @@ spec fn gains_most(
   gains.size == island.diary.memories.size
     and 0 <= chosen < gains.size
     and every other, memory in island.diary.memories {
-      if already_named != other and not is_a_stop(coarse, island.diary, memory.date) {
-        already_named != chosen and not (gains[other] > gains[chosen])
+      if not is_a_stop(coarse, island.diary, memory.date) {
+        is_as_good(island.diary, gains, already_named, chosen, other)
       }
     }
 }
 
+// Not being quiet comes first, then not being `already_named`, and then the greater gain.
+spec fn is_as_good(
+  diary: Diary,
+  gains: [F64],
+  already_named: Int?,
+  chosen: Int,
+  other: Int,
+) -> Bool {
+  require gains.size == diary.memories.size, 0 <= chosen < gains.size, 0 <= other < gains.size
+
+  is_other_quiet = diary.memories[other].voice is :quiet
+  if (diary.memories[chosen].voice is :quiet) != is_other_quiet { return is_other_quiet }
+  already_named == other or (already_named != chosen and not (gains[other] > gains[chosen]))
+}
+
 // Of the memories on days that `coarse` doesn't stop on, the one that `fine` does most to get
-// nearer to. `already_named` is only chosen if there's no other.
+// nearer to. Quiet ones are left out unless they all are, and of what's left, `already_named` is
+// only chosen if there's no other.
 pub fn stepped_over(island: Island, coarse: Ruler, fine: Ruler, already_named: Int?) -> Int? {
   claim match result {
     some(at) => steps_over(island, coarse, at)
@@ -111,14 +126,15 @@ pub fn stepped_over(island: Island, coarse: Ruler, fine: Ruler, already_named: I
   var best: Int? = none
   for at, memory in island.diary.memories {
     invariant every other in 0..at {
-      if already_named != other
-          and not is_a_stop(coarse, island.diary, island.diary.memories[other].date) {
-        best is some(chosen) and already_named != chosen and not (gains[other] > gains[chosen])
+      if not is_a_stop(coarse, island.diary, island.diary.memories[other].date) {
+        best is some(chosen) and is_as_good(island.diary, gains, already_named, chosen, other)
       }
     }
 
     if stops_on(coarse, island.diary, memory.date) { continue }
+    is_quiet = memory.voice is :quiet
     is_better = match best {
+      some(chosen) if is_quiet != (island.diary.memories[chosen].voice is :quiet) => not is_quiet
       some(chosen) => already_named == chosen or (already_named != at and gains[at] > gains[chosen])
       none => true
     }

@@ -50,3 +50,18 @@ test "no outline meets itself" (bursts: [Burst; 3], routine: Gap?, seed: u8) {
   set_time_limit(120s)
   expect_clear_outlines(island_of(diary_of(bursts, routine), seed))
 }
+
+test "a quiet memory is passed over, even for one that's already named" {
+  (words, other) = each(("Snow", 3), ("A card", 2))
+  island = island_of(diary.parse(winter.replace(words, "{words}\n> quiet")))
+  expect stepped_over(island, :yearly, :monthly, none) == other
+  expect stepped_over(island, :yearly, :monthly, other) == other
+}
+
+test "among only quiet memories, the choice is as if none were quiet" {
+  plain = island_of(diary.parse(winter))
+  quiet = island_of(diary.parse(winter.replace("\n", "\n> quiet\n")))
+  named = each(0, 2, 3)
+  expect stepped_over(quiet, :yearly, :monthly, named)
+    == stepped_over(plain, :yearly, :monthly, named)
+}
