@@ -1,6 +1,7 @@
 // The log of dated memories, and its text format.
 import time
 import unicode
+import ./ruler { Ruler }
 
 pub data Memory { date: time.Date, text: Text, voice: Voice = :plain }
 
@@ -72,6 +73,25 @@ pub fn Diary.date_of(self, day: Int) -> time.Date {
   claim result == @date_on(day)
 
   @first_day().plus_days(day) else panic("each day of a diary has a date")
+}
+
+// The dates that a ruler has to stop on, as the README gives them.
+pub spec fn is_a_stop(by_ruler: Ruler, diary: Diary, date: time.Date) -> Bool {
+  date == diary.first_day() or date == diary.last_day() or match by_ruler {
+    :yearly => date.month == 1 and date.day == 1
+    :monthly => date.day == 1
+    :daily => true
+  }
+}
+
+// The coarsest ruler that stops on a date. They all stop on the diary's first and last days.
+pub fn coarsest_ruler(diary: Diary, date: time.Date) -> Ruler {
+  claim every by_ruler: Ruler {
+    (result.fineness <= by_ruler.fineness) == is_a_stop(by_ruler, diary, date)
+  }
+
+  if date == diary.first_day() or date == diary.last_day() { return :yearly }
+  if date.day != 1 { :daily } else if date.month != 1 { :monthly } else { :yearly }
 }
 
 // Writes the diary in the form that `parse` reads.

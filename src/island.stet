@@ -3,7 +3,7 @@ import math { tau }
 import random { Rng }
 import time
 import ./carving { Bend, carve }
-import ./diary { Diary }
+import ./diary { Diary, coarsest_ruler, is_a_stop }
 import ./ruler { Ruler }
 import ./shore { Point, Shore, Station, go_round_in_order, polar, turn }
 import ./timeline { Place, Spell, Timeline, closing_share, rim }
@@ -34,15 +34,6 @@ pub spec fn is_pegged_out(stations: [Station], diary: Diary, timeline: Timeline)
       (station.coarsest.fineness <= by_ruler.fineness)
         == is_a_stop(by_ruler, diary, diary.date_on(day))
     }
-  }
-}
-
-// The dates that a ruler has to stop on, as the README gives them.
-pub spec fn is_a_stop(by_ruler: Ruler, diary: Diary, date: time.Date) -> Bool {
-  date == diary.first_day() or date == diary.last_day() or match by_ruler {
-    :yearly => date.month == 1 and date.day == 1
-    :monthly => date.day == 1
-    :daily => true
   }
 }
 
@@ -184,16 +175,6 @@ fn peg_out(diary: Diary, timeline: Timeline) -> List<Station> {
   List.filled_by(timeline.days.size, day => {
     Station { at: timeline.days[day], coarsest: coarsest_ruler(diary, diary.date_of(day)) }
   })
-}
-
-// The coarsest ruler that stops on a date. They all stop on the diary's first and last days.
-pub fn coarsest_ruler(diary: Diary, date: time.Date) -> Ruler {
-  claim every by_ruler: Ruler {
-    (result.fineness <= by_ruler.fineness) == is_a_stop(by_ruler, diary, date)
-  }
-
-  if date == diary.first_day() or date == diary.last_day() { return :yearly }
-  if date.day != 1 { :daily } else if date.month != 1 { :monthly } else { :yearly }
 }
 
 // A smooth, lobed ring, on which each spell and each beach has the width that the timeline gave it.

@@ -2,8 +2,8 @@
 part proofs/survey
 
 import time
-import ./diary { Diary }
-import ./island { Island, coarsest_ruler, is_a_stop }
+import ./diary { Diary, coarsest_ruler, is_a_stop }
+import ./island { Island }
 import ./ruler { Ruler, miles, miles_around, outline, perimeter, stops }
 import ./shore { Point, Shore, never_meets_itself }
 
