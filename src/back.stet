@@ -8,7 +8,9 @@ import ./island { Island }
 import ./lettering { Style, long_date }
 import ./ornaments
 import ./ruler { Ruler, stops }
-import ./survey { Reading, Survey, stepped_over, steps_over, stops_on_every_memory }
+import ./survey {
+  Reading, Survey, has_peg_for_its_day, quotes_for, steps_over, stops_on_every_memory,
+}
 import ./svg
 import ./timeline { silence_before }
 
@@ -21,12 +23,11 @@ const column_width = 484.0
 pub fn draw(island: Island, variety: Variety, edit rng: Rng) -> Html {
   proof ruler.starts_at_first_peg(island.shore.pegs, :yearly)
   survey = Survey(island)
-  missed_by_years = stepped_over(island, :yearly, :monthly, none)
-  missed_by_months = stepped_over(island, :monthly, :daily, missed_by_years)
+  quotes = quotes_for(island)
   rows: List<Html> = [
-    row(island, survey.yearly, 0, variety, edit rng),
-    row(island, survey.monthly, missed_by_years, variety, edit rng),
-    row(island, survey.daily, missed_by_months, variety, edit rng),
+    row(island, survey.yearly, quotes.yearly, variety, edit rng),
+    row(island, survey.monthly, quotes.monthly, variety, edit rng),
+    row(island, survey.daily, quotes.daily, variety, edit rng),
   ]
 
   heading = Style { size: 42.0, spaced: true, bold: true, ink: variety.accent }
@@ -44,7 +45,10 @@ pub fn draw(island: Island, variety: Variety, edit rng: Rng) -> Html {
 // Whether a row's words about this memory, or about there being none, would be true.
 spec fn is_true_to_name(island: Island, by_ruler: Ruler, memory: Int?) -> Bool {
   coarser = match by_ruler {
-    :yearly => return memory == 0 and stops(island.shore.pegs, :yearly).first() == island.tip(0)
+    :yearly => return memory is some(at)
+      and 0 <= at < island.diary.memories.size
+      and has_peg_for_its_day(island, :yearly, at)
+      and stops(island.shore.pegs, :yearly).first() == island.tip(0)
     :monthly => Ruler.yearly
     :daily => Ruler.monthly
   }
@@ -72,7 +76,7 @@ fn row(island: Island, reading: Reading, memory: Int?, variety: Variety, edit rn
   advice = body.wrap(advice_for(by_ruler, rng.chance(0.5)), column_width, 2)
   (lead, quoted) = if memory is some(at) {
     named = island.diary.memories[at]
-    dated = "{lead_in(by_ruler)} {long_date(named.date)}"
+    dated = "{lead_in(by_ruler, named.date == island.diary.first_day())} {long_date(named.date)}"
     match named.public_words() {
       some(words) => ("{dated}:", quote.wrap_quoted(words, column_width, 3))
       none => ("{dated}.", List<Text>())
@@ -133,10 +137,11 @@ table spacing_of(by_ruler: Ruler) -> Str {
   :daily   => "III. A DAY APART"
 }
 
-table lead_in(by_ruler: Ruler) -> Str {
-  :yearly  => "Set the first peg at"
-  :monthly => "The yearly ruler stepped over"
-  :daily   => "The monthly ruler stepped over"
+table lead_in(by_ruler: Ruler, is_first_day: Bool) -> Str {
+  :yearly  | true  => "Set the first peg at"
+  :yearly  | false => "Set a peg at"
+  :monthly | _     => "The yearly ruler stepped over"
+  :daily   | _     => "The monthly ruler stepped over"
 }
 
 table advice_for(by_ruler: Ruler, heads: Bool) -> Str {

@@ -62,3 +62,51 @@ test "a quotation is always closed, and only cut short on its third line" (piece
   expect shown == whole
     or (lines.size == 3 and shown.ends_with("…") and whole.starts_with(shown.trim_suffix("…")))
 }
+
+// The log begins and ends on the first of a month, so those days count as the yearly ruler's.
+table Day    | date: Str    | long: Str          | rows: List<Int> {
+  first_day  | "2019-11-01" | "1 November 2019"  | [0]
+  december   | "2019-12-01" | "1 December 2019"  | [1]
+  christmas  | "2019-12-25" | "25 December 2019" | [1, 2]
+  new_year   | "2020-01-01" | "1 January 2020"   | [0]
+  february   | "2020-02-01" | "1 February 2020"  | [1]
+  valentines | "2020-02-14" | "14 February 2020" | [1, 2]
+  last_day   | "2020-03-01" | "1 March 2020"     | [0]
+}
+
+// Whether each of these days can have a row of its own, by trying every way.
+fn can_be_seated(days: [Day], taken: [Int] = []) -> Bool {
+  day = days.first() else return true
+  day.rows.any(row => not taken.has(row) and can_be_seated(days[1..], taken + [row]))
+}
+
+test "every chosen quotation is in the right row, or the first that doesn't fit is refused" (
+  choices: [Day?; 4],
+) {
+  set_time_limit(120s)
+  days = choices.filter_map(day => day)
+  quoted = List.filled_by(days.size, at => "{days[at].date} Chosen {at}\n> quote\n").join("")
+  log = "2019-11-01 Came\n{quoted}2020-01-20 Snow\n2020-03-01 Left"
+  for count in 1..=days.size {
+    if not can_be_seated(days[..count]) {
+      expect diary.parse(log) fails diary.Unreadable.line(1 + 2 * count, :too_many_quotes)
+      return
+    }
+  }
+
+  rows = back_of(island_of(diary.parse(log))).split_text("Sown ")
+  for at, day in days {
+    is_latest = not List.filled_by(days.size, other => other).any(other => {
+      days[other].rows.has(2) and (days[other].date, other) > (day.date, at)
+    })
+
+    (row, lead) = match day {
+      :first_day => (0, "Set the first peg at")
+      :new_year | :last_day => (0, "Set a peg at")
+      :christmas | :valentines if is_latest => (2, "The monthly ruler stepped over")
+      else => (1, "The yearly ruler stepped over")
+    }
+
+    expect rows[row].contains(">{lead} {day.long}:<") and rows[row].contains("“Chosen {at}”")
+  }
+}

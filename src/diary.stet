@@ -1,12 +1,13 @@
 // The log of dated memories, and its text format.
 import time
 import unicode
+import ./quotes { Quotes }
 import ./ruler { Ruler }
 
 pub data Memory { date: time.Date, text: Text, voice: Voice = :plain }
 
 // What the writer's notes ask for a memory's words.
-pub type Voice = plain | quiet
+pub type Voice = plain | quoted | quiet
 
 // The words that the poster may show. Whatever writes on the poster uses these, and not `text`.
 pub fn Memory.public_words(self) -> Str? {
@@ -23,9 +24,11 @@ pub table Mistake | message: Str {
   not_utf8        | "this isn't UTF-8 text"
   no_date         | "expected a real date and then a memory, as in: 2019-04-27 Found the blue ball"
   no_words        | "there's a date here, but no memory after it"
-  unknown_note    | "expected a note, which is: > quiet"
+  unknown_note    | "expected a note, which is one of: > quote, > quiet"
   stray_note      | "there's a note here, but no memory above it"
   repeated_note   | "this memory already has a note of this kind"
+  quiet_and_quote | "a memory can't be both quiet and quoted"
+  too_many_quotes | "no row is left for this quotation: one can be from 1 January or the log's first or last day, and two from other days, but only one of those from the first of a month"
 }
 
 pub type Unreadable = empty | line(number: Int, mistake: Mistake)
@@ -110,6 +113,7 @@ pub fn Diary.to_log(self, with_notes: Bool = true) -> Text {
 fn Memory.note_lines(self) -> Text {
   match @voice {
     :plain => ""
+    :quoted => "> quote\n"
     :quiet => "> quiet\n"
   }
 }
@@ -118,6 +122,7 @@ fn Memory.note_lines(self) -> Text {
 // before everything else is the title. A line that begins with > is a note on the memory above it.
 pub fn parse(log: [u8]) -> Diary {
   var title: Text? = none, memories = List<Memory>(), number = 0
+  var quote_lines = List<(Int, time.Date)>()
   for bytes in with_plain_lines(log).split('\n') {
     number += 1
     line = tidy(bytes.utf8() else fail Unreadable.line(number, :not_utf8))
@@ -128,13 +133,24 @@ pub fn parse(log: [u8]) -> Diary {
       if memories.is_empty() { fail Unreadable.line(number, :stray_note) }
       edit memory = memories[memories.size - 1]
       memory.add_note(note.trim()) catch mistake { fail Unreadable.line(number, mistake) }
+      if note.trim() == "quote" { quote_lines.push((number, memory.date)) }
     } else if not line.is_empty() {
       memories.push(parse_memory(line) catch mistake { fail Unreadable.line(number, mistake) })
     }
   }
 
   if memories.is_empty() { fail Unreadable.empty }
-  Diary(title, memories)
+  diary = Diary(title, memories)
+
+  // Which row can take a quotation depends on the first and last days, which weren't known before.
+  var rows = Quotes {}
+  for (line, date) in quote_lines {
+    if not rows.add(line, coarsest_ruler(diary, date)) {
+      fail Unreadable.line(line, :too_many_quotes)
+    }
+  }
+
+  diary
 }
 
 // Whether any line reads as a memory, even if others have mistakes.
@@ -188,7 +204,13 @@ fn parse_memory(line: Str) -> Memory {
 }
 
 fn Memory.add_note(edit self, note: Str) {
-  if note != "quiet" { fail Mistake.unknown_note }
-  if @voice is :quiet { fail Mistake.repeated_note }
-  @voice = :quiet
+  voice: Voice = match note {
+    "quote" => :quoted
+    "quiet" => :quiet
+    else => fail Mistake.unknown_note
+  }
+
+  if @voice == voice { fail Mistake.repeated_note }
+  if @voice is not :plain { fail Mistake.quiet_and_quote }
+  @voice = voice
 }

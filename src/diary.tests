@@ -143,7 +143,24 @@ test "an unknown note is refused by its line" {
 }
 
 test "a note is refused before any memory, or twice on one" {
-  note = "> quiet"
+  note = each("> quote", "> quiet")
   expect parse("# Title\n{note}\n2020-01-01 a") fails Unreadable.line(2, :stray_note)
   expect parse("2020-01-01 a\n{note}\n\n{note}") fails Unreadable.line(4, :repeated_note)
+}
+
+test "quiet and quote clash, at whichever comes later" {
+  notes = each("> quiet\n> quote", "> quote\n> quiet")
+  expect parse("2020-01-01 a\n{notes}") fails Unreadable.line(3, :quiet_and_quote)
+}
+
+test "two quotations from the first of a month are refused by the later line, not the later date" {
+  log = """
+    2019-01-10 Moved in
+    2019-09-01 Picked plums
+    > quote
+    2019-05-01 Planted beans
+    > quote
+    2020-03-15 Moved out
+    """
+  expect parse(log) fails Unreadable.line(5, :too_many_quotes)
 }

@@ -147,3 +147,69 @@ test "a log of quiet memories has dots and dates, but no names or quotations" {
   expect picture.contains("The yearly ruler stepped over 20 June 2019.")
   expect picture.contains("The monthly ruler stepped over 20 June 2019.")
 }
+
+const alma_road = """
+  # 14 Alma Road, top floor
+  2015-09-12 Got the keys. The flat smelled of someone else's toast
+  2015-09-13 Dad drove the van and scraped the gatepost
+  2015-09-14 Slept on the floor, no curtains
+  2015-09-19 Housewarming! Priya broke the only wine glass
+  2015-12-25 First Christmas alone, ate a whole trifle
+  2016-02-03 Boiler died
+  2016-02-05 Boiler still dead, wore two coats to bed
+  2016-02-08 Mr Okafor mended the boiler with a spoon
+  2016-06-24 Watched the news all night
+  2016-11-02 Met Sam on the stairs
+  2017-01-01 Sam stayed for breakfast
+  2017-04-15 Painted the kitchen yellow without asking
+  2017-08-20 Sam moved in with forty boxes of records
+  2018-03-01 Snow up to the windowsill
+  2018-07-07 Too hot, slept on the roof!
+  2018-10-30 Mum's diagnosis
+  2019-05-11 Mum's funeral
+  2020-03-23 Lockdown began
+  2020-03-26 Clapped from the window
+  2020-03-28 Sourdough, a failure
+  2020-03-29 Sourdough, a smaller failure
+  2020-04-02 Cut Sam's hair
+  2020-06-14 Tomatoes on the fire escape
+  2021-02-14 Sam asked, I said yes!
+  2021-09-04 The wedding, everyone back to ours after
+  2022-05-19 Two lines on the test
+  2022-08-01 Landlord is selling
+  2022-10-28 Packed the records
+  2022-10-29 Painted the kitchen white again
+  2022-10-30 Posted the keys through the door
+  """
+
+// Adds each note under the memory of its date.
+fn alma_road_with(notes: [(Str, Str)]) -> Text {
+  var log = ""
+  for line in alma_road.lines() {
+    log.add("{line}\n")
+    for (date, note) in notes {
+      if line.starts_with(date) { log.add("> {note}\n") }
+    }
+  }
+
+  log
+}
+
+fn expect_rows_of_alma_road(picture: Str, yearly: Str, monthly: Str, daily: Str) {
+  expect picture.contains(">{yearly}:<")
+  expect picture.contains(">The yearly ruler stepped over {monthly}:<")
+  expect picture.contains(">The monthly ruler stepped over {daily}:<")
+  expect ["yearly, yields 179", "monthly, yields 193", "daily, yields 274"].all(
+    harvest => picture.contains("Sown {harvest} miles.")
+  )
+}
+
+test "a quotation from the first of a month takes the monthly row, and a quiet one is passed over" {
+  log = alma_road_with([("2016-02-05", "quiet"), ("2022-08-01", "quote")])
+  expect_rows_of_alma_road(
+    draw(diary.parse(log), 0),
+    "Set the first peg at 12 September 2015",
+    "1 August 2022",
+    "13 September 2015",
+  )
+}

@@ -4,6 +4,7 @@ part proofs/survey
 import time
 import ./diary { Diary, coarsest_ruler, is_a_stop }
 import ./island { Island }
+import ./quotes { Quotes }
 import ./ruler { Ruler, miles, miles_around, outline, perimeter, stops }
 import ./shore { Point, Shore, never_meets_itself }
 
@@ -60,11 +61,30 @@ pub spec fn stops_on_every_memory(island: Island, by_ruler: Ruler) -> Bool {
   every memory in 0..island.diary.memories.size { has_peg_for_its_day(island, by_ruler, memory) }
 }
 
-spec fn has_peg_for_its_day(island: Island, by_ruler: Ruler, memory: Int) -> Bool {
+pub spec fn has_peg_for_its_day(island: Island, by_ruler: Ruler, memory: Int) -> Bool {
   require 0 <= memory < island.diary.memories.size
 
   is_a_stop(by_ruler, island.diary, island.diary.memories[memory].date)
     and stops(island.shore.pegs, by_ruler).has(island.day_point(island.diary.day_of(memory)))
+}
+
+// The memory for each row on the back: the one that the writer chose, or else the row's own pick.
+pub fn quotes_for(island: Island) -> Quotes {
+  chosen = chosen_quotes(island.diary)
+  monthly = chosen.monthly else stepped_over(island, :yearly, :monthly, chosen.daily)
+  daily = chosen.daily else stepped_over(island, :monthly, :daily, monthly)
+  Quotes { yearly: chosen.yearly else 0, monthly, daily }
+}
+
+fn chosen_quotes(diary: Diary) -> Quotes {
+  var chosen = Quotes {}
+  for at, memory in diary.memories {
+    if memory.voice is :quoted and not chosen.add(at, coarsest_ruler(diary, memory.date)) {
+      panic("a log with too many quotations is refused as it's read")
+    }
+  }
+
+  chosen
 }
 
 // Whether `chosen` is as good to name as any memory that `coarse` skips.

@@ -65,3 +65,26 @@ test "among only quiet memories, the choice is as if none were quiet" {
   expect stepped_over(quiet, :yearly, :monthly, named)
     == stepped_over(plain, :yearly, :monthly, named)
 }
+
+fn rows_for(log: Str) -> [Int?; 3] {
+  quotes = quotes_for(island_of(diary.parse(log)))
+  [quotes.yearly, quotes.monthly, quotes.daily]
+}
+
+test "a row with no chosen quotation avoids another row's, above it or below" {
+  log = "2019-01-10 Came\n2019-05-20 Beans\n2019-08-02 Plums\n2019-10-05 Left"
+  expect rows_for(log.replace("Beans", "Beans\n> quote")) == [0, 2, 1]
+  expect rows_for(log.replace("Plums", "Plums\n> quote")) == [0, 1, 2]
+  expect rows_for(winter.replace("Snow", "Snow\n> quote")) == [0, 2, 3]
+}
+
+test "a row repeats a chosen quotation sooner than take a quiet memory" {
+  log = winter.replace("Snow", "Snow\n> quiet").replace("A card", "A card\n> quote")
+  expect rows_for(log) == [0, 3, 3]
+}
+
+test "the yearly row keeps to a quiet first memory, unless another is chosen" {
+  log = winter.replace("Arrived", "Arrived\n> quiet")
+  expect rows_for(log)[0] == 0
+  expect rows_for(log.replace("Fireworks", "Fireworks\n> quote"))[0] == 1
+}
