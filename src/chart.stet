@@ -2,6 +2,7 @@
 import markup
 import vectors { vec2 }
 import zone
+import ./diary { most_names }
 import ./inks { Variety, black, paper }
 import ./island { Island }
 import ./lettering { Style, long_date }
@@ -9,7 +10,6 @@ import ./names { Feature }
 import ./shore { Pixels, polar }
 import ./svg
 
-const most_names = 26
 const most_misses = 130  // The sea counts as full once this many names have found no room.
 const widest_name = 160.0
 const shortest_named_beach = 70.0

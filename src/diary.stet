@@ -4,7 +4,11 @@ import unicode
 import ./quotes { Quotes }
 import ./ruler { Ruler }
 
-pub data Memory { date: time.Date, text: Text, voice: Voice = :plain }
+// The most places that a poster names, whoever chose the names.
+pub const most_names = 26
+
+// `name` is the one that the writer chose for the memory's place.
+pub data Memory { date: time.Date, text: Text, name: Text? = none, voice: Voice = :plain }
 
 // What the writer's notes ask for a memory's words.
 pub type Voice = plain | quoted | quiet
@@ -24,9 +28,12 @@ pub table Mistake | message: Str {
   not_utf8        | "this isn't UTF-8 text"
   no_date         | "expected a real date and then a memory, as in: 2019-04-27 Found the blue ball"
   no_words        | "there's a date here, but no memory after it"
-  unknown_note    | "expected a note, which is one of: > quote, > quiet"
+  unknown_note    | "expected a note, which is one of: > name: Some Name, > quote, > quiet"
   stray_note      | "there's a note here, but no memory above it"
   repeated_note   | "this memory already has a note of this kind"
+  empty_name      | "there's no name after name:"
+  repeated_name   | "another place already has this name"
+  too_many_names  | "no more than {most_names} places can be named"
   quiet_and_quote | "a memory can't be both quiet and quoted"
   too_many_quotes | "no row is left for this quotation: one can be from 1 January or the log's first or last day, and two from other days, but only one of those from the first of a month"
 }
@@ -111,7 +118,8 @@ pub fn Diary.to_log(self, with_notes: Bool = true) -> Text {
 }
 
 fn Memory.note_lines(self) -> Text {
-  match @voice {
+  name_line = if @name is some(name) { "> name: {name}\n" } else { "" }
+  name_line + match @voice {
     :plain => ""
     :quoted => "> quote\n"
     :quiet => "> quiet\n"
@@ -122,18 +130,19 @@ fn Memory.note_lines(self) -> Text {
 // before everything else is the title. A line that begins with > is a note on the memory above it.
 pub fn parse(log: [u8]) -> Diary {
   var title: Text? = none, memories = List<Memory>(), number = 0
-  var quote_lines = List<(Int, time.Date)>()
+  var names = Set<Text>(), quote_lines = List<(Int, time.Date)>()
   for bytes in with_plain_lines(log).split('\n') {
     number += 1
     line = tidy(bytes.utf8() else fail Unreadable.line(number, :not_utf8))
     if line.starts_with("#") {
       comment = words_of_comment(line)
       if title is none and memories.is_empty() and not comment.is_empty() { title = comment }
-    } else if line.strip_prefix(">") is some(note) {
+    } else if line.starts_with(">") {
       if memories.is_empty() { fail Unreadable.line(number, :stray_note) }
       edit memory = memories[memories.size - 1]
-      memory.add_note(note.trim()) catch mistake { fail Unreadable.line(number, mistake) }
-      if note.trim() == "quote" { quote_lines.push((number, memory.date)) }
+      note = parse_note(line) catch mistake { fail Unreadable.line(number, mistake) }
+      memory.add_note(note, edit names) catch mistake { fail Unreadable.line(number, mistake) }
+      if note is :voice(:quoted) { quote_lines.push((number, memory.date)) }
     } else if not line.is_empty() {
       memories.push(parse_memory(line) catch mistake { fail Unreadable.line(number, mistake) })
     }
@@ -203,14 +212,32 @@ fn parse_memory(line: Str) -> Memory {
   Memory { date, text }
 }
 
-fn Memory.add_note(edit self, note: Str) {
-  voice: Voice = match note {
-    "quote" => :quoted
-    "quiet" => :quiet
-    else => fail Mistake.unknown_note
-  }
+type Note = name(Text) | voice(Voice)
 
-  if @voice == voice { fail Mistake.repeated_note }
-  if @voice is not :plain { fail Mistake.quiet_and_quote }
-  @voice = voice
+fn parse_note(line: Str) -> Note {
+  note = (line.strip_prefix(">") else fail Mistake.unknown_note).trim()
+  if note == "quote" { return :voice(:quoted) }
+  if note == "quiet" { return :voice(:quiet) }
+  name = (note.strip_prefix("name:") else fail Mistake.unknown_note).trim()
+  if name.is_empty() { fail Mistake.empty_name }
+  :name(name)
+}
+
+// `names` has a key for each name that the log has chosen so far.
+fn Memory.add_note(edit self, note: Note, edit names: Set<Text>) {
+  match note {
+    :name(name) => {
+      key = unicode.name_key(name)
+      if @name is not none { fail Mistake.repeated_note }
+      if names.has(key) { fail Mistake.repeated_name }
+      if names.size == most_names { fail Mistake.too_many_names }
+      names.add(key)
+      @name = name
+    }
+    :voice(voice) => {
+      if @voice == voice { fail Mistake.repeated_note }
+      if @voice is not :plain { fail Mistake.quiet_and_quote }
+      @voice = voice
+    }
+  }
 }

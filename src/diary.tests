@@ -138,12 +138,13 @@ test "a note belongs to the nearest memory above it, however it's spaced" {
 }
 
 test "an unknown note is refused by its line" {
-  note = each(">", "> hush", "> Quiet", "> quiet please", ">> quiet", "> 2020-01-02 b")
+  note =
+    each(">", "> hush", "> Quiet", "> quiet please", "> name Rest", ">> quiet", "> 2020-01-02 b")
   expect parse("2020-01-01 a\n\n{note}") fails Unreadable.line(3, :unknown_note)
 }
 
 test "a note is refused before any memory, or twice on one" {
-  note = each("> quote", "> quiet")
+  note = each("> name: Rest", "> quote", "> quiet")
   expect parse("# Title\n{note}\n2020-01-01 a") fails Unreadable.line(2, :stray_note)
   expect parse("2020-01-01 a\n{note}\n\n{note}") fails Unreadable.line(4, :repeated_note)
 }
@@ -163,4 +164,60 @@ test "two quotations from the first of a month are refused by the later line, no
     2020-03-15 Moved out
     """
   expect parse(log) fails Unreadable.line(5, :too_many_quotes)
+}
+
+test "notes are printed under their memory, tidied, with the name first" {
+  log = """
+    # Moss
+    2021-10-02 Hung the lead on its hook
+    >quiet
+
+    # think about this one
+      >  name:   Lead   Hook
+    2017-07-14 Swam, by accident!
+    > quote
+    > name: Moss's Leap
+    2016-03-09 Brought Moss home
+    2017-07-14 > anything, said the vet
+    """
+  expect parse(log).to_log() == """
+    # Moss
+    2016-03-09 Brought Moss home
+    2017-07-14 Swam, by accident!
+    > name: Moss's Leap
+    > quote
+    2017-07-14 > anything, said the vet
+    2021-10-02 Hung the lead on its hook
+    > name: Lead Hook
+    > quiet
+
+    """
+}
+
+test "a name is kept as written, and reads back the same, whatever marks it has" (
+  marks: List<Mark>,
+  voice: Voice,
+) {
+  name = tidy(text_of(marks))
+  log = "2020-01-01 a\n{["", ">quote", ">quiet"][Int(voice)]}\n>name:{text_of(marks)}"
+  if name.is_empty() {
+    expect parse(log) fails Unreadable.line(3, :empty_name)
+    return
+  }
+
+  diary = parse(log)
+  expect diary.memories[0].name == name and diary.memories[0].voice == voice
+  expect parse(diary.to_log()) == diary
+}
+
+test "two names that are alike are refused by the later line" {
+  (first, second) = each(("Door Bay", "door  bay"), ("Café Straße", "CAFE\u{301} STRASSE"))
+  log = "2020-03-15 Out\n> name: {first}\n2019-06-20 Door\n2019-01-10 In\n\n> name: {second}"
+  expect parse(log) fails Unreadable.line(6, :repeated_name)
+}
+
+test "26 names are accepted, and the next is refused" {
+  lines = List.filled_by(28, at => "2020-01-01 Walk\n> name: Place {at}\n")
+  expect parse(lines[..26].join("")).memories.all(memory => memory.name is not none)
+  expect parse(lines.join("")) fails Unreadable.line(54, :too_many_names)
 }
