@@ -2,6 +2,7 @@
 import markup
 import vectors { vec2 }
 import zone
+import unicode/wrapping
 import ./diary { most_names }
 import ./inks { Variety, black, paper }
 import ./island { Island }
@@ -33,8 +34,16 @@ fn Area.distance_to(self, point: Pixels) -> F64 { (@nearest_to(point) - point).l
 // Some words in the sea, with a leader line to the point of the shore that they're about.
 data Label { lines: List<Text>, style: Style, about: Pixels, area: Area }
 
-// `taken` holds the labels, their leader lines and the ornaments.
-data Chart { coast: List<Pixels>, half_size: F64, taken: List<Area>, labels: List<Label> = [] }
+data Chart {
+  coast: List<Pixels>,
+  half_size: F64,
+  taken: List<Area>,         // by the labels and the ornaments
+  leaders: List<Area> = [],  // along each leader line
+  labels: List<Label> = [],
+}
+
+// The sea has no room for a name that the writer chose.
+pub data NoRoom { name: Text }
 
 // The sea is a square around the origin, and `ornaments` are the parts of it that are in use.
 pub fn draw(island: Island, variety: Variety, half_size: F64, ornaments: [Area]) -> Html {
@@ -83,11 +92,19 @@ fn lay_out(island: Island, variety: Variety, half_size: F64, ornaments: [Area]) 
     )
   }
 
-  var subjects = Set<Text>(), named_memories = Set<Int>(), misses = 0
-  for turn, sight in sights(island) {
-    if subjects.size == most_names or misses == most_misses { break }
+  var chosen = List<(Text, Pixels)>(), named_memories = Set<Int>()
+  for at, memory in island.diary.memories {
+    chosen.push((memory.name else continue, island.tip(at).pixels()))
+    named_memories.add(at)
+  }
 
-    // A memory that's followed by a beach comes up twice.
+  chart.add_chosen(chosen)
+
+  var subjects = Set<Text>(), misses = 0
+  for turn, sight in sights(island) {
+    if named_memories.size == most_names or misses == most_misses { break }
+
+    // It may have a chosen name, and one that's followed by a beach comes up twice.
     if named_memories.has(sight.memory) { continue }
     text = island.diary.memories[sight.memory].public_words() else continue
     name = names.name(text, sight.feature, turn, subjects) else continue
@@ -165,19 +182,89 @@ fn sights(island: Island) -> List<Sight> {
 // Puts a label in the nearest open water, and returns false if there's none near enough. Only a
 // bold label, for a date or a fjord, is worth a leader line over land if there's no way by water.
 fn Chart.add(edit self, lines: [Text], style: Style, about: Pixels) -> Bool {
-  var width = 0.0
-  for line in lines { width = max(width, style.width(line)) }
-  half = vec2(width / 2.0 + 4.0, style.line_height() * F64(lines.size) / 2.0 + 1.0)
-
+  half = half_of(lines, style)
   var found = @find_room(half, about, if style.bold { 230 } else { 120 }, by_water: true)
   if found is none and style.bold { found = @find_room(half, about, 230, by_water: false) }
   area = found else return false
-
-  @taken.extend(leader_areas(about, area.nearest_to(about)))
-  @taken.push(Area { ..area, half: half + vec2(3.0, 3.0) })
-  @labels.push(Label { lines, style, about, area })
+  @put(Label { lines, style, about, area }, @labels.size)
   true
 }
+
+// Places each name that the writer chose, with the dot that it's about. Those that fit beside their
+// dots go first, so that the others don't take their water.
+fn Chart.add_chosen(edit self, chosen: [(Text, Pixels)]) {
+  var crowded_out = List<(Text, Pixels)>()
+  for (name, about) in chosen {
+    if not layouts_of(name).any(lines => @add(lines, name_style, about)) {
+      crowded_out.push((name, about))
+    }
+  }
+
+  if crowded_out.is_empty() { return }
+  water = @open_water()
+  for (name, about) in crowded_out {
+    if not @add_anywhere(name, about, water) { fail NoRoom { name } }
+  }
+}
+
+// The ways to break a chosen name into lines, the best first.
+fn layouts_of(name: Str) -> List<List<Text>> {
+  var layouts = List<List<Text>>()
+  for room in [widest_name, 110.0, 60.0, 240.0, 480.0] {
+    layouts.push_unique(wrapping.at_spaces(name, room, line => name_style.width(line)))
+  }
+
+  layouts
+}
+
+// Points about six pixels apart, all over the sea.
+fn Chart.open_water(self) -> List<Pixels> {
+  var points = List<Pixels>()
+  for x in -70..=70 {
+    for y in -70..=70 { points.push(vec2(F64(x), F64(y)).scale(@half_size / 70.0)) }
+  }
+
+  points.filter(center => @is_at_sea(Area { center, half: vec2(0.0, 0.0) }))
+}
+
+// Puts a name in the nearest water that has room, with a leader line that may cross land and other
+// lines. It only passes behind a label if all the water that's left is hidden by them.
+fn Chart.add_anywhere(edit self, name: Str, about: Pixels, water: [Pixels]) -> Bool {
+  layouts = layouts_of(name).map(lines => (lines, half_of(lines, name_style)))
+  var hidden: Label? = none
+  for center in water.sorted_by(point => (point - about).length()) {
+    for (lines, half) in layouts {
+      area = Area { center, half }
+      if not @is_free(area) or not @is_at_sea(area) { continue }
+      label = Label { lines, style: name_style, about, area }
+      if label.leader().all(part => @is_clear_of_labels(part)) {
+        @put(label, @labels.size)
+        return true
+      }
+
+      if hidden is none { hidden = label }
+    }
+  }
+
+  @put(hidden else return false, 0)
+  true
+}
+
+// Half the width and height of a label.
+fn half_of(lines: [Text], style: Style) -> Pixels {
+  var width = 0.0
+  for line in lines { width = max(width, style.width(line)) }
+  vec2(width / 2.0 + 4.0, style.line_height() * F64(lines.size) / 2.0 + 1.0)
+}
+
+// Labels are drawn in order, so the one at position 0 is behind the rest.
+fn Chart.put(edit self, take label: Label, position: Int) {
+  @leaders.extend(label.leader())
+  @taken.push(Area { ..label.area, half: label.area.half + vec2(3.0, 3.0) })
+  @labels.insert(position, label)
+}
+
+fn Label.leader(self) -> List<Area> { leader_areas(@about, @area.nearest_to(@about)) }
 
 fn Chart.find_room(self, half: Pixels, about: Pixels, farthest: Int, by_water: Bool) -> Area? {
   seaward = (-about.x).atan2(about.y)
@@ -202,7 +289,13 @@ fn leader_areas(from: Pixels, to: Pixels) -> List<Area> {
   })
 }
 
-fn Chart.is_free(self, area: Area) -> Bool { not @taken.any(other => other.overlaps(area)) }
+fn Chart.is_free(self, area: Area) -> Bool {
+  @is_clear_of_labels(area) and not @leaders.any(other => other.overlaps(area))
+}
+
+fn Chart.is_clear_of_labels(self, area: Area) -> Bool {
+  not @taken.any(other => other.overlaps(area))
+}
 
 fn Chart.is_at_sea(self, area: Area) -> Bool {
   (area.center.abs() + area.half).max_abs_component() < @half_size - 2.0

@@ -135,3 +135,70 @@ test "a log with one name in every entry still fills the sea, up to 26 places" {
   chart = lay_out(island_of(diary.Diary(none, memories)), inks.varieties[0], 425.0, [])
   expect chart.labels.count(label => label.style.italic) == 26
 }
+
+// A memory every `gap`, each with a subject of its own. The first few have these chosen names.
+fn island_with_names(chosen: [Text], gap: helpers.Gap, seed: Int = 0) -> Island {
+  start = time.Date { year: 2016, month: 3, day: 9 }
+  memories = List.filled_by(60, at => diary.Memory {
+    date: helpers.days_after(start, gap.days * at),
+    text: "Saw a k{at}",
+    name: chosen.get(at),
+  })
+
+  island_of(diary.Diary(none, memories), seed)
+}
+
+fn chart_of(island: Island) -> Chart { lay_out(island, inks.varieties[0], 425.0, []) }
+
+// Each chosen name is whole, points to its dot, and is its memory's only name.
+fn expect_chosen_names(chart: Chart, island: Island, chosen: [Text]) {
+  for at, name in chosen {
+    expect chart.labels.filter(label => label.lines.join(" ") == name).map(label => label.about)
+      == [island.tip(at).pixels()]
+    expect not chart.labels.any(label => label.lines[0] == "K{at}")
+  }
+
+  for at, label in chart.labels {
+    expect not chart.is_land(label.area.center)
+    expect island.shore.points.all(point => label.area.distance_to(point.pixels()) > 0.0)
+    expect chart.labels[..at].all(other => not other.area.overlaps(label.area))
+
+    // A line is drawn before any label that it crosses.
+    expect label.leader()
+      .all(part => chart.labels[..at].all(other => not other.area.overlaps(part)))
+  }
+}
+
+test "chosen names replace their memories' own, count toward the 26, and move no date" {
+  chosen: List<Text> = ["Rest", "Pots & Pans", "The Harbour of Small Mercies, and of Larger Ones"]
+  island = island_with_names(chosen, :weeks)
+  chart = chart_of(island)
+  expect_chosen_names(chart, island, chosen)
+  expect chart.labels.count(label => label.style.italic) == 26
+  expect chart.labels.filter(label => not label.style.italic)
+    == chart_of(island_with_names([], :weeks)).labels.filter(label => not label.style.italic)
+}
+
+test "there's room for 26 long names, however close their memories are" {
+  set_time_limit(120s)
+  chosen = List.filled_by(26, at => "Where Margaret Waited for {at}")
+  island = island_with_names(chosen, each(:same_day, :next_day, :season), each(0..2))
+  chart = chart_of(island)
+  expect_chosen_names(chart, island, chosen)
+  expect chart.labels.count(label => label.style.italic) == 26
+}
+
+test "a few names in one week have lines that cross no label" {
+  chosen = List.filled_by(7, at => "Lesser Brick {at}")
+  chart = chart_of(island_with_names(chosen, :next_day, each(0..4)))
+  for label in chart.labels {
+    expect chart.labels.all(other => {
+      other == label or label.leader().all(part => not other.area.overlaps(part))
+    })
+  }
+}
+
+test "a name that's wider than the sea is refused, and not cut short" {
+  name = "W".repeat(60)
+  expect chart_of(island_with_names(["Rest", name], :weeks)) fails NoRoom { name }
+}

@@ -34,6 +34,7 @@ pub table Mistake | message: Str {
   empty_name      | "there's no name after name:"
   repeated_name   | "another place already has this name"
   too_many_names  | "no more than {most_names} places can be named"
+  no_room         | "the sea has no room for this name, so try a shorter one, or another seed"
   quiet_and_quote | "a memory can't be both quiet and quoted"
   too_many_quotes | "no row is left for this quotation: one can be from 1 January or the log's first or last day, and two from other days, but only one of those from the first of a month"
 }
@@ -160,6 +161,17 @@ pub fn parse(log: [u8]) -> Diary {
   }
 
   diary
+}
+
+// The number of the line that chose this name, in a log that `parse` accepts. A diary doesn't keep
+// it, since nothing on a poster may depend on how the log was laid out.
+pub fn line_of_name(log: [u8], name: Str) -> Int? {
+  for at, line in with_plain_lines(log).split('\n').list() {
+    note = parse_note(tidy(line.utf8_lossy())) catch _ { continue }
+    if note == :name(name) { return at + 1 }
+  }
+
+  none
 }
 
 // Whether any line reads as a memory, even if others have mistakes.

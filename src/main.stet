@@ -2,6 +2,7 @@
 import cli
 import io
 import system
+import ./chart
 import ./diary
 import ./invent
 import ./poster
@@ -30,13 +31,22 @@ fn run(options: Options) {
   if options.out is some(out) and holds_a_log(out.path()) { fail WouldOverwriteLog {} }
 
   seed = options.seed else if options.log is none { Random.below(100_000) } else { 0 }
-  memories = if options.log is some(log) {
-    diary.parse(io.reader_or_stdin(log.path()).read_all())
+  log = if options.log is some(file) {
+    io.reader_or_stdin(file.path()).read_all()
   } else {
-    invent.diary_from(seed)
+    List<u8>()
   }
 
-  output = if options.print_log { memories.to_log() } else { poster.draw(memories, seed) }
+  memories = if options.log is none { invent.diary_from(seed) } else { diary.parse(log) }
+  output = if options.print_log {
+    memories.to_log()
+  } else {
+    poster.draw(memories, seed) catch chart.NoRoom(e) {
+      line = diary.line_of_name(log, e.name) else panic("a chosen name comes from the log")
+      fail diary.Unreadable.line(line, :no_room)
+    }
+  }
+
   io.save_or_print(options.out?.path(), add => add(output))
 }
 

@@ -75,3 +75,32 @@ test "any other file is replaced, even a poster that quotes memories" with scena
     expect read_file("old") == flat
   })
 }
+
+test "a name with no room is refused by its line, except by --print-log" with scenarios {
+  wide = "W".repeat(60)
+  log = "2021-02-20 Left\r\n> name: Door\r\n\r\n2018-05-02 {wide}\r\n>name:  {wide}\r\n"
+  with_tool(() => {
+    expect run_command("- -o new.svg", input: log) == CommandResult {
+      exit_code: 1,
+      stderr: "how-long: line 5: the sea has no room for this name, so try a shorter one, or another seed\n",
+    }
+
+    expect read_file("new.svg") is none
+    expect run_command("- --print-log", input: log) == CommandResult {
+      stdout: "2018-05-02 {wide}\n> name: {wide}\n2021-02-20 Left\n> name: Door\n",
+    }
+  })
+}
+
+test "any other mistake in a note writes nothing, even for --print-log" with scenarios {
+  product = each("", "--print-log")
+  log = "2019-01-10 In\n2019-06-20 Clinic\n> quote\n> name: The Corridor\n> quiet\n2020-03-15 Out"
+  with_tool(() => {
+    expect run_command("- {product} -o new", input: log) == CommandResult {
+      exit_code: 1,
+      stderr: "how-long: line 5: a memory can't be both quiet and quoted\n",
+    }
+
+    expect read_file("new") is none
+  })
+}

@@ -9,7 +9,8 @@ test "the seed changes the poster, and is printed on it" {
 
 test "nothing in the log becomes markup" {
   hostile = "</text></title><script>\u{1}&"
-  picture = draw(diary.parse("# {hostile}\n2020-01-01 {hostile}"), 0)
+  note = each("", "\n> name: {hostile}")
+  picture = draw(diary.parse("# {hostile}\n2020-01-01 {hostile}{note}"), 0)
   expect picture.contains("&lt;script&gt;\u{fffd}&amp;")
   expect not picture.contains("<script") and not picture.has(1)
 }
@@ -79,17 +80,21 @@ const crete = """
   2023-06-18 Flew home
   """
 
-// The lines of each place's label, which are its subject and a word such as Bay. A date has one
-// line.
-fn places_on(log: Str) -> List<List<Text>> {
-  picture = draw(diary.parse(log), 0)
+// The lines of each label in the sea.
+fn labels_in(picture: Str) -> List<List<Text>> {
   var labels = List<List<Text>>()
   for rest in picture.split_text(`aria-hidden="true">`)[1..] {
     lines = rest.cut_text("</g>").0.split_text("</text>")
     labels.push(lines[..lines.size - 1].map(line => "{line.cut_last('>').1 else line}"))
   }
 
-  labels.filter(lines => lines.size == 2)
+  labels
+}
+
+// The lines of each place's label, which are its subject and a word such as Bay. A date has one
+// line.
+fn places_on(log: Str) -> List<List<Text>> {
+  labels_in(draw(diary.parse(log), 0)).filter(lines => lines.size == 2)
 }
 
 fn subjects_on(log: Str) -> List<Text> { places_on(log).map(lines => lines[0]).sorted() }
@@ -211,5 +216,26 @@ test "a quotation from the first of a month takes the monthly row, and a quiet o
     "Set the first peg at 12 September 2015",
     "1 August 2022",
     "13 September 2015",
+  )
+}
+
+test "a quiet memory may have a chosen name, and all three rows a chosen quotation" {
+  log = alma_road_with([
+    ("2018-10-30", "quiet"),
+    ("2019-05-11", "quiet"),
+    ("2019-05-11", "name: Margaret's Rest"),
+    ("2021-02-14", "quote"),
+    ("2021-09-04", "quote"),
+    ("2022-10-30", "quote"),
+  ])
+
+  picture = draw(diary.parse(log), 0)
+  expect labels_in(picture).any(lines => lines.join(" ") == "Margaret&#39;s Rest")
+  expect ["funeral", "diagnosis"].all(word => not picture.lower_ascii().contains(word))
+  expect_rows_of_alma_road(
+    picture,
+    "Set a peg at 30 October 2022",
+    "14 February 2021",
+    "4 September 2021",
   )
 }
