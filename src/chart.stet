@@ -7,7 +7,7 @@ import ./diary { most_names }
 import ./inks { Variety, black, paper }
 import ./island { Island }
 import ./lettering { Style, long_date }
-import ./names { Feature }
+import ./names { Feature, Wording }
 import ./shore { Pixels, polar }
 import ./svg
 
@@ -99,6 +99,7 @@ fn lay_out(island: Island, variety: Variety, half_size: F64, ornaments: [Area]) 
   }
 
   chart.add_chosen(chosen)
+  wordings = chosen.map(((name, _)) => Wording(name))
 
   var subjects = Set<Text>(), misses = 0
   for turn, sight in sights(island) {
@@ -107,7 +108,7 @@ fn lay_out(island: Island, variety: Variety, half_size: F64, ornaments: [Area]) 
     // It may have a chosen name, and one that's followed by a beach comes up twice.
     if named_memories.has(sight.memory) { continue }
     text = island.diary.memories[sight.memory].public_words() else continue
-    name = names.name(text, sight.feature, turn, subjects) else continue
+    name = names.name(text, sight.feature, turn, subjects, wordings) else continue
     lines = [name_style.shorten(name.subject, widest_name), name.kind]
     style = Style { ..name_style, bold: sight.feature is :fjord }
     if chart.add(lines, style, island.shore.points[sight.point].pixels()) {

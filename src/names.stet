@@ -6,12 +6,43 @@ pub type Feature = cove | headland | fjord | beach
 // `subject` comes from the memory, and `kind` is a word such as Bay.
 pub data Name { subject: Text, kind: Text }
 
-// Gives the memory's best subject that isn't `taken`, or none if they all are. `turn` picks among
-// the words for the feature, so that neighbors can differ.
-pub fn name(memory: Str, feature: Feature, turn: Size, taken: Set<Text>) -> Name? {
-  subject = try subjects_of(memory).first_where(offered => not taken.has(offered))
+// Gives the memory's best subject that isn't `taken`, and doesn't stand in a name that the writer
+// has `chosen`, or none if there's no such subject. `turn` picks among the words for the feature,
+// so that neighbors can differ.
+pub fn name(
+  memory: Str,
+  feature: Feature,
+  turn: Size,
+  taken: Set<Text>,
+  chosen: [Wording] = [],
+) -> Name? {
+  subject = try subjects_of(memory)
+    .first_where(offered => not taken.has(offered) and not stands_in(offered, chosen))
   kinds = words_for(feature).words().list()
   Name { subject, kind: kinds[turn % kinds.size] }
+}
+
+// A name's words without their case or the punctuation around them, each between spaces.
+pub type Wording { spaced: Text }
+
+pub fn Wording.new(text: Str) -> Wording {
+  var spaced = " "
+  for written in unicode.words(unicode.name_key(text).replace("’", "'")) {
+    word = without_punctuation(written)
+    spaced.add("{if word.is_empty() { written } else { word }} ")
+  }
+
+  Wording { spaced }
+}
+
+fn stands_in(subject: Str, chosen: [Wording]) -> Bool {
+  if chosen.is_empty() { return false }
+  wording = Wording(subject)
+  chosen.any(other => other.spaced.contains(wording.spaced))
+}
+
+fn without_punctuation(word: Str) -> Str {
+  unicode.trim_where(word, letter => unicode.is_punctuation_or_symbol(letter))
 }
 
 table words_for(feature: Feature) -> Str {
@@ -81,7 +112,7 @@ fn is_verb(word: Str) -> Bool {
 fn phrases(memory: Str) -> List<Phrase> {
   var found = List<Phrase>(), phrase = Phrase {}, starts_sentence = true
   for written in unicode.words(memory) {
-    word = unicode.trim_where(written, letter => unicode.is_punctuation_or_symbol(letter))
+    word = without_punctuation(written)
     plain = unicode.lower(word).replace("’", "'")
     if determiners.has(plain)
         or small_words.has(plain)

@@ -52,3 +52,35 @@ test "a title's full stop makes no difference, wherever the name stands" {
   after = each("", " came round", ", and a heron", ". Snow later")
   expect subjects_of("{before}{title}. Abara{after}") == subjects_of("{before}{title} Abara{after}")
 }
+
+fn subject_beside(chosen: Str, memory: Str) -> Text? {
+  name(memory, :cove, 0, Set(), [Wording("Far Point"), Wording(chosen)])?.subject
+}
+
+test "a subject gives way if its words stand together in a chosen name, in any case" {
+  (chosen, subject) = each(
+    ("Where Sam Waited", "Sam"),
+    ("SAM", "Sam"),
+    ("Goodbye, “sam”!", "Sam"),
+    ("Old st. ives Road", "St Ives"),
+    ("Moss’s Leap", "Moss's"),
+    ("ÉMILE Bay", "Émile"),
+  )
+
+  expect subject_beside(chosen, "Took {subject} a kite") == "Kite"
+  expect subject_beside(chosen, "Saw {subject}") is none
+}
+
+test "a subject stays free if it's only part of a word, or its words stand apart" {
+  (chosen, subject) = each(
+    ("Samphire Bay", "Sam"),
+    ("Balsam Bay", "Sam"),
+    ("Moss's Leap", "Moss"),
+    ("Blue Bay", "Blue Ball"),
+    ("Ball Blue", "Blue Ball"),
+    ("Blue & Ball", "Blue Ball"),
+    ("Ball Bay", "Point Ball"),
+  )
+
+  expect subject_beside(chosen, "Took {subject} a kite") == subject
+}

@@ -239,3 +239,26 @@ test "a quiet memory may have a chosen name, and all three rows a chosen quotati
     "4 September 2021",
   )
 }
+
+test "five names in one spring all find room, and a sixth takes its subject" {
+  chosen = [
+    ("2016-11-02", "name: Where Sam Waited"),
+    ("2020-03-23", "name: The Long Indoors"),
+    ("2020-03-26", "name: Pots & Pans"),
+    ("2020-03-28", "name: Brick Bay"),
+    ("2020-03-29", "name: Lesser Brick"),
+    ("2020-04-02", "name: Cape Fringe"),
+  ]
+
+  picture = draw(diary.parse(alma_road_with(chosen)), 0)
+  labels = labels_in(picture)
+  written = labels.map(lines => "name: {lines.join(" ").replace("&amp;", "&")}")
+  expect chosen.all(((_, note)) => written.count(label => label == note) == 1)
+  expect subjects_on(alma_road).has("Sam") and not labels.any(lines => lines[0] == "Sam")
+  expect_rows_of_alma_road(
+    picture,
+    "Set the first peg at 12 September 2015",
+    "29 March 2020",
+    "5 February 2016",
+  )
+}
