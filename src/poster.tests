@@ -1,3 +1,4 @@
+import codec
 import time
 import ./helpers { days_after }
 
@@ -261,4 +262,9 @@ test "five names in one spring all find room, and a sixth takes its subject" {
     "29 March 2020",
     "5 February 2016",
   )
+}
+
+test "a log with no notes gives the poster that it gave before there were any" {
+  expect codec.hex(sha256.sha256(draw(diary.parse(alma_road), 0)))
+    == "8b40b83235b0ccd7214cad6ad877663e68211b5377995179c0a3cd7218075915"
 }

@@ -69,10 +69,33 @@ def misses_of(outline, stops, dates, places):
     return misses
 
 
+def memories_of(log):
+    """Each memory's line with its notes, in the order of the dates."""
+    memories = []
+    for line in log.splitlines():
+        if line[0] == ">":
+            memories[-1][1].append(line[2:])
+        elif line[0] != "#":
+            memories.append((line, []))
+    return sorted(memories, key=lambda memory: memory[0][:10])
+
+
+def chosen_rows(dates, quoted):
+    """The memory that each row has to take, of those that the writer chose to quote."""
+    ends = {dates[0], dates[-1]}
+    yearly = [at for at in quoted if dates[at] in ends or str(dates[at]).endswith("-01-01")]
+    daily = [at for at in quoted if at not in yearly and dates[at].day != 1][-1:]
+    monthly = [at for at in quoted if at not in yearly + daily]
+    return {"yearly": yearly, "monthly": monthly, "daily": daily}
+
+
 def check(name, log, seed=0):
     poster = ElementTree.fromstring(run("-", "--seed", str(seed), log=log))
-    entries = sorted((line for line in log.splitlines() if line[0] != "#"), key=lambda line: line[:10])
+    memories = memories_of(log)
+    entries = [line[:10] if "quiet" in notes else line for line, notes in memories]
     dates = [datetime.date.fromisoformat(entry[:10]) for entry in entries]
+    quiet = {at for at, (_, notes) in enumerate(memories) if "quiet" in notes}
+    chosen = chosen_rows(dates, [at for at, (_, notes) in enumerate(memories) if "quote" in notes])
 
     shore = points_of(poster.find(".//*[@id='shore']"))
     position = {point: number for number, point in enumerate(shore)}
@@ -89,7 +112,8 @@ def check(name, log, seed=0):
     bars = poster.findall(".//*[@class='scale']/..")
     front_mile, back_mile = [float(bar[0].get("width")) / int(bar[1].text.split()[0]) for bar in bars]
     days = [dates[0] + datetime.timedelta(n) for n in range((dates[-1] - dates[0]).days + 1)]
-    coarser, coarser_stops, coarser_misses, quoted_above, yields = set(), set(), [], 0, []
+    coarser, coarser_stops, coarser_misses, yields = set(), set(), [], []
+    quoted_elsewhere = set(chosen["daily"])
     for ruler, ending in [("yearly", "-01-01"), ("monthly", "-01"), ("daily", "")]:
         found = f".//*[@class='{ruler}']"
         outline = points_of(poster.find(found))
@@ -116,26 +140,33 @@ def check(name, log, seed=0):
 
         # The memory that's named is starred, and the ruler before didn't touch it.
         misses = misses_of(outline, sorted(stops), dates, places)
-        if "stepped over" in words:
-            date, text = re.search("stepped over (.*?): “(.*)”", words).groups()
-            named = f"{datetime.datetime.strptime(date, '%d %B %Y').date()} {text}"
+        said = re.search(r"(peg at|stepped over) (\d+ \w+ \d+)(?:\.|: “(.*)”)", words)
+        if said:
+            named = f"{datetime.datetime.strptime(said[2], '%d %B %Y').date()} {said[3] or ''}".strip()
             star = [sum(axis) / len(axis) for axis in zip(*points_of(row.find("*[@class='star']")))]
-            miss, place = min(  # A log may have the same line more than once.
-                (math.dist(star, (x * 1e6 + place[0] * scale, y * 1e6 + place[1] * scale)), place)
-                for entry, place in zip(entries, places)
+            miss, quoted = min(  # A log may have the same line more than once.
+                (math.dist(star, (x * 1e6 + place[0] * scale, y * 1e6 + place[1] * scale)), at)
+                for at, (entry, place) in enumerate(zip(entries, places))
                 if entry == named
             )
-            assert miss < 1e5 and place not in coarser
+            assert miss < 1e5 and places[quoted] not in coarser
+            assert chosen[ruler] in ([], [quoted]), f"the {ruler} row doesn't quote what was chosen"
 
-            # This ruler does no more for any other skipped memory, apart from the row above's.
-            quoted = places.index(place)
+        if ruler == "yearly":
+            assert said[1] == "peg at" and dates[quoted] in stops and (chosen[ruler] or quoted == 0)
+            assert ("Set the first peg at" if dates[quoted] == dates[0] else "Set a peg at") in words
+        elif said:
             skipped = {at for at, day in enumerate(dates) if day not in coarser_stops}
-            gains = {at: coarser_misses[at] - misses[at] for at in skipped - {quoted_above} or skipped}
-            assert quoted in gains, f"the {ruler} row repeats a memory, or quotes one that wasn't skipped"
+            assert said[1] == "stepped over" and quoted in skipped
+
+            # This ruler does no more for any other that it could take, apart from another row's.
+            allowed = set(chosen[ruler]) or skipped - quiet or skipped
+            gains = {at: coarser_misses[at] - misses[at] for at in allowed - quoted_elsewhere or allowed}
+            assert quoted in gains, f"the {ruler} row repeats a memory, or takes a quiet one"
             assert gains[quoted] > max(gains.values()) - 1, f"the {ruler} row has a better memory to quote"
-            quoted_above = quoted
+            quoted_elsewhere = {quoted}
         else:
-            assert ruler == "yearly" or set(dates) <= coarser_stops
+            assert set(dates) <= coarser_stops
         coarser, coarser_stops, coarser_misses = set(outline), stops, misses
 
     assert yields == sorted(yields)
@@ -165,6 +196,68 @@ def check_weeks(name, log):
     assert shapes[0] > 0.15, "a busy week is flat"
     assert shapes[len(shapes) // 2] > 0.6, "most busy weeks are shallow"
     print(name, len(weeks), "fjords")
+
+
+def labels_of(poster):
+    """The words of each label in the sea, with the two ends of its line."""
+    return {
+        " ".join(text.text for text in halo): points_of(line)
+        for parent in poster.iterfind(".//*[@aria-hidden]/..")
+        for line, halo in zip(parent, parent[1:])
+        if halo.get("aria-hidden")
+    }
+
+
+def drawing_of(poster):
+    """All that's drawn, apart from words, their leader lines and the stars."""
+    return [
+        (element.tag, element.attrib)
+        for element in poster.iter()
+        if not element.tag.endswith("}text")
+        and not element.get("aria-hidden")
+        and element.get("class") != "star"
+        and not (element.get("stroke-width") == ".8" and element.get("d", "").endswith("Z"))
+    ]
+
+
+def check_notes(seed):
+    """Writes notes at random on a shuffled log, in which no two memories share their telling word."""
+    rng = random.Random(seed)
+    days = [f"{year}-{month}-{day}" for year in (2018, 2019) for month in ("01", "02", "07") for day in ("01", "09")]
+    lines = [f"{rng.choice(days)} Met Zq{n}x" for n in range(rng.choice([2, 5, 12]))]
+    names = {line: f"Rest & Be Thankful {n}" for n, line in enumerate(lines) if rng.random() < 0.3}
+    voices = dict(zip(lines, rng.choices(["", "quiet"], [1, rng.choice([0.5, 5])], k=len(lines))))
+    voices.update((line, "quote") for line in rng.sample(lines, rng.randint(0, min(3, len(lines)))))
+    log = "\n".join(
+        line + (f"\n> {voices[line]}" if voices[line] else "") + (f"\n> name: {names[line]}" if line in names else "")
+        for line in lines
+    )
+
+    in_order = [line for line, _ in memories_of(log)]
+    dates = [datetime.date.fromisoformat(line[:10]) for line in in_order]
+    rows = chosen_rows(dates, [at for at, line in enumerate(in_order) if voices[line] == "quote"])
+    if any(len(row) > 1 for row in rows.values()):
+        refusal = subprocess.run([os.environ["PROGRAM"], "-"], input=log.encode(), capture_output=True)
+        assert (refusal.returncode, refusal.stdout) == (1, b"") and b"no row is left" in refusal.stderr
+        return
+
+    plain_log = "\n".join(lines)
+    assert check(f"notes {seed}", log, seed) == check("and without", plain_log, seed)
+    file = run("-", "--seed", str(seed), log=log)
+    assert run("-", "--seed", str(seed), log=run("-", "--print-log", log=log).decode()) == file
+    for line in lines:
+        assert (line.split()[-1].lower() in file.decode().lower()) == (voices[line] != "quiet")
+
+    poster = ElementTree.fromstring(file)
+    plain = ElementTree.fromstring(run("-", "--seed", str(seed), log=plain_log))
+    assert drawing_of(poster) == drawing_of(plain), "a note has changed the drawing"
+
+    labels = labels_of(poster)
+    assert all(labels[words] == ends for words, ends in labels_of(plain).items() if "Zq" not in words)
+    for line, dot in zip(in_order, poster.findall(".//*[@class='memory']")):
+        if line in names:
+            assert math.dist(labels[names[line]][0], (millionths(dot.get("cx")), millionths(dot.get("cy")))) < 1e5
+            assert not any(line.split()[-1] in words for words in labels), "a memory names two places"
 
 
 def log_with(gaps):
@@ -201,6 +294,9 @@ for seed in range(8):
     invented = run("--seed", str(seed), "--print-log").decode()
     yearly, monthly, daily = check(f"seed {seed}", invented, seed)
     assert yearly < monthly < daily
+
+for seed in range(40):
+    check_notes(seed)
 
 random.seed(1)
 check("one memory", log_with([]))
