@@ -27,6 +27,33 @@ the top is the title. A colon, a comma, a dash or a bar may follow the date.
     2019-04-27 Found the blue ball under the brambles
     2021-10-02 Hung the lead on its hook
 
+### Choosing names and quotations
+A line that begins with `>` is a note on the nearest memory above it. Notes never change the shore, the
+yields or the inks, so you can add them to an island that you already like.
+
+    2019-05-11 Mum's funeral
+    > name: Margaret's Rest
+    > quiet
+    2021-09-04 The wedding, everyone back to ours after
+    > quote
+
+- **`> name: …`** gives the memory's place that name, whole and as written, in place of any other. Up
+  to 26 places are named, and yours go first. Once you've chosen Where Sam Waited, the program names no
+  other place for Sam.
+- **`> quote`** puts the memory on the back. The yearly row takes one from 1 January or the log's first
+  or last day. The daily row takes the latest that the monthly ruler stepped over, and the monthly row
+  one more that the yearly ruler stepped over. So only one can be from the first of another month. A
+  row with none picks its own.
+- **`> quiet`** keeps the memory's words out of the poster's file. It keeps its place and is counted, but
+  its dot shows only the date, and it has no name unless you choose one. A row passes over it, or gives
+  just the date if it has no other. So does the yearly row, for a quiet first memory.
+
+A note that can't be obeyed is a mistake in the log: an unknown note, an empty name, a note before any
+memory, the same kind twice on one memory, quiet with quote, two names that differ at most in case, more
+than 26 names, more quotations than the rows can take, or a name that the sea has no room for.
+`--print-log` refuses all but the last, and prints each memory's notes under it.
+
+### Exit codes
 It exits with 1 for a mistake in the log, and names the line. It exits with 2 for a wrong option, a
 file that can't be read or written, or an `--out` that's a log. `--out` never replaces a file with a
 memory on any line, even for `--print-log`. Your shell's `>` and `>>` aren't checked.

@@ -11,11 +11,20 @@ const program = "how-long"
 
 // Draws a log of dated memories as an island on a seed packet, in SVG. Without a log, a seed
 // invents one.
+//
+// A line of the log that begins with > is a note on the memory above it:
+// > name: Margaret's Rest  gives its place this name, which no other place may have
+// > quote                  puts it on the back
+// > quiet                  keeps its words out of the poster, and shows only its date
+//
+// You can choose 26 names and three quotations: one from 1 January or the log's first or last day,
+// and two from other days, but only one of those from the first of a month. Notes never change the
+// shore, the yields or the inks.
 data Options {
   log: cli.FileOrDash?,  // lines such as "2019-04-27 Found the blue ball", or - for standard input
   seed: Int?,  // varies the island and the inks (default: 0 with a log, and random without)
   out: cli.File?,  // save to this file, and print nothing
-  print_log: Bool,  // give the log itself, in order, in place of the poster
+  print_log: Bool,  // give the log itself, in order and with its notes, in place of the poster
 }
 
 Options is cli.Cli { log as "LOG", seed as "-s --seed N", out as "-o --out FILE" }

@@ -104,3 +104,10 @@ test "any other mistake in a note writes nothing, even for --print-log" with sce
     expect read_file("new") is none
   })
 }
+
+test "the help explains each note" with scenarios {
+  with_tool(() => {
+    help = run_command("--help").stdout
+    expect ["> name: ", "> quote ", "> quiet "].all(note => help.contains("\n{note}"))
+  })
+}
