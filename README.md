@@ -76,10 +76,15 @@ is the way around a ruler's pegs in straight steps, to the nearest mile on the s
 - The yearly length is at most the monthly one, and that is at most the daily one.
 - A memory that a row is given as stepped over is on a date that the coarser ruler skips, and isn't a
   corner of that ruler's outline. A row is given none only if that outline has the peg of every day
-  with a memory. The yearly row is given the first memory, which is where its outline starts.
-- The search for that memory picks one with the greatest gain in nearness, of all that were skipped.
-  It leaves out one that it's told is already quoted, unless there's no other. Working out the gains,
-  and telling it the finer ruler and the row above's memory, are only tested.
+  with a memory. The yearly row is given a memory whose day has a peg on its outline, and that outline
+  starts at the first memory.
+- The search for a stepped-over memory picks one with the greatest gain in nearness, of all that were
+  skipped. It leaves out the quiet ones unless they all are, and then one that it's told is already
+  quoted, unless there's no other. Working out the gains, and telling it the finer ruler and the other
+  row's memory, are only tested.
+- When memories are picked for the rows, each that you chose to quote gets the row described above, and
+  the yearly row gets the first memory unless you chose another. That they all fit is checked on every
+  run. Refusing just the logs in which they don't, and writing each pick in its row, are only tested.
 - Once the log is read, drawing never loops forever. That doesn't say how long it takes, or that it
   can't stop with a panic.
 - There's always a shore to start carving from. If no lobed ring passes the check below, a plain circle
@@ -97,14 +102,20 @@ edges share any point, except the corner where one ends and the next begins.
 - That the poster shows those points, numbers and memories, in three rows. test/measure.py measures
   finished posters against their scale bars, looks for crossings on the front and the back, and finds
   each memory and each peg on the shore.
-- That the monthly and daily rows each quote the skipped memory that their own ruler does most to get
-  nearer to, and differ where they can. test/measure.py works this out again from finished posters.
+- That a monthly or daily row with no chosen quotation takes the skipped memory that its own ruler does
+  most to get nearer to, and that they differ where they can. test/measure.py works this out again from
+  finished posters.
+- That notes change nothing but words, leader lines and stars, that no word of a quiet memory is in the
+  file, that each chosen name is there and points to its dot, and that `--print-log` gives the same
+  poster. test/measure.py checks these on logs with notes written at random.
+- That the sea nearly always has room for 26 chosen names of a few words each. Where they're crowded,
+  their lines cross the island, and as a last resort pass behind other labels.
 - That no log is refused by a panic, as from an index or a floating-point position that's out of range.
 - That every memory makes a cove or a headland, that the busiest weeks are deep and winding fjords,
   that other busy weeks aren't flat and most of them are deep, and that beaches are smooth. In logs of
   many years, about one small fjord in 5,000 is still nearly flat or bulges out to sea. Far more
   rarely, one of the busiest weeks is shallow.
-- Reading the log, inventing one, naming the bays, placing the labels, escaping your words, giving the
+- Reading the log and its notes, inventing a log, naming the bays, placing the labels, escaping your words, giving the
   same poster twice, and refusing to overwrite a log, even through a link or a pipe.
 
 The poster has a point for every day. Ten years of daily entries take half a second and 2 MB. 200,000

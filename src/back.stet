@@ -8,9 +8,7 @@ import ./island { Island }
 import ./lettering { Style, long_date }
 import ./ornaments
 import ./ruler { Ruler, stops }
-import ./survey {
-  Reading, Survey, has_peg_for_its_day, quotes_for, steps_over, stops_on_every_memory,
-}
+import ./survey { Reading, Survey, has_peg_for_its_day, is_true_of_skips, quotes_for }
 import ./svg
 import ./timeline { silence_before }
 
@@ -53,10 +51,7 @@ spec fn is_true_to_name(island: Island, by_ruler: Ruler, memory: Int?) -> Bool {
     :daily => Ruler.monthly
   }
 
-  match memory {
-    some(at) => steps_over(island, coarser, at)
-    none => stops_on_every_memory(island, coarser)
-  }
+  is_true_of_skips(island, coarser, memory)
 }
 
 fn row(island: Island, reading: Reading, memory: Int?, variety: Variety, edit rng: Rng) -> Html {

@@ -4,10 +4,6 @@ import ./ruler { Ruler }
 // The memory for each row, if it has one.
 pub data Quotes { yearly: Int? = none, monthly: Int? = none, daily: Int? = none }
 
-pub spec fn Quotes.has(self, memory: Int) -> Bool {
-  @yearly == memory or @monthly == memory or @daily == memory
-}
-
 // Gives a row to a memory, by the `coarsest` ruler that stops on its date, or returns false if the
 // rows can't take it. The order of the calls makes no difference to whether they all fit, but the
 // daily row keeps the last that it can take.

@@ -70,15 +70,81 @@ pub spec fn has_peg_for_its_day(island: Island, by_ruler: Ruler, memory: Int) ->
 
 // The memory for each row on the back: the one that the writer chose, or else the row's own pick.
 pub fn quotes_for(island: Island) -> Quotes {
+  spec memories = island.diary.memories
+
+  // No chosen quotation is left out, and each is in the row that the README gives it.
+  claim every at, memory in memories {
+    if memory.voice is :quoted { is_in_its_row(island.diary, result, at) }
+  }
+
+  // Each row can truly say what it does of its memory.
+  claim result.yearly is some(at)
+    and 0 <= at < memories.size
+    and has_peg_for_its_day(island, :yearly, at)
+    and (at == 0 or memories[at].voice is :quoted)
+  claim is_true_of_skips(island, :yearly, result.monthly)
+  claim is_true_of_skips(island, :monthly, result.daily)
+
   chosen = chosen_quotes(island.diary)
+  proof memory_and_outline(island, :yearly, chosen.yearly else 0)
+  proof memory_and_outline(island, :yearly, chosen.monthly else 0)
+  proof memory_and_outline(island, :monthly, chosen.daily else 0)
   monthly = chosen.monthly else stepped_over(island, :yearly, :monthly, chosen.daily)
   daily = chosen.daily else stepped_over(island, :monthly, :daily, monthly)
   Quotes { yearly: chosen.yearly else 0, monthly, daily }
 }
 
+// Whether the ruler stepped over this memory, or if there's none, over no memory at all.
+pub spec fn is_true_of_skips(island: Island, by_ruler: Ruler, memory: Int?) -> Bool {
+  match memory {
+    some(at) => steps_over(island, by_ruler, at)
+    none => stops_on_every_memory(island, by_ruler)
+  }
+}
+
+// Of the quotations that the monthly ruler skips, only the latest is in the daily row.
+spec fn is_in_its_row(diary: Diary, quotes: Quotes, memory: Int) -> Bool {
+  require 0 <= memory < diary.memories.size
+
+  date = diary.memories[memory].date
+  if is_a_stop(:yearly, diary, date) { return quotes.yearly == memory }
+  if is_a_stop(:monthly, diary, date) { return quotes.monthly == memory }
+  quotes.daily is some(latest)
+    and is_chosen(diary, latest)
+    and (latest == memory or (latest > memory and quotes.monthly == memory))
+}
+
+spec fn is_chosen(diary: Diary, memory: Int) -> Bool {
+  0 <= memory < diary.memories.size and diary.memories[memory].voice is :quoted
+}
+
+// Whether the rows have just the chosen quotations among the first `count` memories.
+spec fn has_the_chosen(diary: Diary, quotes: Quotes, count: Int) -> Bool {
+  require 0 <= count <= diary.memories.size
+
+  (every at in 0..count {
+    if is_chosen(diary, at) { is_in_its_row(diary, quotes, at) }
+  })
+    and (if quotes.yearly is some(at) {
+      is_chosen(diary, at) and is_a_stop(:yearly, diary, diary.memories[at].date)
+    })
+    and (if quotes.monthly is some(at) {
+      is_chosen(diary, at) and not is_a_stop(:yearly, diary, diary.memories[at].date)
+    })
+    and (if quotes.daily is some(at) {
+      at < count
+        and is_chosen(diary, at)
+        and not is_a_stop(:monthly, diary, diary.memories[at].date)
+    })
+}
+
 fn chosen_quotes(diary: Diary) -> Quotes {
+  claim has_the_chosen(diary, result, diary.memories.size)
+
   var chosen = Quotes {}
   for at, memory in diary.memories {
+    invariant has_the_chosen(diary, chosen, at)
+
     if memory.voice is :quoted and not chosen.add(at, coarsest_ruler(diary, memory.date)) {
       panic("a log with too many quotations is refused as it's read")
     }
