@@ -58,6 +58,7 @@ None.
 - A chosen name may be broken into lines at its spaces, but is never cut short or set smaller. If there's
   no room beside its dot, it goes in the nearest open water. Its line may then cross land and other
   lines. It only passes behind a label if the name would otherwise be refused.
+- Two chosen names are also alike if they differ only in how an accented letter was typed.
 - In looking for a subject in a chosen name, punctuation around a word is ignored, and ’ counts as '.
 - "Moss's" and "Moss" are two subjects, so an island can have both, and Moss's Leap leaves Moss free.
 - A word between "the" and a proper name is a thing, so "the old Mill" offers Mill and then Old.

@@ -115,8 +115,8 @@ edges share any point, except the corner where one ends and the next begins.
   that other busy weeks aren't flat and most of them are deep, and that beaches are smooth. In logs of
   many years, about one small fjord in 5,000 is still nearly flat or bulges out to sea. Far more
   rarely, one of the busiest weeks is shallow.
-- Reading the log and its notes, inventing a log, naming the bays, placing the labels, escaping your words, giving the
-  same poster twice, and refusing to overwrite a log, even through a link or a pipe.
+- Reading the log and its notes, inventing a log, naming the bays, placing the labels, escaping your
+  words, giving the same poster twice, and refusing to overwrite a log, even through a link or a pipe.
 
 The poster has a point for every day. Ten years of daily entries take half a second and 2 MB. 200,000
 entries take about a minute and 70 MB, and a span of 10,000 years takes from six seconds to half a

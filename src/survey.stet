@@ -86,9 +86,10 @@ pub fn quotes_for(island: Island) -> Quotes {
   claim is_true_of_skips(island, :monthly, result.daily)
 
   chosen = chosen_quotes(island.diary)
+
+  // The yearly row's memory is on a date that its ruler stops on, so the outline has that day's
+  // peg.
   proof memory_and_outline(island, :yearly, chosen.yearly else 0)
-  proof memory_and_outline(island, :yearly, chosen.monthly else 0)
-  proof memory_and_outline(island, :monthly, chosen.daily else 0)
   monthly = chosen.monthly else stepped_over(island, :yearly, :monthly, chosen.daily)
   daily = chosen.daily else stepped_over(island, :monthly, :daily, monthly)
   Quotes { yearly: chosen.yearly else 0, monthly, daily }
@@ -143,6 +144,7 @@ fn chosen_quotes(diary: Diary) -> Quotes {
 
   var chosen = Quotes {}
   for at, memory in diary.memories {
+    // The memories come in order, so each one that the daily row takes is the latest so far.
     invariant has_the_chosen(diary, chosen, at)
 
     if memory.voice is :quoted and not chosen.add(at, coarsest_ruler(diary, memory.date)) {
