@@ -1,7 +1,13 @@
 # Notes
 
 ## Open questions
-None.
+- **May the weekly ruler keep a peg on 1 January?** The ticket gives it just the first day, every seventh
+  day and the last, and has the yearly ruler keep its pegs. That breaks rule 5: from 29 December to
+  4 January, the yearly outline would be a triangle and the weekly one just its base. So a short log
+  with a 1 January between two weekly pegs gets a weekly peg there too, and the weeks are still counted
+  from the first day. This goes by the dates alone, even if the island would have yielded enough without
+  it, since the pegs and the quotations that fit are settled before any island is drawn. The other way
+  to keep rule 5 is to take 1 January from a short log's yearly ruler.
 
 ## Rules that must always hold
 1. Every memory that I wrote has its own place on the coast, in the order of the dates.
@@ -17,15 +23,19 @@ None.
 9. Every name that I didn't choose comes from the words of its own memory, or for a beach the memory
    before it. Its subject names no other place, and doesn't stand in a name that I chose.
 10. Naming never changes the shore, a yield or a quotation.
-11. Unless I chose its quotation, the monthly or daily row takes the memory that its own ruler does most
+11. Unless I chose its quotation, the middle or daily row takes the memory that its own ruler does most
     to get nearer to, of those that the coarser ruler skipped. It only repeats another row's if the rest
     are quiet or there's no other, and only takes a quiet one if they all are.
 12. Every note that I write is obeyed, or the log is refused.
 13. No word of a quiet memory gets into the poster from it.
 14. Notes never change the shore, the yields or the inks.
 15. What `--print-log` prints gives the same poster as the log did.
+16. A log of more than 90 days gives the poster that it gave before there was a weekly ruler, byte for byte.
 
 ## Other rules
+- The middle row is sown by weeks if the log covers 90 days or fewer, counting its first and last, and
+  otherwise by months. A short log's poster doesn't speak of months, unless its own words do.
+- The message for too many quotations gives the rule for the log at hand, by weeks or by months.
 - Every island is drawn at about the same size and to the same scale, so miles tell how eventful a
   time was, and not how many days it had.
 - The shore isn't shared out evenly by day: a day with memories gets more of it than a silent one.
@@ -37,7 +47,7 @@ None.
 - If the pegs are too close together for any lobed island, as when a week's log has millions of entries
   on its last day, the island starts as a circle, with the first day due west and the last due east.
 - A cove or a headland is made shallower if it would make the shore or an outline cross. A fjord whose
-  peg would make the yearly or monthly outline cross is made narrower, and leaves that peg at its mouth.
+  peg would make the yearly or middle outline cross is made narrower, and leaves that peg at its mouth.
 - An entry with a `!` raises a headland, unless the shore there is too bent or cramped. Of the rest,
   about two in three cut coves. A longer entry reaches further.
 - Memories of one day keep the order of the log, and the day's peg is at the first of them. So a log of
@@ -46,7 +56,7 @@ None.
   pegs give the same length.
 - Unless its quotation is chosen, the yearly row names the first memory. If a ruler stepped over no
   memory at all, the next one says so, and names none.
-- If neither the monthly nor the daily row has a chosen quotation, the monthly row picks first.
+- If neither the middle nor the daily row has a chosen quotation, the middle row picks first.
 - Of two chosen quotations on one day, the later in the log counts as the latest.
 - A row that gives just a date ends it with a full stop, and still stars the memory.
 - How near a ruler gets to a memory is the distance from its dot to the step that passes its date, or
