@@ -18,13 +18,26 @@ const row_height = 304
 const column = 410.0
 const column_width = 484.0
 
+// What the poster calls a ruler.
+table Sowing | heading: Str {
+  yearly     | "I. A YEAR APART"
+  monthly    | "II. A MONTH APART"
+  daily      | "III. A DAY APART"
+}
+
+table sowing_by(by_ruler: Ruler) -> Sowing {
+  :yearly => :yearly
+  :middle => :monthly
+  :daily  => :daily
+}
+
 pub fn draw(island: Island, variety: Variety, edit rng: Rng) -> Html {
   proof ruler.starts_at_first_peg(island.shore.pegs, :yearly)
   survey = Survey(island)
   quotes = quotes_for(island)
   rows: List<Html> = [
     row(island, survey.yearly, quotes.yearly, variety, edit rng),
-    row(island, survey.monthly, quotes.monthly, variety, edit rng),
+    row(island, survey.middle, quotes.middle, variety, edit rng),
     row(island, survey.daily, quotes.daily, variety, edit rng),
   ]
 
@@ -47,8 +60,8 @@ spec fn is_true_to_name(island: Island, by_ruler: Ruler, memory: Int?) -> Bool {
       and 0 <= at < island.diary.memories.size
       and has_peg_for_its_day(island, :yearly, at)
       and stops(island.shore.pegs, :yearly).first() == island.tip(0)
-    :monthly => Ruler.yearly
-    :daily => Ruler.monthly
+    :middle => Ruler.yearly
+    :daily => Ruler.middle
   }
 
   is_true_of_skips(island, coarser, memory)
@@ -58,6 +71,7 @@ fn row(island: Island, reading: Reading, memory: Int?, variety: Variety, edit rn
   proved require reading.is_of(island), is_true_to_name(island, reading.by_ruler, memory)
 
   by_ruler = reading.by_ruler
+  sowing = sowing_by(by_ruler)
   body = Style { size: 20.0, anchor: :start }
   quote = Style { ..body, size: 22.0, italic: true, ink: variety.shade }
   heading = Style { ..body, size: 16.0, spaced: true, bold: true }
@@ -68,7 +82,7 @@ fn row(island: Island, reading: Reading, memory: Int?, variety: Variety, edit rn
     ink: variety.accent,
   }
 
-  advice = body.wrap(advice_for(by_ruler, rng.chance(0.5)), column_width, 2)
+  advice = body.wrap(advice_for(sowing, rng.chance(0.5)), column_width, 2)
   (lead, quoted) = if memory is some(at) {
     named = island.diary.memories[at]
     dated = "{lead_in(by_ruler, named.date == island.diary.first_day())} {long_date(named.date)}"
@@ -91,13 +105,13 @@ fn row(island: Island, reading: Reading, memory: Int?, variety: Variety, edit rn
     []
   }
 
-  harvest = "Sown {by_ruler.name}, yields {reading.miles.with_noun("mile", "miles")}."
+  harvest = "Sown {sowing.name}, yields {reading.miles.with_noun("mile", "miles")}."
   """
     <g transform="translate(0 {182 + row_height * by_ruler.fineness})">
     <path d="M70,0 H890" stroke="{black}" stroke-width=".8"/>
-    <g transform="translate(226 152) scale({scale})">{figure(reading, variety)}</g>
+    <g transform="translate(226 152) scale({scale})">{figure(reading, sowing, variety)}</g>
     {stars}
-    {heading.write(spacing_of(by_ruler), column, 44.0)}
+    {heading.write(sowing.heading, column, 44.0)}
     {body.write_lines(advice, column, 76.0)}
     {body.write(lead, column, 142.0)}
     {quote.write_lines(quoted, column, 170.0)}
@@ -107,7 +121,7 @@ fn row(island: Island, reading: Reading, memory: Int?, variety: Variety, edit rn
 }
 
 // A ruler's outline, over a ghost of the whole shore.
-fn figure(reading: Reading, variety: Variety) -> Html {
+fn figure(reading: Reading, sowing: Sowing, variety: Variety) -> Html {
   by_ruler = reading.by_ruler
 
   // Any more pegs than this would run together and hide the line.
@@ -119,27 +133,21 @@ fn figure(reading: Reading, variety: Variety) -> Html {
 
   """
     <use href="#shore" fill="{variety.wave}" fill-opacity=".35"/>
-    <path class="{by_ruler.name}" d="{svg.exact_outline(reading.outline)}" fill="{variety.leaves[1]}"
+    <path class="{sowing.name}" d="{svg.exact_outline(reading.outline)}" fill="{variety.leaves[1]}"
      fill-opacity=".6" stroke="{variety.shade}" stroke-width="2.6"/>
     <path d="{pegs}" stroke="{variety.accent}" stroke-width="{17 - 5 * by_ruler.fineness}"
      stroke-linecap="round"/>
     """
 }
 
-table spacing_of(by_ruler: Ruler) -> Str {
-  :yearly  => "I. A YEAR APART"
-  :monthly => "II. A MONTH APART"
-  :daily   => "III. A DAY APART"
-}
-
 table lead_in(by_ruler: Ruler, is_first_day: Bool) -> Str {
-  :yearly  | true  => "Set the first peg at"
-  :yearly  | false => "Set a peg at"
-  :monthly | _     => "The yearly ruler stepped over"
-  :daily   | _     => "The monthly ruler stepped over"
+  :yearly | true  => "Set the first peg at"
+  :yearly | false => "Set a peg at"
+  :middle | _     => "The yearly ruler stepped over"
+  :daily  | _     => "The monthly ruler stepped over"
 }
 
-table advice_for(by_ruler: Ruler, heads: Bool) -> Str {
+table advice_for(sowing: Sowing, heads: Bool) -> Str {
   :yearly  | true  => "Pace out the bed in long strides. Gives a plain, hardy crop, quite enough for telling strangers."
   :yearly  | false => "One seed each New Year, in any soil. Stands well in a formal letter, and needs no looking after."
   :monthly | true  => "Rake lightly and sow on the first of the month. Do not be alarmed by what comes up between the rows."

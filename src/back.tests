@@ -17,7 +17,7 @@ test "each row names its memory and then gives its own yield" {
     "Sown yearly, yields {measured.yearly.miles} miles.",
     "The yearly ruler stepped over 1 February 2020:",
     "“Snow”",
-    "Sown monthly, yields {measured.monthly.miles} miles.",
+    "Sown monthly, yields {measured.middle.miles} miles.",
     "The monthly ruler stepped over 14 February 2020:",
     "“A card”",
     "Sown daily, yields {measured.daily.miles} miles.",

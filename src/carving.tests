@@ -34,7 +34,7 @@ test "a cove stops short of taking its peg across another step of the ruler" {
 }
 
 test "a fjord leaves such a peg at its mouth, and keeps its depth" {
-  before = pegged_shore(each(:yearly, :monthly))
+  before = pegged_shore(each(:yearly, :middle))
   after = carve(before, [Bend { from: 5, to: 33, shape: :fjord, depth: 90.0 }])
   expect after.pegs == before.pegs
   expect after.points.any(point => point.pixels().length() < 15.0)

@@ -90,7 +90,7 @@ pub fn Diary.date_of(self, day: Int) -> time.Date {
 pub spec fn is_a_stop(by_ruler: Ruler, diary: Diary, date: time.Date) -> Bool {
   date == diary.first_day() or date == diary.last_day() or match by_ruler {
     :yearly => date.month == 1 and date.day == 1
-    :monthly => date.day == 1
+    :middle => date.day == 1
     :daily => true
   }
 }
@@ -102,7 +102,7 @@ pub fn coarsest_ruler(diary: Diary, date: time.Date) -> Ruler {
   }
 
   if date == diary.first_day() or date == diary.last_day() { return :yearly }
-  if date.day != 1 { :daily } else if date.month != 1 { :monthly } else { :yearly }
+  if date.day != 1 { :daily } else if date.month != 1 { :middle } else { :yearly }
 }
 
 // Writes the diary in the form that `parse` reads.

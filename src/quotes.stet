@@ -2,7 +2,7 @@
 import ./ruler { Ruler }
 
 // The memory for each row, if it has one.
-pub data Quotes { yearly: Int? = none, monthly: Int? = none, daily: Int? = none }
+pub data Quotes { yearly: Int? = none, middle: Int? = none, daily: Int? = none }
 
 // Gives a row to a memory, by the `coarsest` ruler that stops on its date, or returns false if the
 // rows can't take it. The order of the calls makes no difference to whether they all fit, but the
@@ -10,9 +10,9 @@ pub data Quotes { yearly: Int? = none, monthly: Int? = none, daily: Int? = none 
 pub fn Quotes.add(edit self, memory: Int, coarsest: Ruler) -> Bool {
   match coarsest {
     :yearly if @yearly is none => @yearly = memory
-    :monthly if @monthly is none => @monthly = memory
+    :middle if @middle is none => @middle = memory
     :daily if @daily is none => @daily = memory
-    :daily if @monthly is none => @monthly = replace(edit @daily, memory)
+    :daily if @middle is none => @middle = replace(edit @daily, memory)
     else => return false
   }
 

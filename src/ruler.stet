@@ -5,7 +5,7 @@ pub const pixels_per_mile = 10
 
 pub table Ruler | fineness: Int {
   yearly        | 0
-  monthly       | 1
+  middle        | 1
   daily         | 2
 }
 

@@ -8,7 +8,7 @@ expect miles_around([at_miles(-100, -100), at_miles(100, 100)]) == 566
 test "each ruler stops at its own pegs and at those of coarser rulers" {
   pegs = [
     Peg { point: at_miles(0, 0), coarsest: :yearly },
-    Peg { point: at_miles(3, 0), coarsest: :monthly },
+    Peg { point: at_miles(3, 0), coarsest: :middle },
     Peg { point: at_miles(3, 4), coarsest: :yearly },
     Peg { point: at_miles(0, 4), coarsest: :daily },
   ]

@@ -22,20 +22,20 @@ pub spec fn Reading.is_of(self, island: Island) -> Bool {
 
 pub type Survey {
   pub readonly yearly: Reading,
-  pub readonly monthly: Reading,
+  pub readonly middle: Reading,
   pub readonly daily: Reading,
 }
-  claim @yearly.by_ruler == :yearly and @monthly.by_ruler == :monthly and @daily.by_ruler == :daily
-  claim @yearly.miles <= @monthly.miles <= @daily.miles
+  claim @yearly.by_ruler == :yearly and @middle.by_ruler == :middle and @daily.by_ruler == :daily
+  claim @yearly.miles <= @middle.miles <= @daily.miles
 
 pub fn Survey.new(island: Island) -> Survey {
-  claim result.yearly.is_of(island) and result.monthly.is_of(island) and result.daily.is_of(island)
+  claim result.yearly.is_of(island) and result.middle.is_of(island) and result.daily.is_of(island)
 
-  proof ruler.finer_is_never_shorter(island.shore.pegs, :yearly, :monthly)
-  proof ruler.finer_is_never_shorter(island.shore.pegs, :monthly, :daily)
+  proof ruler.finer_is_never_shorter(island.shore.pegs, :yearly, :middle)
+  proof ruler.finer_is_never_shorter(island.shore.pegs, :middle, :daily)
   Survey {
     yearly: measure(island.shore, :yearly),
-    monthly: measure(island.shore, :monthly),
+    middle: measure(island.shore, :middle),
     daily: measure(island.shore, :daily),
   }
 }
@@ -82,17 +82,17 @@ pub fn quotes_for(island: Island) -> Quotes {
     and 0 <= at < memories.size
     and has_peg_for_its_day(island, :yearly, at)
     and (at == 0 or memories[at].voice is :quoted)
-  claim is_true_of_skips(island, :yearly, result.monthly)
-  claim is_true_of_skips(island, :monthly, result.daily)
+  claim is_true_of_skips(island, :yearly, result.middle)
+  claim is_true_of_skips(island, :middle, result.daily)
 
   chosen = chosen_quotes(island.diary)
 
   // The yearly row's memory is on a date that its ruler stops on, so the outline has that day's
   // peg.
   proof memory_and_outline(island, :yearly, chosen.yearly else 0)
-  monthly = chosen.monthly else stepped_over(island, :yearly, :monthly, chosen.daily)
-  daily = chosen.daily else stepped_over(island, :monthly, :daily, monthly)
-  Quotes { yearly: chosen.yearly else 0, monthly, daily }
+  middle = chosen.middle else stepped_over(island, :yearly, :middle, chosen.daily)
+  daily = chosen.daily else stepped_over(island, :middle, :daily, middle)
+  Quotes { yearly: chosen.yearly else 0, middle, daily }
 }
 
 // Whether the ruler stepped over this memory, or if there's none, over no memory at all.
@@ -103,16 +103,16 @@ pub spec fn is_true_of_skips(island: Island, by_ruler: Ruler, memory: Int?) -> B
   }
 }
 
-// Of the quotations that the monthly ruler skips, only the latest is in the daily row.
+// Of the quotations that the middle ruler skips, only the latest is in the daily row.
 spec fn is_in_its_row(diary: Diary, quotes: Quotes, memory: Int) -> Bool {
   require 0 <= memory < diary.memories.size
 
   date = diary.memories[memory].date
   if is_a_stop(:yearly, diary, date) { return quotes.yearly == memory }
-  if is_a_stop(:monthly, diary, date) { return quotes.monthly == memory }
+  if is_a_stop(:middle, diary, date) { return quotes.middle == memory }
   quotes.daily is some(latest)
     and is_chosen(diary, latest)
-    and (latest == memory or (latest > memory and quotes.monthly == memory))
+    and (latest == memory or (latest > memory and quotes.middle == memory))
 }
 
 spec fn is_chosen(diary: Diary, memory: Int) -> Bool {
@@ -129,13 +129,11 @@ spec fn has_the_chosen(diary: Diary, quotes: Quotes, count: Int) -> Bool {
     and (if quotes.yearly is some(at) {
       is_chosen(diary, at) and is_a_stop(:yearly, diary, diary.memories[at].date)
     })
-    and (if quotes.monthly is some(at) {
+    and (if quotes.middle is some(at) {
       is_chosen(diary, at) and not is_a_stop(:yearly, diary, diary.memories[at].date)
     })
     and (if quotes.daily is some(at) {
-      at < count
-        and is_chosen(diary, at)
-        and not is_a_stop(:monthly, diary, diary.memories[at].date)
+      at < count and is_chosen(diary, at) and not is_a_stop(:middle, diary, diary.memories[at].date)
     })
 }
 

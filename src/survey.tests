@@ -7,40 +7,40 @@ test "rulers stop on the first and last days, and on each new year, month or day
   island = island_of(diary.parse(winter))
   survey = Survey(island)
   expect survey.yearly.outline == [island.tip(0), island.tip(1), island.tip(4)]
-  expect survey.monthly.outline == [0, 11, 42, 73, 102, 106].map(day => island.day_point(day))
+  expect survey.middle.outline == [0, 11, 42, 73, 102, 106].map(day => island.day_point(day))
   expect survey.daily.outline.size == 107
   expect every at in 0..5 { survey.daily.outline.has(island.tip(at)) }
-  expect survey.yearly.miles < survey.monthly.miles < survey.daily.miles
+  expect survey.yearly.miles < survey.middle.miles < survey.daily.miles
 }
 
 test "a memory is only named twice if there's no other" {
   island = island_of(diary.parse(winter))
-  expect stepped_over(island, :monthly, :daily, none) == 3
-  expect stepped_over(island, :yearly, :monthly, 3) == 2
-  expect stepped_over(island, :monthly, :daily, 3) == 3
+  expect stepped_over(island, :middle, :daily, none) == 3
+  expect stepped_over(island, :yearly, :middle, 3) == 2
+  expect stepped_over(island, :middle, :daily, 3) == 3
 }
 
 test "one day has no length, and nothing to step over" {
   island = island_of(diary_with([:same_day]))
   expect Survey(island).daily.miles == 0
-  expect stepped_over(island, :yearly, :monthly, none) is none
+  expect stepped_over(island, :yearly, :middle, none) is none
 }
 
 test "a memory that was stepped over isn't on the coarser outline" (gaps: [Gap; 6]) {
   island = island_of(diary_with(gaps))
   survey = Survey(island)
-  if stepped_over(island, :yearly, :monthly, none) is some(at) {
+  if stepped_over(island, :yearly, :middle, none) is some(at) {
     expect not survey.yearly.outline.has(island.tip(at))
   }
 
-  if stepped_over(island, :monthly, :daily, none) is some(at) {
-    expect not survey.monthly.outline.has(island.tip(at))
+  if stepped_over(island, :middle, :daily, none) is some(at) {
+    expect not survey.middle.outline.has(island.tip(at))
   }
 }
 
 fn expect_clear_outlines(island: Island) {
   survey = Survey(island)
-  for line in [survey.yearly.outline, survey.monthly.outline, survey.daily.outline] {
+  for line in [survey.yearly.outline, survey.middle.outline, survey.daily.outline] {
     if line is [a, b, c] { expect shore.turn(a, b, c) != 0 }
     if line.size > 3 { expect shore_of(line).points == line }
   }
@@ -54,21 +54,21 @@ test "no outline meets itself" (bursts: [Burst; 3], routine: Gap?, seed: u8) {
 test "a quiet memory is passed over, even for one that's already named" {
   (words, other) = each(("Snow", 3), ("A card", 2))
   island = island_of(diary.parse(winter.replace(words, "{words}\n> quiet")))
-  expect stepped_over(island, :yearly, :monthly, none) == other
-  expect stepped_over(island, :yearly, :monthly, other) == other
+  expect stepped_over(island, :yearly, :middle, none) == other
+  expect stepped_over(island, :yearly, :middle, other) == other
 }
 
 test "among only quiet memories, the choice is as if none were quiet" {
   plain = island_of(diary.parse(winter))
   quiet = island_of(diary.parse(winter.replace("\n", "\n> quiet\n")))
   named = each(0, 2, 3)
-  expect stepped_over(quiet, :yearly, :monthly, named)
-    == stepped_over(plain, :yearly, :monthly, named)
+  expect stepped_over(quiet, :yearly, :middle, named)
+    == stepped_over(plain, :yearly, :middle, named)
 }
 
 fn rows_for(log: Str) -> [Int?; 3] {
   quotes = quotes_for(island_of(diary.parse(log)))
-  [quotes.yearly, quotes.monthly, quotes.daily]
+  [quotes.yearly, quotes.middle, quotes.daily]
 }
 
 test "a row with no chosen quotation avoids another row's, above it or below" {
