@@ -22,13 +22,15 @@ const column_width = 484.0
 table Sowing | heading: Str {
   yearly     | "I. A YEAR APART"
   monthly    | "II. A MONTH APART"
+  weekly     | "II. A WEEK APART"
   daily      | "III. A DAY APART"
 }
 
-table sowing_by(by_ruler: Ruler) -> Sowing {
-  :yearly => :yearly
-  :middle => :monthly
-  :daily  => :daily
+table sowing_by(by_ruler: Ruler, is_short: Bool) -> Sowing {
+  :yearly | _     => :yearly
+  :middle | false => :monthly
+  :middle | true  => :weekly
+  :daily  | _     => :daily
 }
 
 pub fn draw(island: Island, variety: Variety, edit rng: Rng) -> Html {
@@ -71,7 +73,8 @@ fn row(island: Island, reading: Reading, memory: Int?, variety: Variety, edit rn
   proved require reading.is_of(island), is_true_to_name(island, reading.by_ruler, memory)
 
   by_ruler = reading.by_ruler
-  sowing = sowing_by(by_ruler)
+  is_short = island.diary.is_short()
+  sowing = sowing_by(by_ruler, is_short)
   body = Style { size: 20.0, anchor: :start }
   quote = Style { ..body, size: 22.0, italic: true, ink: variety.shade }
   heading = Style { ..body, size: 16.0, spaced: true, bold: true }
@@ -85,7 +88,8 @@ fn row(island: Island, reading: Reading, memory: Int?, variety: Variety, edit rn
   advice = body.wrap(advice_for(sowing, rng.chance(0.5)), column_width, 2)
   (lead, quoted) = if memory is some(at) {
     named = island.diary.memories[at]
-    dated = "{lead_in(by_ruler, named.date == island.diary.first_day())} {long_date(named.date)}"
+    is_first_day = named.date == island.diary.first_day()
+    dated = "{lead_in(by_ruler, is_first_day, is_short)} {long_date(named.date)}"
     match named.public_words() {
       some(words) => ("{dated}:", quote.wrap_quoted(words, column_width, 3))
       none => ("{dated}.", List<Text>())
@@ -140,11 +144,12 @@ fn figure(reading: Reading, sowing: Sowing, variety: Variety) -> Html {
     """
 }
 
-table lead_in(by_ruler: Ruler, is_first_day: Bool) -> Str {
-  :yearly | true  => "Set the first peg at"
-  :yearly | false => "Set a peg at"
-  :middle | _     => "The yearly ruler stepped over"
-  :daily  | _     => "The monthly ruler stepped over"
+table lead_in(by_ruler: Ruler, is_first_day: Bool, is_short: Bool) -> Str {
+  :yearly | true  | _     => "Set the first peg at"
+  :yearly | false | _     => "Set a peg at"
+  :middle | _     | _     => "The yearly ruler stepped over"
+  :daily  | _     | false => "The monthly ruler stepped over"
+  :daily  | _     | true  => "The weekly ruler stepped over"
 }
 
 table advice_for(sowing: Sowing, heads: Bool) -> Str {
@@ -152,6 +157,8 @@ table advice_for(sowing: Sowing, heads: Bool) -> Str {
   :yearly  | false => "One seed each New Year, in any soil. Stands well in a formal letter, and needs no looking after."
   :monthly | true  => "Rake lightly and sow on the first of the month. Do not be alarmed by what comes up between the rows."
   :monthly | false => "Draw shallow drills and water in the evening. Things that you thought had died back may show again."
+  :weekly  | true  => "Rake lightly and sow every seventh day. Do not be alarmed by what comes up between the rows."
+  :weekly  | false => "A quick crop for a short season. Sow little and often, and pick it while it is still tender."
   :daily   | true  => "Kneel down, and take your time. Do not thin. The small ones turn out to have most of the flavour."
   :daily   | false => "Press in every seed by hand, the dull ones too. Best done on a mild afternoon, with someone nearby."
 }

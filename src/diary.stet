@@ -7,6 +7,8 @@ import ./ruler { Ruler }
 // The most places that a poster names, whoever chose the names.
 pub const most_names = 26
 
+const most_days_by_weeks = 90
+
 // `name` is the one that the writer chose for the memory's place.
 pub data Memory { date: time.Date, text: Text, name: Text? = none, voice: Voice = :plain }
 
@@ -86,10 +88,21 @@ pub fn Diary.date_of(self, day: Int) -> time.Date {
   @first_day().plus_days(day) else panic("each day of a diary has a date")
 }
 
+// Whether the middle ruler goes by weeks, and not by months.
+pub fn Diary.is_short(self) -> Bool {
+  claim result == (@day_count() <= 90)
+
+  time.days_between(@first_day(), @last_day()) + 1 <= most_days_by_weeks
+}
+
 // The dates that a ruler has to stop on, as the README gives them.
 pub spec fn is_a_stop(by_ruler: Ruler, diary: Diary, date: time.Date) -> Bool {
   date == diary.first_day() or date == diary.last_day() or match by_ruler {
     :yearly => date.month == 1 and date.day == 1
+    :middle if diary.day_count() <= 90 => (time.epoch_day(date) - time.epoch_day(diary.first_day()))
+          % 7
+        == 0
+      or (date.month == 1 and date.day == 1)
     :middle => date.day == 1
     :daily => true
   }
@@ -102,7 +115,17 @@ pub fn coarsest_ruler(diary: Diary, date: time.Date) -> Ruler {
   }
 
   if date == diary.first_day() or date == diary.last_day() { return :yearly }
-  if date.day != 1 { :daily } else if date.month != 1 { :middle } else { :yearly }
+
+  // Even a weekly ruler stops here. If it cut this corner, it could give less than the yearly one.
+  if date.month == 1 and date.day == 1 { return :yearly }
+
+  starts_a_step = if diary.is_short() {
+    time.days_between(diary.first_day(), date) % 7 == 0
+  } else {
+    date.day == 1
+  }
+
+  if starts_a_step { :middle } else { :daily }
 }
 
 // Writes the diary in the form that `parse` reads.

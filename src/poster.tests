@@ -136,6 +136,64 @@ test "the rows quote the memories that their rulers do most for, and not the ear
   expect picture.contains("The monthly ruler stepped over 12 March 2016:")
 }
 
+// How many pegs the outline of this class has.
+fn pegs_in(picture: Str, class: Str) -> Int {
+  (_, some(rest)) = picture.cut_text("class=\"{class}\" d=\"") else panic("no {class} outline")
+  rest.cut('"').0.count(",")
+}
+
+fn miles_in(picture: Str, sowing: Str) -> Int {
+  (_, some(rest)) = picture.cut_text(">Sown {sowing}, yields ") else panic("no {sowing} yield")
+  rest.cut(' ').0.to_int() else panic("a yield is a number")
+}
+
+test "a holiday is sown by weeks, and months aren't spoken of" {
+  picture = draw(diary.parse(crete), each(0..4))
+  expect picture.contains(">II. A WEEK APART<")
+  expect picture.contains(">The weekly ruler stepped over ")
+  expect pegs_in(picture, "weekly") == 3
+  expect miles_in(picture, "yearly") < miles_in(picture, "weekly")
+  expect not picture.lower_ascii().contains("month")
+}
+
+const lambs = """
+  # The spring of the lambs
+  2023-03-01 Drove up to the farm
+  2023-03-19 First twins, in the sleet
+  2023-04-01 Fell asleep in the barn
+  2023-04-20 Turned the flock out
+  2023-05-01 Mended the top wall
+  2023-05-29 Caught the train home
+  """
+
+test "90 days are sown by weeks, and 91 give the poster that they always did" {
+  expect pegs_in(draw(diary.parse(lambs), 0), "weekly") == 14
+
+  longer = draw(diary.parse(lambs.replace("05-29", "05-30")), 0)
+  expect pegs_in(longer, "monthly") == 4
+  expect codec.hex(sha256.sha256(longer))
+    == "0728ef79d919faf5b55e95bae8f4cf9fbea1790de7feb6c926fc5590e8d112bd"
+}
+
+test "a weekly ruler that stopped on every memory isn't said to have stepped over one" {
+  log = """
+    2024-02-22 The kitten came
+    2024-02-29 Found her in the piano
+    2024-03-07 Her owner came back
+    """
+  picture = draw(diary.parse(log), 0)
+  rows = picture.split_text(" APART<")
+  expect pegs_in(picture, "weekly") == 3
+  expect rows[2].contains(">The yearly ruler stepped over 29 February 2024:<")
+  expect rows[3].contains(">The last ruler stopped on every day that you wrote of.<")
+}
+
+test "a week over New Year yields no less by weeks than by years" {
+  picture = draw(diary.parse("2023-12-29 Came\n2024-01-01 Fireworks\n2024-01-04 Left"), 0)
+  expect pegs_in(picture, "yearly") == 3
+  expect miles_in(picture, "weekly") == miles_in(picture, "yearly")
+}
+
 test "a log of quiet memories has dots and dates, but no names or quotations" {
   log = """
     2019-01-10 Told Ingrid everything

@@ -3,6 +3,7 @@ import ./shore { Point, units_per_pixel }
 
 pub const pixels_per_mile = 10
 
+// The middle ruler goes by months, or in a short log by weeks.
 pub table Ruler | fineness: Int {
   yearly        | 0
   middle        | 1

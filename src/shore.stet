@@ -56,7 +56,7 @@ pub spec fn never_meets_itself(points: [Point]) -> Bool {
 // step of a ruler, that met another.
 pub data Crossed {
   ends: List<Int>,
-  long_step_ends: List<Int>,  // those of them that end such a step of a month or a year
+  long_step_ends: List<Int>,  // those of them that end such a step of a week, a month or a year
 }
 
 pub fn Shore.new(take points: List<Point>, stations: [Station]) -> Shore {

@@ -1,4 +1,4 @@
-// Measures an island by years, by months and by days, and finds what each ruler stepped over.
+// Measures an island with each ruler, and finds what each one stepped over.
 part proofs/survey
 
 import time

@@ -88,3 +88,30 @@ test "the yearly row keeps to a quiet first memory, unless another is chosen" {
   expect rows_for(log)[0] == 0
   expect rows_for(log.replace("Fireworks", "Fireworks\n> quote"))[0] == 1
 }
+
+// The days of the middle outline's pegs, counting the first day as 0.
+fn middle_pegs(log: Str) -> List<Int> {
+  island = island_of(diary.parse(log))
+  survey = Survey(island)
+  survey.middle.outline.map(peg => survey.daily.outline.find(peg) else panic("each peg is a day's"))
+}
+
+test "a short log's middle ruler stops on the first day, every seventh after it, and the last" {
+  expect middle_pegs("2023-06-05 Came") == [0]
+  expect middle_pegs("2023-06-05 Came\n2023-06-12 Left") == [0, 7]
+  expect middle_pegs("2023-06-05 Came\n2023-06-18 Left") == [0, 7, 13]
+  expect middle_pegs("2024-02-22 Came\n2024-03-07 Left") == [0, 7, 14]
+  expect middle_pegs("1969-12-10 Came\n1969-12-30 Left") == [0, 7, 14, 20]
+}
+
+test "90 days are measured by weeks, and 91 by months" {
+  expect middle_pegs("2023-03-01 Came\n2023-05-29 Left")
+    == [0, 7, 14, 21, 28, 35, 42, 49, 56, 63, 70, 77, 84, 89]
+  expect middle_pegs("2023-03-01 Came\n2023-05-30 Left") == [0, 31, 61, 90]
+}
+
+test "the weekly ruler keeps the yearly one's peg on 1 January, and its own weeks after it" {
+  expect middle_pegs("2023-12-29 Came\n2024-01-04 Left") == [0, 3, 6]
+  expect middle_pegs("2023-12-20 Came\n2024-01-12 Left") == [0, 7, 12, 14, 21, 23]
+  expect middle_pegs("2023-12-25 Came\n2024-01-12 Left") == [0, 7, 14, 18]
+}

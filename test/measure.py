@@ -80,13 +80,22 @@ def memories_of(log):
     return sorted(memories, key=lambda memory: memory[0][:10])
 
 
+def rulers_for(dates):
+    """Each row's ruler, with the days that it has pegs for."""
+    days = [dates[0] + datetime.timedelta(n) for n in range((dates[-1] - dates[0]).days + 1)]
+    yearly = {days[0], days[-1], *(day for day in days if str(day).endswith("-01-01"))}
+    if len(days) <= 90:
+        return {"yearly": yearly, "weekly": yearly | set(days[::7]), "daily": set(days)}
+    return {"yearly": yearly, "monthly": yearly | {day for day in days if day.day == 1}, "daily": set(days)}
+
+
 def chosen_rows(dates, quoted):
     """The memory that each row has to take, of those that the writer chose to quote."""
-    ends = {dates[0], dates[-1]}
-    yearly = [at for at in quoted if dates[at] in ends or str(dates[at]).endswith("-01-01")]
-    daily = [at for at in quoted if at not in yearly and dates[at].day != 1][-1:]
-    monthly = [at for at in quoted if at not in yearly + daily]
-    return {"yearly": yearly, "monthly": monthly, "daily": daily}
+    rulers = rulers_for(dates)
+    _, middle, _ = rulers
+    yearly = [at for at in quoted if dates[at] in rulers["yearly"]]
+    daily = [at for at in quoted if dates[at] not in rulers[middle]][-1:]
+    return {"yearly": yearly, middle: [at for at in quoted if at not in yearly + daily], "daily": daily}
 
 
 def check(name, log, seed=0):
@@ -111,10 +120,9 @@ def check(name, log, seed=0):
 
     bars = poster.findall(".//*[@class='scale']/..")
     front_mile, back_mile = [float(bar[0].get("width")) / int(bar[1].text.split()[0]) for bar in bars]
-    days = [dates[0] + datetime.timedelta(n) for n in range((dates[-1] - dates[0]).days + 1)]
-    coarser, coarser_stops, coarser_misses, yields = set(), set(), [], []
+    coarser_ruler, coarser, coarser_stops, coarser_misses, yields = None, set(), set(), [], []
     quoted_elsewhere = set(chosen["daily"])
-    for ruler, ending in [("yearly", "-01-01"), ("monthly", "-01"), ("daily", "")]:
+    for ruler, stops in rulers_for(dates).items():
         found = f".//*[@class='{ruler}']"
         outline = points_of(poster.find(found))
         row = poster.find(found + "/../..")
@@ -125,7 +133,6 @@ def check(name, log, seed=0):
         assert all(position[a] < position[b] for a, b in zip(outline, outline[1:]))
         assert coarser <= set(outline)
         check_no_crossing(outline)
-        stops = {days[0], days[-1], *(d for d in days if str(d).endswith(ending))}
         assert len(outline) == len(stops)
 
         # Each of those steps that has memories has its peg on the first of them.
@@ -157,7 +164,7 @@ def check(name, log, seed=0):
             assert ("Set the first peg at" if dates[quoted] == dates[0] else "Set a peg at") in words
         elif said:
             skipped = {at for at, day in enumerate(dates) if day not in coarser_stops}
-            assert said[1] == "stepped over" and quoted in skipped
+            assert f"The {coarser_ruler} ruler stepped over {said[2]}" in words and quoted in skipped
 
             # This ruler does no more for any other that it could take, apart from another row's.
             allowed = set(chosen[ruler]) or skipped - quiet or skipped
@@ -167,7 +174,7 @@ def check(name, log, seed=0):
             quoted_elsewhere = {quoted}
         else:
             assert set(dates) <= coarser_stops
-        coarser, coarser_stops, coarser_misses = set(outline), stops, misses
+        coarser_ruler, coarser, coarser_stops, coarser_misses = ruler, set(outline), stops, misses
 
     assert yields == sorted(yields)
     print(name, yields)
@@ -307,6 +314,8 @@ check("nothing stepped over", walks_on(["2018-12-31", "2019-01-01", "2019-01-02"
 check("one memory stepped over", walks_on(["2019-01-10", "2019-05-20", "2019-10-05"]))
 check("two stepped over", walks_on(["2019-01-10", "2019-05-20", "2019-08-02", "2019-10-05"]))
 check("a holiday", log_with(random.choices([0, 0, 1], k=25)))
+for days in (7, 8, 9, 89, 90, 91):
+    check(f"{days} days", log_with([1] * (days - 1)))
 check("out of order", "\n".join(reversed(log_with([40, 0, 300, 1, 1, 90]).splitlines())))
 check("a walk every day", log_with([1] * 4000))
 check_weeks("a year of walks", log_with([1] * 363))
@@ -316,6 +325,7 @@ check("a long life", log_with(random.choices([0, 1, 2, 30, 200], k=700)))
 new_years = "2018-12-29 2019-01-03 2019-01-04 2019-12-31 2020-01-03 2020-01-03"
 august = "2020-07-30 2020-08-04 2020-08-04 2020-08-04 2020-08-30 2020-08-31 2020-09-03"
 check("two new years", walks_on(new_years.split()))
+check("a week over New Year", walks_on(["2023-12-29", "2024-01-01", "2024-01-04"]))
 check("around August", walks_on(august.split()))
 check("seed 95", run("--seed", "95", "--print-log").decode(), 95)
 check("three full years", walks_on(datetime.date(2020, 1, 1) + datetime.timedelta(n) for n in range(1096)))
