@@ -26,19 +26,20 @@ pub type Diary { pub title: Text?, pub readonly memories: List<Memory> }
     @memories[i - 1].date.day_number() <= @memories[i].date.day_number()
   }
 
-pub table Mistake | message: Str {
-  not_utf8        | "this isn't UTF-8 text"
-  no_date         | "expected a real date and then a memory, as in: 2019-04-27 Found the blue ball"
-  no_words        | "there's a date here, but no memory after it"
-  unknown_note    | "expected a note, which is one of: > name: Some Name, > quote, > quiet"
-  stray_note      | "there's a note here, but no memory above it"
-  repeated_note   | "this memory already has a note of this kind"
-  empty_name      | "there's no name after name:"
-  repeated_name   | "another place already has this name"
-  too_many_names  | "no more than {most_names} places can be named"
-  no_room         | "the sea has no room for this name, so try a shorter one, or another seed"
-  quiet_and_quote | "a memory can't be both quiet and quoted"
-  too_many_quotes | "no row is left for this quotation: one can be from 1 January or the log's first or last day, and two from other days, but only one of those from the first of a month"
+pub table Mistake        | message: Str {
+  not_utf8               | "this isn't UTF-8 text"
+  no_date                | "expected a real date and then a memory, as in: 2019-04-27 Found the blue ball"
+  no_words               | "there's a date here, but no memory after it"
+  unknown_note           | "expected a note, which is one of: > name: Some Name, > quote, > quiet"
+  stray_note             | "there's a note here, but no memory above it"
+  repeated_note          | "this memory already has a note of this kind"
+  empty_name             | "there's no name after name:"
+  repeated_name          | "another place already has this name"
+  too_many_names         | "no more than {most_names} places can be named"
+  no_room                | "the sea has no room for this name, so try a shorter one, or another seed"
+  quiet_and_quote        | "a memory can't be both quiet and quoted"
+  too_many_quotes        | "no row is left for this quotation: one can be from 1 January or the log's first or last day, and two from other days, but only one of those from the first of a month"
+  too_many_weekly_quotes | "no row is left for this quotation: one can be from 1 January or the log's first or last day, and two from other days, but in a log of {most_days_by_weeks} days or fewer, only one of those from the same day of the week as the log's first"
 }
 
 pub type Unreadable = empty | line(number: Int, mistake: Mistake)
@@ -179,7 +180,8 @@ pub fn parse(log: [u8]) -> Diary {
   var rows = Quotes {}
   for (line, date) in quote_lines {
     if not rows.add(line, coarsest_ruler(diary, date)) {
-      fail Unreadable.line(line, :too_many_quotes)
+      mistake: Mistake = if diary.is_short() { :too_many_weekly_quotes } else { :too_many_quotes }
+      fail Unreadable.line(line, mistake)
     }
   }
 

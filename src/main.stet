@@ -18,8 +18,9 @@ const program = "how-long"
 // > quiet                  keeps its words out of the poster, and shows only its date
 //
 // You can choose 26 names and three quotations: one from 1 January or the log's first or last day,
-// and two from other days, but only one of those from the first of a month. Notes never change the
-// shore, the yields or the inks.
+// and two from other days, but only one of those from a day with a peg in the middle row. That's
+// the first of a month, or in a log of 90 days or fewer, which is sown by weeks, every seventh day
+// after the first. Notes never change the shore, the yields or the inks.
 data Options {
   log: cli.FileOrDash?,  // lines such as "2019-04-27 Found the blue ball", or - for standard input
   seed: Int?,  // varies the island and the inks (default: 0 with a log, and random without)

@@ -105,9 +105,43 @@ test "any other mistake in a note writes nothing, even for --print-log" with sce
   })
 }
 
+test "a short log may quote the firsts of two months" with scenarios {
+  log = """
+    2023-05-21 Opened the kiosk
+    2023-06-01 Ran out of cones
+    > quote
+    2023-07-01 The freezer broke
+    > quote
+    2023-07-10 Pulled down the shutter
+
+    """
+  with_tool(() => {
+    expect run_command("- --print-log", input: log) == CommandResult { stdout: log }
+  })
+}
+
+test "but not two days with weekly pegs, and it's told so" with scenarios {
+  product = each("", "--print-log")
+  log = """
+    2023-06-05 Launched the boat
+    2023-06-19 Ran aground
+    > quote
+    2023-06-12 Saw a seal
+    > quote
+    2023-06-30 Sold the boat
+    """
+  with_tool(() => {
+    expect run_command("- {product}", input: log) == CommandResult {
+      exit_code: 1,
+      stderr: "how-long: line 5: no row is left for this quotation: one can be from 1 January or the log's first or last day, and two from other days, but in a log of 90 days or fewer, only one of those from the same day of the week as the log's first\n",
+    }
+  })
+}
+
 test "the help explains each note" with scenarios {
   with_tool(() => {
     help = run_command("--help").stdout
     expect ["> name: ", "> quote ", "> quiet "].all(note => help.contains("\n{note}"))
+    expect help.contains("90 days or fewer")
   })
 }

@@ -175,6 +175,13 @@ test "90 days are sown by weeks, and 91 give the poster that they always did" {
     == "0728ef79d919faf5b55e95bae8f4cf9fbea1790de7feb6c926fc5590e8d112bd"
 }
 
+test "a quotation from a day with a weekly peg takes the weekly row, even if it's the latest" {
+  snails = "\n> quote\n2023-06-12 Ate snails at Rethymno\n> quote"
+  rows = draw(diary.parse(crete.replace("gorge!", "gorge!{snails}")), 0).split_text(" APART<")
+  expect rows[2].contains(">The yearly ruler stepped over 12 June 2023:<")
+  expect rows[3].contains(">The weekly ruler stepped over 8 June 2023:<")
+}
+
 test "a weekly ruler that stopped on every memory isn't said to have stepped over one" {
   log = """
     2024-02-22 The kitten came

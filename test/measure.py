@@ -227,10 +227,9 @@ def drawing_of(poster):
     ]
 
 
-def check_notes(seed):
+def check_notes(seed, days):
     """Writes notes at random on a shuffled log, in which no two memories share their telling word."""
     rng = random.Random(seed)
-    days = [f"{year}-{month}-{day}" for year in (2018, 2019) for month in ("01", "02", "07") for day in ("01", "09")]
     lines = [f"{rng.choice(days)} Met Zq{n}x" for n in range(rng.choice([2, 5, 12]))]
     names = {line: f"Rest & Be Thankful {n}" for n, line in enumerate(lines) if rng.random() < 0.3}
     voices = dict(zip(lines, rng.choices(["", "quiet"], [1, rng.choice([0.5, 5])], k=len(lines))))
@@ -302,8 +301,14 @@ for seed in range(8):
     yearly, monthly, daily = check(f"seed {seed}", invented, seed)
     assert yearly < monthly < daily
 
+two_years = [f"{year}-{month}-{day}" for year in (2018, 2019) for month in ("01", "02", "07") for day in ("01", "09")]
 for seed in range(40):
-    check_notes(seed)
+    check_notes(seed, two_years)
+
+# Most of these are Fridays, so that they fall on weekly pegs. The firsts of the months aren't.
+one_winter = "2023-12-15 2023-12-22 2023-12-25 2023-12-29 2024-01-01 2024-01-12 2024-02-01 2024-02-09".split()
+for seed in range(40, 56):
+    check_notes(seed, one_winter)
 
 random.seed(1)
 check("one memory", log_with([]))
