@@ -98,12 +98,11 @@ pub fn Diary.is_short(self) -> Bool {
 
 // The dates that a ruler has to stop on, as the README gives them.
 pub spec fn is_a_stop(by_ruler: Ruler, diary: Diary, date: time.Date) -> Bool {
+  day = time.epoch_day(date) - time.epoch_day(diary.first_day())
+  is_new_year = date.month == 1 and date.day == 1
   date == diary.first_day() or date == diary.last_day() or match by_ruler {
-    :yearly => date.month == 1 and date.day == 1
-    :middle if diary.day_count() <= 90 => (time.epoch_day(date) - time.epoch_day(diary.first_day()))
-          % 7
-        == 0
-      or (date.month == 1 and date.day == 1)
+    :yearly => is_new_year
+    :middle if diary.day_count() <= 90 => day % 7 == 0 or is_new_year
     :middle => date.day == 1
     :daily => true
   }

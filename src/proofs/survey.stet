@@ -43,3 +43,12 @@ proof fn memory_and_outline(island: Island, by_ruler: Ruler, memory: Int) {
 
   corners_are_the_stops(island, by_ruler, tip)
 }
+
+// No whole week of a short log goes by without a corner of the middle outline.
+pub proof fn no_week_goes_unmeasured(island: Island, from: Int) {
+  require island.diary.day_count() <= 90, 0 <= from, from + 7 <= island.diary.day_count()
+  claim any day in from..from + 7 { stops(island.shore.pegs, :middle).has(island.day_point(day)) }
+
+  spec day = (from + 6) / 7 * 7
+  corners_are_the_stops(island, :middle, island.timeline.days[day])
+}
