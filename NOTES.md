@@ -33,8 +33,7 @@
 16. A log of more than 90 days gives the poster that it gave before there was a weekly ruler, byte for byte.
 
 ## Other rules
-- The middle row is sown by weeks if the log covers 90 days or fewer, counting its first and last, and
-  otherwise by months. A short log's poster doesn't speak of months, unless its own words do.
+- The word "month" isn't on a short log's poster, unless the log has it. The strip of months is still there.
 - The message for too many quotations gives the rule for the log at hand, by weeks or by months.
 - Every island is drawn at about the same size and to the same scale, so miles tell how eventful a
   time was, and not how many days it had.

@@ -4,7 +4,8 @@ Turns a log of dated memories into an island on an opened seed packet, as one SV
 
 On the front, the dates run clockwise around the shore of a prize cabbage. Each memory cuts a cove or
 raises a headland, busy weeks become fjords, and silences become beaches. On the back, the same shore
-is measured by years, by months and by days, and comes out longer each time.
+is measured by years, by months and by days, and comes out longer each time. A short log, of 90 days or
+fewer, is measured by weeks in place of months.
 
 ## Running it
 Build it with `stet build -o tmp/how-long`. Then:
@@ -41,9 +42,10 @@ yields or the inks, so you can add them to an island that you already like.
   to 26 places are named, and yours go first. Once you've chosen Where Sam Waited, the program names no
   other place for Sam.
 - **`> quote`** puts the memory on the back. The yearly row takes one from 1 January or the log's first
-  or last day. The daily row takes the latest that the monthly ruler stepped over, and the monthly row
-  one more that the yearly ruler stepped over. So only one can be from the first of another month. A
-  row with none picks its own.
+  or last day. The daily row takes the latest that the middle ruler stepped over, and the middle row
+  one more that the yearly ruler stepped over. So only one of those two can be from the first of a
+  month, or in a short log, from the same day of the week as the log's first. A row with none picks
+  its own.
 - **`> quiet`** keeps the memory's words out of the poster's file. It keeps its place and is counted, but
   its dot shows only the date, and it has no name unless you choose one. A row passes over it, or gives
   just the date if it has no other. So does the yearly row, for a quiet first memory.
@@ -59,9 +61,14 @@ file that can't be read or written, or an `--out` that's a log. `--out` never re
 memory on any line, even for `--print-log`. Your shell's `>` and `>>` aren't checked.
 
 ## How it measures
-The daily ruler has a peg on the shore for each day. The monthly ruler keeps the pegs for the first of
-each month, the yearly one those for 1 January, and both keep the log's first and last days. A yield
-is the way around a ruler's pegs in straight steps, to the nearest mile on the scale bar.
+The daily ruler has a peg on the shore for each day. The yearly ruler keeps the pegs for 1 January and
+the log's first and last days. The middle ruler keeps those too, and more:
+- If the log covers 90 days or fewer, counting its first and last, it's weekly, and keeps every seventh
+  day after the first. A 1 January between two of those still has its peg, or the weekly ruler could
+  give less than the yearly one.
+- In a longer log it's monthly, and keeps the first of each month.
+
+A yield is the way around a ruler's pegs in straight steps, to the nearest mile on the scale bar.
 
 ## What you can rely on
 **Proved,** of the island and the measurements behind every poster:
@@ -69,11 +76,12 @@ is the way around a ruler's pegs in straight steps, to the nearest mile on the s
   gets its own run of the shore's points, after the run of the memory before it.
 - There's one peg for each day from the first to the last. Each is a point of the shore, further along
   than the day before's, and a day with memories has its peg on the first of them.
-- Each row on the back is given this island's outline by the ruler that the row is named for. That
-  outline goes through the pegs of the ruler's dates, in order, and has no other corner.
+- Each row on the back is given this island's outline by its own ruler. That outline goes through the
+  pegs of the ruler's dates, as given above, in order, and has no other corner. In a short log, any seven
+  days running have a peg on the middle outline.
 - Each length is the perimeter of its outline, to the nearest mile, with each step rounded up to a
   millionth of a pixel.
-- The yearly length is at most the monthly one, and that is at most the daily one.
+- The yearly length is at most the monthly or weekly one, and that is at most the daily one.
 - A memory that a row is given as stepped over is on a date that the coarser ruler skips, and isn't a
   corner of that ruler's outline. A row is given none only if that outline has the peg of every day
   with a memory. The yearly row is given a memory whose day has a peg on its outline, and that outline
@@ -102,7 +110,8 @@ edges share any point, except the corner where one ends and the next begins.
 - That the poster shows those points, numbers and memories, in three rows. test/measure.py measures
   finished posters against their scale bars, looks for crossings on the front and the back, and finds
   each memory and each peg on the shore.
-- That a monthly or daily row with no chosen quotation takes the skipped memory that its own ruler does
+- That the poster calls the middle ruler weekly in a short log, and monthly in any other.
+- That a middle or daily row with no chosen quotation takes the skipped memory that its own ruler does
   most to get nearer to, and that they differ where they can. test/measure.py works this out again from
   finished posters.
 - That notes change nothing but words, leader lines and stars, that no word of a quiet memory is in the
