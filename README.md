@@ -71,35 +71,36 @@ the log's first and last days. The middle ruler keeps those too, and more:
 A yield is the way around a ruler's pegs in straight steps, to the nearest mile on the scale bar.
 
 ## What you can rely on
-**Proved,** of the island and the measurements behind every poster:
-- Sorting the log by date loses no memory, and those of one day keep their order. Each memory then
-  gets its own run of the shore's points, after the run of the memory before it.
-- There's one peg for each day from the first to the last. Each is a point of the shore, further along
-  than the day before's, and a day with memories has its peg on the first of them.
-- Each row on the back is given this island's outline by its own ruler. That outline goes through the
-  pegs of the ruler's dates, as given above, in order, and has no other corner. In a short log, any seven
-  days running have a peg on the middle outline.
-- Each length is the perimeter of its outline, to the nearest mile, with each step rounded up to a
-  millionth of a pixel.
-- The yearly length is at most the monthly or weekly one, and that is at most the daily one.
-- A memory that a row is given as stepped over is on a date that the coarser ruler skips, and isn't a
-  corner of that ruler's outline. A row is given none only if that outline has the peg of every day
-  with a memory. The yearly row is given a memory whose day has a peg on its outline, and that outline
-  starts at the first memory.
-- The search for a stepped-over memory picks one with the greatest gain in nearness, of all that were
-  skipped. It leaves out the quiet ones unless they all are, and then one that it's told is already
-  quoted, unless there's no other. Working out the gains, and telling it the finer ruler and the other
-  row's memory, are only tested.
-- When memories are picked for the rows, each that you chose to quote gets the row described above, and
-  the yearly row gets the first memory unless you chose another. That they all fit is checked on every
-  run. Refusing just the logs in which they don't, and writing each pick in its row, are only tested.
-- Once the log is read, drawing never loops forever. That doesn't say how long it takes, or that it
-  can't stop with a panic.
-- There's always a shore to start carving from. If no lobed ring passes the check below, a plain circle
-  is used that can't meet itself by any ruler. It has room for about 70 million entries.
+The proofs start once the log's lines have been read as memories. They stop where points, numbers and
+words are written into the SVG, so what the poster finally shows is only tested.
 
-These proofs start once the log's lines have been read as memories, and stop where points, numbers and
-words are written into the SVG.
+**Proved:**
+- No memory is lost. Each has its own stretch of the shore, in the order of the dates, and those of one
+  day keep the log's order.
+- Every day from the first to the last has one peg on the shore, further along than the day before's.
+  A day with memories has its peg on the first of them.
+- Each row's outline joins its own ruler's pegs in order, as "How it measures" gives them, and has no
+  other corner. In a short log, the weekly ruler never goes seven days without a peg.
+- Each yield is the length of its outline, to the nearest mile. Each step is first rounded up to a
+  millionth of a pixel.
+- A finer ruler never yields less. It may yield the same, as the first two do for most logs of 8 days
+  or fewer.
+- A memory that's said to be stepped over really was: the coarser ruler skips its date, and has no peg
+  on it. A row goes without a memory only if the coarser ruler stopped on every day that has one.
+- The yearly row takes the first memory, unless you chose another. Either way, the yearly ruler has a
+  peg on that day.
+- Each quotation that you chose gets the row that "Choosing names and quotations" gives it. Every run
+  checks that they all fit. Refusing just the logs with too many is only tested.
+- Drawing never loops forever. That doesn't say how long it takes, or that it can't stop with a panic.
+
+**Partly proved:**
+- A middle or daily row with no chosen quotation takes the skipped memory that its own ruler does most
+  to get nearer to. It avoids quiet memories first, and then the other row's. It's proved that the
+  search takes the best score, with those exceptions. That it's given the right scores, and the other
+  row's memory, is only tested.
+- Every log gets a shore. If no lobed island passes the check below, carving starts from a plain circle,
+  with room for about 70 million entries. It's proved that the circle and its outlines never cross
+  themselves. That the program falls back on it is only tested.
 
 **Checked on every run:** the shore never crosses or touches itself, and nor does any outline of three
 or more pegs. A cove or a fjord that would make one do so is made smaller until the check passes. It's
@@ -107,13 +108,11 @@ proved that the shore and each measured outline meet this rule, and that it's th
 edges share any point, except the corner where one ends and the next begins.
 
 **Only tested:**
-- That the poster shows those points, numbers and memories, in three rows. test/measure.py measures
-  finished posters against their scale bars, looks for crossings on the front and the back, and finds
-  each memory and each peg on the shore.
+- That the poster shows the shore, pegs, yields and memories that were worked out. test/measure.py
+  measures finished posters against their scale bars, looks for crossings on the front and the back,
+  and finds each memory and each peg on the shore.
 - That the poster calls the middle ruler weekly in a short log, and monthly in any other.
-- That a middle or daily row with no chosen quotation takes the skipped memory that its own ruler does
-  most to get nearer to, and that they differ where they can. test/measure.py works this out again from
-  finished posters.
+- Which memory each row ends up quoting. test/measure.py works this out again from finished posters.
 - That notes change nothing but words, leader lines and stars, that no word of a quiet memory is in the
   file, that each chosen name is there and points to its dot, and that `--print-log` gives the same
   poster. test/measure.py checks these on logs with notes written at random.
