@@ -73,3 +73,95 @@ Each was seen. Most follow from a line in README.md or NOTES.md, but could hurt 
 5. **The weekly ruler has a peg on 1 January** that the ticket doesn't give it. 20 December to 5 January
    has five weekly pegs, and not four. This is the open question in NOTES.md.
 6. **A quotation in Hebrew is set as a left-to-right line,** so its closing "!" stands at the wrong end.
+
+## 7 January 2027, again, at 3c045cc
+Four more bugs: one in `--out`, two in the names of places and one in the lettering. This review looked
+where the one above didn't, and the code hasn't changed since.
+
+### What was tried
+- About 50 everyday ways to write an entry, to see which subject each gives.
+- 25 posters measured in Chromium, for labels that overlap, words that leave their frame and dots that
+  a pointer can reach. They had capitals, Cyrillic, Greek, Arabic and emoji. Only bug 4 broke a frame.
+- 700 random logs of 2 days to 55 years. Each ran clockwise, kept clear of the rosette and the sea's
+  edge, and had its first and last dates written. Of the coves and headlands that were named for an
+  entry with a `!`, 97% were headlands.
+- 2,000 logs made of marks, controls, invisible characters and emoji. Each was refused by its line, or
+  gave well-formed XML and the same poster after `--print-log`.
+- 26 chosen names on neighboring memories, in logs of up to 30,000 entries. The slowest took 9 seconds.
+  26 names of eight words or more were refused for lack of room, as README.md allows.
+- Odd paths and options, a dangling link, a private file as `--out`, and a log that's written during a run.
+
+### Bugs
+**1. `--out` overwrites a log that's saved while the program is waiting for its input.** With no log.txt
+beforehand:
+
+    (sleep 1; printf '2020-01-01 Moved in\n2021-03-04 Left\n') | tee log.txt | how-long - --out log.txt
+
+- Right: exit 2, with log.txt left alone. It holds both memories before the program has finished
+  reading. README.md says that `--out` "never replaces a file with a memory on any line", as does rule 8.
+- Seen: exit 0, and log.txt is a poster. It was the same on five runs of five with `cat` feeding `tee`
+  and no pause. It takes a slip in the command, but a log that was typed or pasted in has no other copy.
+
+**2. A time, a bullet or an emoji before an entry's words makes its first word a proper name.** With no
+`--seed`:
+
+    2019-01-05 09:15 Found the blue ball
+    2019-03-03 14:30 Bought a kite
+    2019-05-05 18:00 Walked along the canal
+    2019-09-07 11:45 Drove to Whitby
+
+- Right: the subjects are Blue Ball, Kite, Canal and Whitby. NOTES.md has a memory offer its proper
+  names, then its things, and "a verb only if it has no other". Without the times, this log has Blue
+  Ball Cove, Kite Point and Canal Sands.
+- Seen: Found Head, Bought Ness, Walked Sands and Drove Point. `* `, `🎾 ` or `Day 3 - ` in place of the
+  time does the same. A log that's written this way is affected throughout: with a time on each line,
+  seed 2's log gets Hit Fjord, Crossed Sound, Ran Bay, Saw Head and many more.
+- So is a sentence after `…` or a closing quotation mark. `Rain… Walked the dog` gives Walked Head, and
+  `She said "yes!" Bought the ring` gives Bought Sands.
+
+**3. Words on either side of a dash or `...` are run together in a name, and get past a chosen one.**
+With no `--seed`:
+
+    2019-01-05 Met Sam on the stairs
+    > name: Where Sam Waited
+    2019-03-03 Saw Sam—finally
+    2019-05-05 Swam in the sea—it was freezing
+    2019-09-07 Lost the ball...again
+
+- Right: places for Sea and Ball, and no other for Sam, which is what the log gives with spaces around
+  the dashes and after the dots. README.md says "Once you've chosen Where Sam Waited, the program names
+  no other place for Sam", and a dash with no spaces is ordinary English punctuation.
+- Seen: "Sam—finally Point", "Sea—it Sands" and "Ball...again Ness".
+
+**4. A quotation with a row of hearts runs off the back of the packet.** Each ❤️ is U+2764 U+FE0F, as a
+phone types it. With no `--seed`:
+
+    2019-01-05 Moved in
+    2019-05-11 She said yes ❤️❤️❤️❤️❤️❤️❤️❤️❤️❤️ and we danced on the sand until the tide came in
+    2019-09-07 Left
+
+- Right: the line wraps inside the frame, as it does with ten of 😊. Rule 8 says that nothing that I
+  write can break the picture.
+- Seen, in Chromium: in two rows it crosses the frame and the fold, and runs into the lettering on the
+  side flap. Seven hearts are enough to reach the frame.
+
+Mending 2, 3 or 4 would change some posters of over 90 days, which rule 16 holds byte for byte.
+
+### For the owner to decide
+Each was seen.
+1. **A `> quiet` that isn't on a line of its own is taken as words, and the private ones are printed.**
+   `2019-05-11 Mum's funeral > quiet` succeeds, is quoted on the back and names Funeral Strand. With
+   `> name: Margaret's Rest > quiet` under it, all of that is the name, and the funeral is still quoted.
+   Should a line that ends in a note be refused, as rule 12 suggests?
+2. **Some proper names are cut to the wrong word.** "New York at last" gives York Sands, "Tea with Mr.
+   and Mrs. Smith" gives Mr Bay, and "Met J. K. Rowling" gives J Sands.
+3. **One person can still have several places.** Beside a chosen Where Sam Waited, the program names Sam
+   Smith Sands and Uncle Sam Point. That fits rule 9, but README.md promises "no other place for Sam".
+4. **A log of one day yields 0 miles in all three rows,** however full a wedding day was. NOTES.md says
+   so, but README.md says that the shore "comes out longer each time".
+5. **A few memories over many years can have two rows with the same yield.** Memories on 1961-06-03,
+   1987-09-12 and 2021-02-08 gave 176, 177 and 177 miles. Of 30 logs with three memories in 50 years, 23
+   had two yields alike. None did with five memories.
+6. **Any change to the title draws another island.** Adding a full stop to "Walks with Moss" took the
+   yields from 54, 165 and 183 to 62, 171 and 183. Someone who likes their island can't mend its title
+   and keep it, and README.md doesn't warn of that.
