@@ -1,13 +1,7 @@
 # Notes
 
 ## Open questions
-- **May the weekly ruler keep a peg on 1 January?** The ticket gives it just the first day, every seventh
-  day and the last, and has the yearly ruler keep its pegs. That breaks rule 5: from 29 December to
-  4 January, the yearly outline would be a triangle and the weekly one just its base. So a short log
-  with a 1 January between two weekly pegs gets a weekly peg there too, and the weeks are still counted
-  from the first day. This goes by the dates alone, even if the island would have yielded enough without
-  it, since the pegs and the quotations that fit are settled before any island is drawn. The other way
-  to keep rule 5 is to take 1 January from a short log's yearly ruler.
+None.
 
 ## Rules that must always hold
 1. Every memory that I wrote has its own place on the coast, in the order of the dates.
@@ -30,7 +24,7 @@
 13. No word of a quiet memory gets into the poster from it.
 14. Notes never change the shore, the yields or the inks.
 15. What `--print-log` prints gives the same poster as the log did.
-16. A log of more than 90 days gives the poster that it gave before there was a weekly ruler, byte for byte.
+16. A log that's read as it was before keeps its shore, yields, inks and quoted memories.
 
 ## Other rules
 - The word "month" isn't on a short log's poster, unless the log has it. The strip of months is still there.

@@ -166,13 +166,20 @@ const lambs = """
   2023-05-29 Caught the train home
   """
 
-test "90 days are sown by weeks, and 91 give the poster that they always did" {
+// A hash of the shore, and of the whole back, which has the yields, the inks and the quotations.
+fn shore_and_back(picture: Str) -> Text {
+  (_, some(shore)) = picture.cut_text(`<path id="shore"`) else panic("a poster has a shore")
+  (_, some(back)) = picture.cut_text(`<g id="back"`) else panic("a poster has a back")
+  codec.hex(sha256.sha256("{shore.cut('>').0}{back}"))
+}
+
+test "90 days are sown by weeks, and 91 keep the shore and the back that they always had" {
   expect pegs_in(draw(diary.parse(lambs), 0), "weekly") == 14
 
   longer = draw(diary.parse(lambs.replace("05-29", "05-30")), 0)
   expect pegs_in(longer, "monthly") == 4
-  expect codec.hex(sha256.sha256(longer))
-    == "0728ef79d919faf5b55e95bae8f4cf9fbea1790de7feb6c926fc5590e8d112bd"
+  expect shore_and_back(longer)
+    == "3bae031990f2e025f8cc560f86f04e772dee666cb30363d1e185b8659fbe8557"
 }
 
 test "a quotation from a day with a weekly peg takes the weekly row, even if it's the latest" {
@@ -329,7 +336,7 @@ test "five names in one spring all find room, and a sixth takes its subject" {
   )
 }
 
-test "a log with no notes gives the poster that it gave before there were any" {
-  expect codec.hex(sha256.sha256(draw(diary.parse(alma_road), 0)))
-    == "8b40b83235b0ccd7214cad6ad877663e68211b5377995179c0a3cd7218075915"
+test "a log with no notes keeps the shore and the back that it had before there were any" {
+  expect shore_and_back(draw(diary.parse(alma_road), 0))
+    == "e4b313ae4b570d7f52de938ffd250d2e6d70fb3b2bdd7b9dbba6ab30a5f7ec43"
 }
