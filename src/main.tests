@@ -1,5 +1,5 @@
 // These tests run the real main on a simulated machine.
-import server/scenarios { CommandResult, read_file, run_command, write_file }
+import server/scenarios { CommandResult, read_file, run_command, start_command, write_file }
 
 const flat = "# The Flat\n2018-05-02 Got the keys\n2019-07-14 Painted the hall\n2021-02-20 Left\n"
 
@@ -52,6 +52,19 @@ test "a log that comes through a pipe isn't replaced by its poster" with scenari
   with_tool(() => {
     expect run_command("- -o flat", input: flat).exit_code == 2
     expect read_file("flat") == flat
+  })
+}
+
+test "a log that tee saves while the program waits for it isn't replaced" with scenarios {
+  log = "2020-01-01 Moved in\n"
+  with_tool(() => {
+    tool = start_command("- --out log.txt")
+    expect tool.wait_for_exit(1s) is none
+    write_file("log.txt", log)
+    tool.type_text(log)
+    tool.close_input()
+    expect tool.wait_for_exit(1m) == 2
+    expect read_file("log.txt") == log
   })
 }
 
