@@ -37,7 +37,17 @@ fn holds_a_log(path: Path) -> Bool {
   io.stat(path)?.kind == :file and diary.has_a_memory(io.read(path))
 }
 
+spec fn has_just_found_no_log() -> Bool {
+  last holds_a_log returned false
+    and after io.Reader.read_all returned _ { holds_a_log returned false }
+    and after poster.draw returned _ { holds_a_log returned false }
+}
+
 fn run(options: Options) {
+  // A log can be saved at --out at any time, so a look from before the slow steps doesn't count.
+  claim before io.save_or_print(_, _) { options.out is none or has_just_found_no_log() }
+  claim never uses files except [files.read, io.save_or_print]
+
   if options.out is some(out) and holds_a_log(out.path()) { fail WouldOverwriteLog {} }
 
   seed = options.seed else if options.log is none { Random.below(100_000) } else { 0 }
