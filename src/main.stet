@@ -67,6 +67,8 @@ fn run(options: Options) {
     }
   }
 
+  // Reading and drawing take time, in which a log may have been saved there, as by `tee`.
+  if options.out is some(out) and holds_a_log(out.path()) { fail WouldOverwriteLog {} }
   io.save_or_print(options.out?.path(), add => add(output))
 }
 
