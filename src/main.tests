@@ -1,5 +1,7 @@
 // These tests run the real main on a simulated machine.
-import server/scenarios { CommandResult, read_file, run_command, start_command, write_file }
+import server/scenarios {
+  CommandResult, read_file, read_file_bytes, run_command, start_command, write_file,
+}
 
 const flat = "# The Flat\n2018-05-02 Got the keys\n2019-07-14 Painted the hall\n2021-02-20 Left\n"
 
@@ -65,6 +67,15 @@ test "a log that tee saves while the program waits for it isn't replaced" with s
     tool.close_input()
     expect tool.wait_for_exit(1m) == 2
     expect read_file("log.txt") == log
+  })
+}
+
+test "a log that's saved as UTF-16 isn't replaced" with scenarios {
+  saved = concat([[0xff, 0xfe], "2020-01-01 Moved in\r\n".bytes.flat_map(byte => [byte, 0])])
+  with_tool(() => {
+    write_file("log.txt", saved)
+    expect run_command("flat --out log.txt").exit_code == 2
+    expect read_file_bytes("log.txt") == saved
   })
 }
 
