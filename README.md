@@ -58,7 +58,8 @@ than 26 names, more quotations than the rows can take, or a name that the sea ha
 ### Exit codes
 It exits with 1 for a mistake in the log, and names the line. It exits with 2 for a wrong option, a
 file that can't be read or written, or an `--out` that's a log. `--out` never replaces a file with a
-memory on any line, even for `--print-log`. Your shell's `>` and `>>` aren't checked.
+memory on any line, even for `--print-log`, and even in UTF-16, though only UTF-8 can be read as a log.
+It looks when it starts, and again just before it saves. Your shell's `>` and `>>` aren't checked.
 
 ## How it measures
 The daily ruler has a peg on the shore for each day. The yearly ruler keeps the pegs for 1 January and

@@ -198,8 +198,26 @@ pub fn line_of_name(log: [u8], name: Str) -> Int? {
   none
 }
 
-// Whether any line reads as a memory, even if others have mistakes.
+// Whether any line reads as a memory, even if others have mistakes or the file isn't in UTF-8.
 pub fn has_a_memory(file: [u8]) -> Bool {
+  has_a_memory_in_utf8(file)
+    or file.has(0) and [false, true].any(is_big_endian => {
+      has_a_memory_in_utf8(from_utf16(file, is_big_endian))
+    })
+}
+
+// This drops NULs, so it also gets the dates and marks out of UTF-32.
+fn from_utf16(file: [u8], is_big_endian: Bool) -> Text {
+  var units = List<u16>()
+  for pair in file.chunks(2) {
+    unit = if is_big_endian { pair.be16(0) } else { pair.le16(0) }
+    if unit is some(code) and code != 0 { units.push(code) }
+  }
+
+  Text.from_utf16(units)
+}
+
+fn has_a_memory_in_utf8(file: [u8]) -> Bool {
   for line in with_plain_lines(file).split('\n') {
     _ = parse_memory(tidy(line.utf8_lossy())) catch _ { continue }
     return true
