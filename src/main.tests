@@ -129,6 +129,29 @@ test "any other mistake in a note writes nothing, even for --print-log" with sce
   })
 }
 
+test "a note after a word processor's line break is obeyed" with scenarios {
+  log = """
+    # The flat\u{2029}2019-01-05 Moved in\u{b}2019-05-11 Mum's funeral\u{2028}> quiet
+    2019-06-01 Tea > coffee, and shouting > quietly fuming
+    2019-12-01 -5 outside
+
+    """
+  printed = """
+    # The flat
+    2019-01-05 Moved in
+    2019-05-11 Mum's funeral
+    > quiet
+    2019-06-01 Tea > coffee, and shouting > quietly fuming
+    2019-12-01 -5 outside
+
+    """
+  with_tool(() => {
+    expect run_command("- --print-log", input: log) == CommandResult { stdout: printed }
+    picture = run_command("-", input: log).stdout
+    expect picture.contains("Moved in") and not picture.lower_ascii().contains("funeral")
+  })
+}
+
 test "a short log may quote the firsts of two months" with scenarios {
   log = """
     2023-05-21 Opened the kiosk
