@@ -54,10 +54,16 @@ test "a log with the line endings of an old Mac keeps its memories apart" {
     == "2020-01-01 Came\n2021-01-05 Left\n"
 }
 
+// All that Unicode counts as a mandatory break.
 table Ending | text: Str {
   unix       | "\n"
   windows    | "\r\n"
   old_mac    | "\r"
+  soft_break | "\u{b}"
+  page_break | "\u{c}"
+  next_line  | "\u{85}"
+  line       | "\u{2028}"
+  paragraph  | "\u{2029}"
 }
 
 table Line | text: Str {
@@ -72,6 +78,14 @@ test "however each line ends, it's read and counted as one line" (lines: List<(L
   expect parse("{log}2020-01-01 Walk").memories.map(memory => memory.text)
     == List.filled(walks + 1, "Walk")
   expect parse("{log}Undated") fails Unreadable.line(lines.size + 1, :no_date)
+}
+
+test "however each line ends, a note is obeyed and can be found by its line" (ends: [Ending; 4]) {
+  [a, b, c, d] = ends.map(ending => ending.text)[..] else panic("there are four")
+  log = "# Flat{a}2020-01-01 Funeral{b}> quiet{c}> name: Rest{d}2020-01-02 Left"
+  expect parse(log).to_log()
+    == "# Flat\n2020-01-01 Funeral\n> name: Rest\n> quiet\n2020-01-02 Left\n"
+  expect line_of_name(log, "Rest") == 4
 }
 
 table Encoding | unit_size: Int | is_big_endian: Bool {

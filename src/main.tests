@@ -80,7 +80,14 @@ test "a log that's saved as UTF-16 isn't replaced" with scenarios {
 }
 
 test "no command line replaces a file that has a memory in it" with scenarios {
-  kept = each(flat, "\u{feff}2020-01-01,Walk", "date,what\r2020-01-01,Walk\roops")
+  kept = each(
+    flat,
+    "\u{feff}2020-01-01,Walk",
+    "date,what\r2020-01-01,Walk\roops",
+    "# Title\u{2029}2020-01-01 Walk",
+    "2020-01-01\u{b}Walk",
+  )
+
   source = each("", "-", "flat", "kept")
   product = each("", "--print-log")
   with_tool(() => {
