@@ -74,8 +74,8 @@ None.
 - The full stop in a title such as St. or Dr. doesn't end a name.
 - A quotation has up to three lines. Words that don't fit are cut short with "…".
 - A memory's dot always has its whole text. Crowded dots are tiny, and need zooming in.
-- A line ends at LF, CR LF or a lone CR. Any other break, such as a word processor's soft one, is read
-  as a space.
+- A line ends at LF, CR LF, a lone CR, U+000B, U+000C, U+0085, U+2028 or U+2029, and each counts in line
+  numbers.
 - A mark after the date is dropped, unless it touches only the words, as in `2020-01-01 -5 outside`.
 - The words `name:`, `quote` and `quiet` are only known in lower case. The space after `name:` is optional.
 - With too many names or quotations, the line that's named is the first one, from the top, that doesn't

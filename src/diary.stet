@@ -218,16 +218,30 @@ fn from_utf16(file: [u8], is_big_endian: Bool) -> Text {
 }
 
 fn has_a_memory_in_utf8(file: [u8]) -> Bool {
-  for line in with_plain_lines(file).split('\n') {
-    _ = parse_memory(tidy(line.utf8_lossy())) catch _ { continue }
-    return true
-  }
-
-  false
+  // A soft break between a date and its words is a mistake, but the file is still someone's log.
+  with_plain_returns(file).split('\n').any(line => {
+    is_an_entry(line)
+      or soft_breaks.any(soft_break => line.contains(soft_break))
+        and with_plain_lines(line).split('\n').any(part => is_an_entry(part))
+  })
 }
 
-// Drops a byte-order mark, and turns each CR LF or lone CR into an LF.
+fn is_an_entry(line: [u8]) -> Bool {
+  _ = parse_memory(tidy(line.utf8_lossy())) catch _ { return false }
+  true
+}
+
+// The rest of Unicode's line breaks, such as a word processor's for Shift+Enter.
+const soft_breaks: List<Text> = ["\u{b}", "\u{c}", "\u{85}", "\u{2028}", "\u{2029}"]
+
+// Drops a byte-order mark, and turns each CR LF, lone CR or soft break into an LF.
 fn with_plain_lines(log: [u8]) -> List<u8> {
+  var plain = with_plain_returns(log)
+  for soft_break in soft_breaks { plain = plain.replace(soft_break, "\n") }
+  plain
+}
+
+fn with_plain_returns(log: [u8]) -> List<u8> {
   (log.strip_prefix("\u{feff}") else log).replace("\r\n", "\n").replace("\r", "\n")
 }
 

@@ -277,9 +277,9 @@ def walks_on(dates):
 
 
 def check_hostile_words():
-    """Every character up to U+2FFF and the oddest of the rest, as a title and as memories."""
+    """Every character up to U+2FFF but the line breaks, and the oddest of the rest, as a title and as memories."""
     codes = [*range(0x3000), 0xD7FF, 0xE000, 0xFDD0, 0xFEFF, 0xFFFD, 0xFFFE, 0xFFFF, 0x1FFFE, 0x10FFFF]
-    letters = "".join(chr(code) for code in codes if chr(code) not in "\n\r")
+    letters = "".join(chr(code) for code in codes if chr(code) not in "\n\r\v\f\x85\u2028\u2029")
     lines = [letters[at : at + 200] for at in range(0, len(letters), 200)]
     lines += ["]]>", "<!--", "--><?x", "&#0;&lt", "\"'/><script>", "\u200b", "\u0301" * 500, "W" * 5000]
 
