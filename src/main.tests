@@ -159,6 +159,24 @@ test "a note after a word processor's line break is obeyed" with scenarios {
   })
 }
 
+test "a note that ends a memory's line or a name's is refused" with scenarios {
+  (log, line) = each(
+    ("2019-01-05 Moved in\n2019-05-11 Mum's funeral > quiet\n2019-09-07 Left\n", 2),
+    (
+      "2019-01-05 Moved in\u{b}2019-05-11 Mum's funeral\n> name: Margaret's Rest >Quiet\n2019-09-07 Left\n",
+      3,
+    ),
+  )
+
+  product = each("", "--print-log")
+  with_tool(() => {
+    expect run_command("- {product}", input: log) == CommandResult {
+      exit_code: 1,
+      stderr: "how-long: line {line}: a note needs its own line, under its memory\n",
+    }
+  })
+}
+
 test "a short log may quote the firsts of two months" with scenarios {
   log = """
     2023-05-21 Opened the kiosk
