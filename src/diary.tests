@@ -269,3 +269,62 @@ test "26 names are accepted, and the next is refused" {
   expect parse(lines[..26].join("")).memories.all(memory => memory.name is not none)
   expect parse(lines.join("")) fails Unreadable.line(54, :too_many_names)
 }
+
+// What a writer might put after a > in the middle of a line, and whether it's meant as a note.
+table Remark | text: Str     | is_note: Bool {
+  quiet      | "quiet"       | true
+  quote      | "quote"       | true
+  name       | "name:"       | true
+  named      | "name:Rest"   | true
+  spaced     | "name : Rest" | true
+  quietly    | "quietly"     | false
+  quotes     | "quotes"      | false
+  disquiet   | "disquiet"    | false
+  name_day   | "name day"    | false
+  coffee     | "coffee"      | false
+}
+
+table Spacing | text: Str {
+  touching    | ""
+  space       | " "
+  several     | " \t\u{a0}"
+  zero_width  | " \u{200b}"
+}
+
+type Case = lower | upper | capitalized
+
+data Aside { before: Spacing, after: Spacing, remark: Remark, case: Case }
+
+fn Aside.text(self) -> Text {
+  remark = match @case {
+    :lower => "{@remark.text}"
+    :upper => @remark.text.upper_ascii()
+    :capitalized => @remark.text[..1].upper_ascii() + @remark.text[1..]
+  }
+
+  "{@before.text}>{@after.text}{remark}"
+}
+
+test "a note anywhere in a memory or a name is refused, and any other > is kept" (
+  first: Aside,
+  second: Aside?,
+) {
+  opening = each("", "Mum's funeral", "a >")
+  ending = each("", ".", " please")
+  words = "{opening}{first.text()}{second.map(aside => aside.text()) else ""}{ending}"
+  (as_memory, as_name) = ("\n2020-01-01 {words}", "2020-01-01 a\n> name: {words}")
+  if first.remark.is_note or second?.remark.is_note == true {
+    expect parse(as_memory) fails Unreadable.line(2, _)
+    expect parse(as_name) fails Unreadable.line(2, _)
+  } else {
+    expect parse(as_memory).memories[0].text == tidy(words)
+    expect parse(as_name).memories[0].name == tidy(words)
+  }
+
+  // Refused or not, it's a log, which --out has to spare.
+  expect has_a_memory(as_memory)
+}
+
+test "a note in a comment is only a comment" {
+  expect parse("2020-01-01 a\n# > quiet").to_log() == "2020-01-01 a\n"
+}
