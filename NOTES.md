@@ -77,7 +77,10 @@ None.
 - A line ends at LF, CR LF, a lone CR, U+000B, U+000C, U+0085, U+2028 or U+2029, and each counts in line
   numbers.
 - A mark after the date is dropped, unless it touches only the words, as in `2020-01-01 -5 outside`.
-- The words `name:`, `quote` and `quiet` are only known in lower case. The space after `name:` is optional.
+- On a note's own line, the words `name:`, `quote` and `quiet` are only known in lower case. The space
+  after `name:` is optional.
+- In a memory or a name, `> name :` and a note with invisible characters after its `>` are refused too.
+  The word `quiet` or `quote` ends at anything but a letter. A title or a comment may have a note in it.
 - With too many names or quotations, the line that's named is the first one, from the top, that doesn't
   fit. Quotations are counted once the rest of the log has been read without a mistake.
 - A title loses the `#`s that open its line, and any that stand apart at either end.

@@ -56,6 +56,9 @@ memory, the same kind twice on one memory, quiet with quote, two names that diff
 than 26 names, more quotations than the rows can take, or a name that the sea has no room for.
 `--print-log` refuses all but the last, and prints each memory's notes under it.
 
+A note needs its own line. So a memory or a chosen name is refused if it has a `>` and then `name:` or
+the word `quiet` or `quote`, with or without spaces or capitals. `Tea > coffee` is fine.
+
 ### Exit codes
 It exits with 1 for a mistake in the log, and names the line. It exits with 2 for a wrong option, a
 file that can't be read or written, or an `--out` that's a log. `--out` never replaces a file with a

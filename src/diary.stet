@@ -31,6 +31,7 @@ pub table Mistake        | message: Str {
   no_date                | "expected a real date and then a memory, as in: 2019-04-27 Found the blue ball"
   no_words               | "there's a date here, but no memory after it"
   unknown_note           | "expected a note, which is one of: > name: Some Name, > quote, > quiet"
+  buried_note            | "a note needs its own line, under its memory"
   stray_note             | "there's a note here, but no memory above it"
   repeated_note          | "this memory already has a note of this kind"
   empty_name             | "there's no name after name:"
@@ -198,7 +199,7 @@ pub fn line_of_name(log: [u8], name: Str) -> Int? {
   none
 }
 
-// Whether any line reads as a memory, even if others have mistakes or the file isn't in UTF-8.
+// Whether any line has a date and words, even if the file has mistakes or isn't in UTF-8.
 pub fn has_a_memory(file: [u8]) -> Bool {
   has_a_memory_in_utf8(file)
     or file.has(0) and [false, true].any(is_big_endian => {
@@ -227,7 +228,7 @@ fn has_a_memory_in_utf8(file: [u8]) -> Bool {
 }
 
 fn is_an_entry(line: [u8]) -> Bool {
-  _ = parse_memory(tidy(line.utf8_lossy())) catch _ { return false }
+  _ = parse_entry(tidy(line.utf8_lossy())) catch _ { return false }
   true
 }
 
@@ -270,14 +271,41 @@ fn separator_in(after_date: Str) -> Text? {
   separators.first_where(separator => after_date.starts_with(separator))
 }
 
-fn parse_memory(line: Str) -> Memory {
+// A line with a date and something after it. One is enough to make a file a log that --out has to
+// spare, so any stricter rule belongs in `parse_memory`.
+data Entry { date: time.Date, text: Text }
+
+fn parse_entry(line: Str) -> Entry {
   date = time.Date.parse(line.first_bytes(date_size)) else fail Mistake.no_date
   rest = line[date_size..]
   if rest.is_empty() { fail Mistake.no_words }
   separator = separator_in(rest) else fail Mistake.no_date
   text = rest.trim_prefix(separator).trim()
   if text.is_empty() { fail Mistake.no_words }
+  Entry { date, text }
+}
+
+fn parse_memory(line: Str) -> Memory {
+  Entry { date, text } = parse_entry(line)
+  if has_a_buried_note(text) { fail Mistake.buried_note }
   Memory { date, text }
+}
+
+// Whether the text has what looks like a note, however it's spaced or capitalized.
+fn has_a_buried_note(text: Str) -> Bool {
+  text.split('>').list()[1..].any(after => {
+    (_, note) = unicode.split_prefix_where(after, letter => not is_visible(letter))
+    (word, rest) = unicode.split_prefix_where(note, letter => unicode.is_letter(letter))
+    match unicode.lower(word) {
+      "quiet" | "quote" => true
+      "name" => rest.trim_start().starts_with(":")
+      else => false
+    }
+  })
+}
+
+fn is_visible(letter: Char) -> Bool {
+  not (letter.is_space() or unicode.is_default_ignorable(letter))
 }
 
 type Note = name(Text) | voice(Voice)
@@ -288,6 +316,7 @@ fn parse_note(line: Str) -> Note {
   if note == "quiet" { return :voice(:quiet) }
   name = (note.strip_prefix("name:") else fail Mistake.unknown_note).trim()
   if name.is_empty() { fail Mistake.empty_name }
+  if has_a_buried_note(name) { fail Mistake.buried_note }
   :name(name)
 }
 
