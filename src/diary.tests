@@ -159,6 +159,15 @@ test "a dash may touch the date" {
   expect parse("2020-01-01—Moved in").memories[0].text == "Moved in"
 }
 
+test "a range of days isn't read as a date and a number" {
+  log = "2019-12-30-Packed\n2020-01-01-05 Crete\n2020-01-06 Flew home\n"
+  expect parse(log) fails Unreadable.line(2, _)
+}
+
+test "a dash alone is no memory" {
+  expect parse("2020-01-01 -") fails Unreadable.line(1, :no_words)
+}
+
 test "each mark may follow the date, touching it or between spaces" {
   mark = each(":", ",", "-", "–", "—", "|")
   separator = each("{mark}", "{mark} ", " {mark} ")
