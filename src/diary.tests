@@ -174,6 +174,26 @@ test "each mark may follow the date, touching it or between spaces" {
   expect parse("2020-01-01{separator}Moved in").memories[0].text == "Moved in"
 }
 
+fn Mark.is_dash(self) -> Bool { self is :hyphen | :en_dash | :em_dash }
+fn Mark.separates(self) -> Bool { @is_dash() or self is :colon | :comma | :bar }
+
+test "after a date, words are read unless a dash joins a digit to it, and a mark alone never is" {
+  after = [each(Mark.all), each(Mark.all), each(Mark.all), each(Mark.space, Mark.hyphen)]
+  line = "2020-01-01{text_of(after)}"
+  if after[0].is_dash() and after[1] is :digit {
+    expect parse(line) fails Unreadable.line(1, _)
+    expect has_a_memory(line)
+  } else if after[0].separates() or after[0] is :space {
+    diary = parse(line) catch why {
+      expect why == :line(1, :no_words) and after.all(mark => mark.separates() or mark is :space)
+      return
+    }
+
+    expect not Mark.all.any(mark => mark.separates() and diary.memories[0].text == mark.text)
+    expect parse(diary.to_log()) == diary
+  }
+}
+
 test "a memory that begins with a dash is printed so that it keeps it" {
   diary = parse("2020-01-01: - 5 outside")
   expect parse(diary.to_log()).memories[0].text == "- 5 outside"
