@@ -77,6 +77,9 @@ None.
 - A line ends at LF, CR LF, a lone CR, U+000B, U+000C, U+0085, U+2028 or U+2029, and each counts in line
   numbers.
 - A mark after the date is dropped, unless it touches only the words, as in `2020-01-01 -5 outside`.
+- A memory that's one mark is empty even after another, as in `2020-01-01: -`. Two, as in `--`, are words.
+- `--out` also spares a file whose only entries are refused, such as `2020-01-01-05 Crete` or
+  `2020-01-01 -`. It knows UTF-8, UTF-16 and UTF-32, with or without a byte-order mark.
 - On a note's own line, the words `name:`, `quote` and `quiet` are only known in lower case. The space
   after `name:` is optional.
 - In a memory or a name, `> name :` and a note with invisible characters after its `>` are refused too.

@@ -20,7 +20,8 @@ are named from your words, and no subject is used twice: once Moss has a bay, "T
 heron" names one for the heron.
 
 A log has one memory on each line, in any order. Lines that begin with `#` are comments, and one at
-the top is the title. A colon, a comma, a dash or a bar may follow the date. A word processor's
+the top is the title. A colon, a comma, a dash or a bar may follow the date, but one of those alone is
+no memory. A dash can't join the date to a digit, as in `2020-01-01-05 Crete`. A word processor's
 Shift+Enter ends a line as Enter does.
 
     # Walks with Moss

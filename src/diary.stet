@@ -30,6 +30,7 @@ pub table Mistake        | message: Str {
   not_utf8               | "this isn't UTF-8 text"
   no_date                | "expected a real date and then a memory, as in: 2019-04-27 Found the blue ball"
   no_words               | "there's a date here, but no memory after it"
+  date_runs_on           | "a dash joins this date to a number, so give just one date, and a space before the memory"
   unknown_note           | "expected a note, which is one of: > name: Some Name, > quote, > quiet"
   buried_note            | "a note needs its own line, under its memory"
   stray_note             | "there's a note here, but no memory above it"
@@ -264,7 +265,8 @@ const date_size = "2019-04-27".size
 
 // What may stand between a date and its words. The first that matches is taken. A mark that
 // touches only the words is part of them, as in "2020-01-01 -5 outside".
-const marks: List<Text> = [":", ",", "-", "–", "—", "|"]
+const dashes: List<Text> = ["-", "–", "—"]
+const marks: List<Text> = dashes + [":", ",", "|"]
 const separators: List<Text> = marks.map(mark => " {mark} ") + marks + [" "]
 
 fn separator_in(after_date: Str) -> Text? {
@@ -287,8 +289,19 @@ fn parse_entry(line: Str) -> Entry {
 
 fn parse_memory(line: Str) -> Memory {
   Entry { date, text } = parse_entry(line)
+  if is_dash_and_digit(line[date_size..]) { fail Mistake.date_runs_on }
+  if marks.has(text) { fail Mistake.no_words }
   if has_a_buried_note(text) { fail Mistake.buried_note }
   Memory { date, text }
+}
+
+// As in "2020-01-01-05 Crete", which is likely to be a range of days.
+fn is_dash_and_digit(after_date: Str) -> Bool {
+  dashes.any(dash => {
+    after_date.strip_prefix(dash) is some(rest)
+      and rest.chars.first() is some(letter)
+      and unicode.is_digit(letter)
+  })
 }
 
 // Whether the text has what looks like a note, however it's spaced or capitalized.

@@ -161,10 +161,11 @@ test "a dash may touch the date" {
 
 test "a range of days isn't read as a date and a number" {
   log = "2019-12-30-Packed\n2020-01-01-05 Crete\n2020-01-06 Flew home\n"
-  expect parse(log) fails Unreadable.line(2, _)
+  expect parse(log) fails Unreadable.line(2, :date_runs_on)
 }
 
-test "a dash alone is no memory" {
+test "a dash alone is no memory, though --out spares its log" {
+  expect has_a_memory("2020-01-01 -")
   expect parse("2020-01-01 -") fails Unreadable.line(1, :no_words)
 }
 
