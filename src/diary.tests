@@ -358,3 +358,7 @@ test "a note anywhere in a memory or a name is refused, and any other > is kept"
 test "a note in a comment is only a comment" {
   expect parse("2020-01-01 a\n# > quiet").to_log() == "2020-01-01 a\n"
 }
+
+test "a zero-width space is no name" {
+  expect parse("2020-01-01 a\n> name: \u{200b}") fails Unreadable.line(2, :empty_name)
+}
