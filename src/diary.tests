@@ -362,3 +362,29 @@ test "a note in a comment is only a comment" {
 test "a zero-width space is no name" {
   expect parse("2020-01-01 a\n> name: \u{200b}") fails Unreadable.line(2, :empty_name)
 }
+
+table Blank         | text: Str {
+  no_break_space    | "\u{a0}"
+  zero_width_space  | "\u{200b}"
+  joiner            | "\u{200d}"
+  byte_order_mark   | "\u{feff}"
+  soft_hyphen       | "\u{ad}"
+  right_to_left     | "\u{200f}"
+  emoji_selector    | "\u{fe0f}"
+  hangul_filler     | "\u{3164}"
+  empty_braille     | "\u{2800}"
+  annotation_anchor | "\u{fff9}"
+  tag               | "\u{e0041}"
+  control           | "\u{1}"
+}
+
+test "a name is accepted just if some of it can be seen" (before: List<Blank>, after: List<Blank>) {
+  seen = each("", "a", "?", "❤", "雨")
+  name = before.map(blank => blank.text).join("") + seen + after.map(blank => blank.text).join("")
+  log = "2020-01-01 a\n> name: {name}"
+  if seen.is_empty() {
+    expect parse(log) fails Unreadable.line(2, :empty_name)
+  } else {
+    expect parse(log).memories[0].name == tidy(name)
+  }
+}
