@@ -52,9 +52,9 @@ yields or the inks, so you can add them to an island that you already like.
   its dot shows only the date, and it has no name unless you choose one. A row passes over it, or gives
   just the date if it has no other. So does the yearly row, for a quiet first memory.
 
-A note that can't be obeyed is a mistake in the log: an unknown note, an empty name, a note before any
-memory, the same kind twice on one memory, quiet with quote, two names that differ at most in case, more
-than 26 names, more quotations than the rows can take, or a name that the sea has no room for.
+A note that can't be obeyed is a mistake in the log: an unknown note, a name with nothing visible, a note
+before any memory, the same kind twice on one memory, quiet with quote, two names that differ at most in
+case, more than 26 names, more quotations than the rows can take, or a name that the sea has no room for.
 `--print-log` refuses all but the last, and prints each memory's notes under it.
 
 A note needs its own line. So a memory or a chosen name is refused if it has a `>` and then `name:` or

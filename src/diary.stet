@@ -317,8 +317,11 @@ fn has_a_buried_note(text: Str) -> Bool {
   })
 }
 
+const empty_braille_cell: Char = '\u{2800}'
+
 fn is_visible(letter: Char) -> Bool {
-  not (letter.is_space() or unicode.is_default_ignorable(letter))
+  if letter.is_space() or letter == empty_braille_cell { return false }
+  not unicode.is_default_ignorable(letter) and unicode.category(letter) is not :control | :format
 }
 
 type Note = name(Text) | voice(Voice)
@@ -328,7 +331,7 @@ fn parse_note(line: Str) -> Note {
   if note == "quote" { return :voice(:quoted) }
   if note == "quiet" { return :voice(:quiet) }
   name = (note.strip_prefix("name:") else fail Mistake.unknown_note).trim()
-  if name.is_empty() { fail Mistake.empty_name }
+  if not name.chars.any(letter => is_visible(letter)) { fail Mistake.empty_name }
   if has_a_buried_note(name) { fail Mistake.buried_note }
   :name(name)
 }
