@@ -42,6 +42,11 @@ test "any memory has a subject" (text: Text) {
   }
 }
 
+test "a sentence after an ellipsis or a quotation doesn't begin with a name" {
+  expect subjects_of("Rain… Walked the dog") == ["Dog"]
+  expect subjects_of(`She said "yes!" Bought the ring`) == ["Ring"]
+}
+
 test "a name goes on past the full stop of St." {
   expect subjects_of("Trip to St. Ives") == ["St Ives"]
 }

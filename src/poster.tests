@@ -125,6 +125,29 @@ test "a thing that's taken gives way to the next thing" {
   expect subjects.count(subject => stops.has(subject)) >= 3
 }
 
+test "a time on each line doesn't make its verb a name" {
+  log = """
+    2019-01-05 09:15 Found the blue ball
+    2019-03-03 14:30 Bought a kite
+    2019-05-05 18:00 Walked along the canal
+    2019-09-07 11:45 Drove to Whitby
+    """
+  expect subjects_on(log) == ["Blue Ball", "Canal", "Kite", "Whitby"]
+}
+
+test "a dash or dots between two words don't run them together, or get past a chosen name" {
+  log = """
+    2019-01-05 Met Sam on the stairs
+    > name: Where Sam Waited
+    2019-03-03 Saw Sam—finally
+    2019-05-05 Swam in the sea—it was freezing
+    2019-09-07 Lost the ball...again
+    """
+  firsts = labels_in(draw(diary.parse(log), 0)).map(lines => lines[0])
+  expect firsts.has("Sea") and firsts.has("Ball")
+  expect firsts.count(line => line.contains("Sam")) == 1
+}
+
 test "where no two memories have the same first choice, only first choices are used" {
   expect places_on(crete).map(lines => lines.join(" "))
     == ["Suitcase Strand", "Walk Cove", "Chania Point", "Samaria Head"]
