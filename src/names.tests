@@ -89,3 +89,96 @@ test "a subject stays free if it's only part of a word, or its words stand apart
 
   expect subject_beside(chosen, "Took {subject} a kite") == subject
 }
+
+table Sentence | text: Str             | subject: Str {
+  ball         | "Found the blue ball" | "Blue Ball"
+  whitby       | "Drove to Whitby"     | "Whitby"
+  doctor       | "Met Dr. Abara"       | "Dr Abara"
+}
+
+// What may come before a sentence's first word, and has no letters.
+table Prefix | text: Str {
+  time       | "09:15 "
+  times      | "9–10 "
+  bullet     | "* "
+  number     | "(1) "
+  dash       | "—"
+  emoji      | "🎾 "
+  heart      | "❤\u{fe0f} "
+  keycap     | "1\u{fe0f}\u{20e3} "
+  info       | "ℹ\u{fe0f} "
+}
+
+table Stop     | text: Str {
+  full_stop    | ". "
+  exclamation  | "! "
+  ellipsis     | "… "
+  run_on       | "…"
+  dots         | "..."
+  quoted       | `." `
+  curly        | "!” "
+  nested       | "?’” "
+  single       | ".' "
+  french       | "!» "
+  german       | ".“ "
+  trailing_off | "…” "
+  with_emoji   | "!🎉 "
+  with_heart   | "!❤\u{fe0f} "
+  with_dash    | "!”—"
+}
+
+test "each sentence offers its own subject, however it starts and however the last one ended" (
+  sentences: [(List<Prefix>, Sentence, Stop); 3],
+) {
+  var memory = ""
+  for (prefixes, sentence, stop) in sentences {
+    memory.add("{prefixes.map(prefix => prefix.text).join("")}{sentence.text}{stop.text}")
+  }
+
+  expect subjects_of(memory).sorted()
+    == sentences.map(((_, sentence, _)) => "{sentence.subject}").sorted()
+}
+
+test "a name stays one after anything that doesn't end the sentence" {
+  between = each(" 09:15 ", " 🎾 ", "—", " - ", `" `, ", ", `!", `, " (at last!) ", " 3.5 ")
+  expect subjects_of("Took a kite{between}Sam came") == ["Sam", "Kite"]
+}
+
+test "a prefix with letters is the sentence's first word" {
+  expect subjects_of("Day 3 - Found the ball") == ["Found", "Ball"]
+}
+
+table Word | text: Str {
+  the      | "the"
+  sea      | "sea"
+  sam      | "Sam"
+  it       | "it"
+  doctor   | "Dr."
+  quoted   | "“yes”"
+  year     | "1999"
+}
+
+table Joint | text: Str {
+  space     | " "
+  em_dash   | "—"
+  en_dash   | "–"
+  ellipsis  | "…"
+  dots      | "..."
+}
+
+test "a dash or an ellipsis parts words as if a space followed, in a memory or a chosen name" (
+  parts: List<(Word, Joint)>,
+) {
+  tight = parts.map(((word, joint)) => "{word.text}{joint.text}").join("") + "Priya came"
+  loose = parts.map(((word, joint)) => "{word.text}{joint.text} ").join("") + "Priya came"
+  expect subjects_of(tight) == subjects_of(loose)
+  expect subjects_of(tight)
+    .all(subject => subject.chars.all(letter => { letter == ' ' or unicode.is_letter(letter) }))
+
+  expect subject_beside(tight, "Took Priya a kite") == "Kite"
+}
+
+test "a hyphen doesn't part words" {
+  expect subjects_of("Saw the sea-wall with Mary-Jane") == ["Mary-Jane", "Sea-wall"]
+  expect subject_beside("Mary-Jane Bay", "Took Mary a kite") == "Mary"
+}
