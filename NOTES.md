@@ -62,7 +62,8 @@ None.
   no room beside its dot, it goes in the nearest open water. Its line may then cross land and other
   lines. It only passes behind a label if the name would otherwise be refused.
 - Two chosen names are also alike if they differ only in how an accented letter was typed.
-- In looking for a subject in a chosen name, punctuation around a word is ignored, and ’ counts as '.
+- Punctuation or an emoji around a word is no part of it, in a subject or in a chosen name. In looking
+  for a subject in a chosen name, ’ counts as '.
 - "Moss's" and "Moss" are two subjects, so an island can have both, and Moss's Leap leaves Moss free.
 - A word between "the" and a proper name is a thing, so "the old Mill" offers Mill and then Old.
 - A memory offers its proper names, and then its things, such as "the heron", each in the order written.
@@ -71,6 +72,9 @@ None.
 - A thing is the word or two after one such as "the", "a", "my" or "both". A verb after "both" or "one",
   as in "We both walked Moss", is never fallen back on.
 - Names are picked by rules for English. In other languages, a capitalized or a long word is used.
+- A sentence ends at `…`, and at `.`, `!`, `?` or `:` before a space. Quotation marks, dashes or emoji
+  may come between a `.`, `!` or `?` and that space, but a bracket or a comma may not.
+- `—`, `–`, `…` and `...` part words as if a space followed, in a chosen name too. A hyphen doesn't.
 - The full stop in a title such as St. or Dr. doesn't end a name.
 - A quotation has up to three lines. Words that don't fit are cut short with "…".
 - A memory's dot always has its whole text. Crowded dots are tiny, and need zooming in.

@@ -19,6 +19,10 @@ Open the poster in a browser, and rest the pointer on a dot on the shore to read
 are named from your words, and no subject is used twice: once Moss has a bay, "Took Moss to see the
 heron" names one for the heron.
 
+A capitalized word is taken for a proper name, unless it's the first of its sentence. A time, a bullet,
+an emoji or anything else with no letters may come before that first word. A prefix with letters may
+not: `Day 3 - Found the ball` names its place for Found.
+
 A log has one memory on each line, in any order. Lines that begin with `#` are comments, and one at
 the top is the title. A colon, a comma, a dash or a bar may follow the date, but one of those alone is
 no memory. A dash can't join the date to a digit, as in `2020-01-01-05 Crete`. A word processor's

@@ -27,7 +27,7 @@ pub type Wording { spaced: Text }
 
 pub fn Wording.new(text: Str) -> Wording {
   var spaced = " "
-  for written in unicode.words(unicode.name_key(text).replace("’", "'")) {
+  for written in unicode.words(parted(unicode.name_key(text).replace("’", "'"))) {
     word = without_punctuation(written)
     spaced.add("{if word.is_empty() { written } else { word }} ")
   }
@@ -41,8 +41,21 @@ fn stands_in(subject: Str, chosen: [Wording]) -> Bool {
   chosen.any(other => other.spaced.contains(wording.spaced))
 }
 
-fn without_punctuation(word: Str) -> Str {
-  unicode.trim_where(word, letter => unicode.is_punctuation_or_symbol(letter))
+// Puts a space after each mark that parts words without one. A hyphen doesn't.
+fn parted(text: Str) -> Text {
+  text.replace("—", "— ").replace("–", "– ").replace("…", "… ").replace("...", "... ")
+}
+
+// This goes by graphemes, since an emoji such as a red heart ends in a character that's no symbol.
+fn without_punctuation(word: Str) -> Text {
+  parts = unicode.graphemes(word).list()
+  first = parts.find_where(part => not is_punctuation(part)) else return ""
+  last = parts.find_last_where(part => not is_punctuation(part)) else panic("the first is one")
+  parts[first..=last].join("")
+}
+
+fn is_punctuation(grapheme: Str) -> Bool {
+  grapheme.chars.first() is some(letter) and unicode.is_punctuation_or_symbol(letter)
 }
 
 table words_for(feature: Feature) -> Str {
@@ -111,12 +124,10 @@ fn is_verb(word: Str) -> Bool {
 
 fn phrases(memory: Str) -> List<Phrase> {
   var found = List<Phrase>(), phrase = Phrase {}, starts_sentence = true
-  for written in unicode.words(memory) {
+  for written in unicode.words(parted(memory)) {
     word = without_punctuation(written)
     plain = unicode.lower(word).replace("’", "'")
-    if determiners.has(plain)
-        or small_words.has(plain)
-        or not word.chars.any(letter => unicode.is_letter(letter)) {
+    if determiners.has(plain) or small_words.has(plain) or not has_letters(word) {
       determiner: Text? = if determiners.has(plain) { plain } else { none }
       found.push(replace(edit phrase, Phrase { determiner }))
     } else {
@@ -131,10 +142,29 @@ fn phrases(memory: Str) -> List<Phrase> {
     }
 
     if not written.ends_with(word) { found.push(replace(edit phrase, Phrase {})) }
-    starts_sentence = written[written.size - 1] is '.' | '!' | '?' | ':'
+    starts_sentence = ends_a_sentence(written) or (starts_sentence and not has_letters(word))
   }
 
   (found + [phrase]).filter(each_phrase => not each_phrase.words.is_empty())
+}
+
+// Unicode counts one emoji as a letter.
+fn has_letters(word: Str) -> Bool {
+  word.chars.any(letter => unicode.is_letter(letter) and letter != 'ℹ')
+}
+
+fn ends_a_sentence(written: Str) -> Bool {
+  (bare, _) = unicode.split_suffix_where(written, letter => may_trail_a_sentence(letter))
+  written.ends_with(":") or [".", "!", "?", "…"].any(stop => bare.ends_with(stop))
+}
+
+// A quotation mark, which faces either way in some language, a dash, or a part of an emoji.
+fn may_trail_a_sentence(letter: Char) -> Bool {
+  match unicode.category(letter) {
+    :initial_punctuation | :final_punctuation | :dash_punctuation => true
+    :other_symbol | :modifier_symbol | :nonspacing_mark | :format => true
+    else => letter is '"' | '\''
+  }
 }
 
 fn capitalized(word: Str) -> Text {

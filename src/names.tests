@@ -178,6 +178,12 @@ test "a dash or an ellipsis parts words as if a space followed, in a memory or a
   expect subject_beside(tight, "Took Priya a kite") == "Kite"
 }
 
+test "an emoji that touches a word is no part of it" {
+  emoji = each("😊", "❤\u{fe0f}", "❤\u{fe0f}\u{200d}🔥")
+  expect subjects_of("{emoji}The blue ball!{emoji}") == ["Blue Ball"]
+  expect subject_beside("Sam{emoji}", "Took Sam a kite") == "Kite"
+}
+
 test "a hyphen doesn't part words" {
   expect subjects_of("Saw the sea-wall with Mary-Jane") == ["Mary-Jane", "Sea-wall"]
   expect subject_beside("Mary-Jane Bay", "Took Mary a kite") == "Mary"
