@@ -40,6 +40,22 @@ test "a memory with no spaces in it is quoted whole, if it fits in three lines" 
   expect page.count("雨") == 35 and page.count("”") == 1
 }
 
+test "a quotation with ten hearts wraps as one with ten smiles does" {
+  (heart, smile) = ("❤\u{fe0f}", "😊")
+  log = """
+    2019-01-05 Moved in
+    2019-05-11 She said yes {heart.repeat(10)} and we danced on the sand until the tide came in
+    2019-09-07 Left
+    """
+  quotations = [log, log.replace(heart, smile)].map(written => {
+    page = back_of(island_of(diary.parse(written)))
+    (_, some(rest)) = page.cut_text("“She said yes") else panic("the middle memory is quoted")
+    rest.cut_text("”").0.replace(heart, smile)
+  })
+
+  expect quotations[0] == quotations[1]
+}
+
 table Piece | text: Str {
   short     | " to"
   long      | " Llanfairpwllgwyngyllgogerychwyrndrobwll"
