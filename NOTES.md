@@ -77,6 +77,8 @@ None.
 - `—`, `–`, `…` and `...` part words as if a space followed, in a chosen name too. A hyphen doesn't.
 - The full stop in a title such as St. or Dr. doesn't end a name.
 - A quotation has up to three lines. Words that don't fit are cut short with "…".
+- Any character that can be an emoji, even © or ™, is given an emoji's width in a quotation, a title or
+  a name.
 - A memory's dot always has its whole text. Crowded dots are tiny, and need zooming in.
 - A line ends at LF, CR LF, a lone CR, U+000B, U+000C, U+0085, U+2028 or U+2029, and each counts in line
   numbers.

@@ -22,11 +22,36 @@ pub data Style {
 
 pub fn Style.width(self, text: Str) -> F64 {
   var ems = 0.0
-  for letter in text.chars {
-    ems += letter_width(letter) + if @spaced { 0.2 } else { 0.0 }
+  for grapheme in unicode.graphemes(text) {
+    ems += grapheme_width(grapheme) + if @spaced { 0.2 } else { 0.0 }
   }
 
   ems * @size * if @bold { 1.06 } else { 1.0 }
+}
+
+const emoji_width = 1.26
+
+// An emoji that's joined from several keeps room for each, since a font may draw them apart.
+fn grapheme_width(grapheme: Str) -> F64 {
+  var ems = 0.0
+  for letter in grapheme.chars { ems += letter_width(letter) }
+  if grapheme.chars.any(letter => makes_an_emoji(letter)) { max(ems, emoji_width) } else { ems }
+}
+
+const emoji_codes: Set<Int> = codes_with("Emoji")
+
+fn codes_with(property: Str) -> Set<Int> {
+  var codes = Set<Int>()
+  for range in (unicode.property_ranges(property) else panic("no such property")).chunks(2) {
+    for code in range[0]..=range[1] { codes.add(code) }
+  }
+
+  codes
+}
+
+// A digit, # or * is only drawn as an emoji before U+FE0F or a keycap.
+fn makes_an_emoji(letter: Char) -> Bool {
+  Int(letter) >= 128 and (letter is '\u{fe0f}' | '\u{20e3}' or emoji_codes.has(Int(letter)))
 }
 
 fn letter_width(letter: Char) -> F64 {
