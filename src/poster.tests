@@ -148,6 +148,16 @@ test "a dash or dots between two words don't run them together, or get past a ch
   expect firsts.count(line => line.contains("Sam")) == 1
 }
 
+test "each of three days in Paris names a place" {
+  log = """
+    # Three days in Paris
+    2023-06-09 Took the train
+    2023-06-10 Saw the Louvre
+    2023-06-11 Lost my hat
+    """
+  expect subjects_on(log) == ["Hat", "Louvre", "Train"]
+}
+
 test "where no two memories have the same first choice, only first choices are used" {
   expect places_on(crete).map(lines => lines.join(" "))
     == ["Suitcase Strand", "Walk Cove", "Chania Point", "Samaria Head"]

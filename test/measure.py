@@ -266,6 +266,21 @@ def check_notes(seed, days):
             assert not any(line.split()[-1] in words for words in labels), "a memory names two places"
 
 
+def check_trip(log, subjects, fewest):
+    """A trip with a memory on each day has a date at every dot, and nearly every dot has its name too."""
+    for seed in range(50):
+        poster = ElementTree.fromstring(run("-", "--seed", str(seed), log=log))
+        dots = poster.findall(".//*[@class='memory']")
+        labels = labels_of(poster)
+        names = {words.split()[0]: ends for words, ends in labels.items() if not words[0].isdigit()}
+        assert len(names) >= fewest, f"seed {seed} names only {list(names)}"
+        assert len(labels) - len(names) == len(dots), "a date is missing"
+        for subject, (start, end) in names.items():
+            dot = dots[subjects.index(subject)]
+            assert math.dist(start, (millionths(dot.get("cx")), millionths(dot.get("cy")))) < 1e5
+            assert math.dist(start, end) < 230e6, "a name is far from its dot"
+
+
 def log_with(gaps):
     days = itertools.accumulate([0, *gaps])
     start = datetime.date(1931, 3, 9)
@@ -300,6 +315,11 @@ for seed in range(8):
     invented = run("--seed", str(seed), "--print-log").decode()
     yearly, monthly, daily = check(f"seed {seed}", invented, seed)
     assert yearly < monthly < daily
+
+paris = "# Three days in Paris\n2023-06-09 Took the train\n2023-06-10 Saw the Louvre\n2023-06-11 Lost my hat"
+check_trip(paris, ["Train", "Louvre", "Hat"], 3)
+sights = "Ferry Harbour Castle Market Lighthouse Museum Beach Cathedral Bridge Garden Tower Lake Village Zoo".split()
+check_trip("\n".join(f"2023-06-{10 + n} Saw the {sight.lower()}" for n, sight in enumerate(sights)), sights, 12)
 
 two_years = [f"{year}-{month}-{day}" for year in (2018, 2019) for month in ("01", "02", "07") for day in ("01", "09")]
 for seed in range(40):
