@@ -202,3 +202,43 @@ test "a name that's wider than the sea is refused, and not cut short" {
   name = "W".repeat(60)
   expect chart_of(island_with_names(["Rest", name], :weeks)) fails NoRoom { name }
 }
+
+// A memory on each day, each with a subject of its own.
+fn island_of_trip(days: Size, voice: diary.Voice, seed: Int) -> Island {
+  start = time.Date { year: 2023, month: 6, day: 9 }
+  memories = List.filled_by(days, day => diary.Memory {
+    date: helpers.days_after(start, day),
+    text: "Saw the ferry{day}",
+    voice,
+  })
+
+  island_of(diary.Diary(none, memories), seed)
+}
+
+test "a trip of any length has nearly every place named near its dot, and keeps its dates" {
+  set_time_limit(120s)
+  (days, seed) = (each(1..=20), each(0..2))
+  island = island_of_trip(days, :plain, seed)
+  labels = chart_of(island).labels
+  places = labels.filter(label => label.style.italic)
+  expect places.size >= days - days / 7
+  expect labels.filter(label => not label.style.italic)
+    == chart_of(island_of_trip(days, :quiet, seed)).labels
+
+  for place in places {
+    day = place.lines[0].trim_prefix("Ferry").to_int() else panic("a subject ends in its day")
+    expect (place.area.center - island.tip(day).pixels()).length() < 230.0
+  }
+
+  for at, label in labels {
+    expect island.shore.points.all(point => label.area.distance_to(point.pixels()) > 0.0)
+    for other_at, other in labels {
+      if other_at == at { continue }
+      expect not other.area.overlaps(label.area)
+
+      // A line meets no label but its own dot's, and then it's drawn first.
+      is_met = label.leader().any(part => other.area.overlaps(part))
+      expect not is_met or (other.about == label.about and at < other_at)
+    }
+  }
+}
