@@ -56,6 +56,9 @@ None.
   that starts on it. If a finer ruler gains as much on two memories, its row quotes the earlier.
 - Up to 26 places are named, as the sea has room: chosen names first, then fjords, then long beaches,
   then the deepest coves and headlands. A memory names one place at most.
+- Dates are placed before names, and never move for one. A name's middle is within 120 pixels of its
+  point, or 170 if a date points to the same spot, or 230 for a deep fjord. In those two cases its line
+  may cross land. That's for names that the program picks, whose lines never cross a label.
 - A deep fjord is named by its middle memory, so it has no bold name if that one is quiet or has a
   chosen name.
 - A chosen name may be broken into lines at its spaces, but is never cut short or set smaller. If there's

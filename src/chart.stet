@@ -111,7 +111,7 @@ fn lay_out(island: Island, variety: Variety, half_size: F64, ornaments: [Area]) 
     name = names.name(text, sight.feature, turn, subjects, wordings) else continue
     lines = [name_style.shorten(name.subject, widest_name), name.kind]
     style = Style { ..name_style, bold: sight.feature is :fjord }
-    if chart.add(lines, style, island.shore.points[sight.point].pixels()) {
+    if chart.add_name(lines, style, island.shore.points[sight.point].pixels()) {
       subjects.add(name.subject)
       named_memories.add(sight.memory)
     } else {
@@ -183,9 +183,35 @@ fn sights(island: Island) -> List<Sight> {
 // Puts a label in the nearest open water, and returns false if there's none near enough. Only a
 // bold label, for a date or a fjord, is worth a leader line over land if there's no way by water.
 fn Chart.add(edit self, lines: [Text], style: Style, about: Pixels) -> Bool {
+  search = Search { swings: few_swings, in_the_way: @taken + @leaders, may_cross_land: style.bold }
+  @add_by(search, lines, style, about)
+}
+
+// Adds a name that the writer didn't choose. A date takes the water nearest to its dot, and in a
+// short log nearly every dot has one. So a name for the same dot has to work round the date: its
+// line may run beside the date's, skirt the date closely, and cross land.
+fn Chart.add_name(edit self, lines: [Text], style: Style, about: Pixels) -> Bool {
+  date = @labels.first_where(label => label.about == about) else return @add(lines, style, about)
+  date_line = date.leader()
+  in_the_way = @taken.map(area => if area.center == date.area.center { date.area } else { area })
+    + @leaders.filter(part => not date_line.has(part))
+  @add_by(Search { swings: many_swings, in_the_way, may_cross_land: true }, lines, style, about)
+}
+
+// Where to look for a label's room. `swings` are the directions to try, in radians from seaward,
+// and its leader line has to miss all that's `in_the_way`.
+data Search { swings: [F64], in_the_way: List<Area>, may_cross_land: Bool }
+
+const few_swings: List<F64> = [0.0, 0.2, -0.2, 0.4, -0.4, 0.6, -0.6, 0.85, -0.85, 1.1, -1.1]
+const many_swings: List<F64> = List.filled_by(41, i => F64(i - 20) / 10.0).sorted_by(x => x.abs())
+
+fn Chart.add_by(edit self, search: Search, lines: [Text], style: Style, about: Pixels) -> Bool {
   half = half_of(lines, style)
-  var found = @find_room(half, about, if style.bold { 230 } else { 120 }, by_water: true)
-  if found is none and style.bold { found = @find_room(half, about, 230, by_water: false) }
+  var found = @find_room(search, half, about, if style.bold { 230 } else { 120 }, by_water: true)
+  if found is none and search.may_cross_land {
+    found = @find_room(search, half, about, if style.bold { 230 } else { 170 }, by_water: false)
+  }
+
   area = found else return false
   @put(Label { lines, style, about, area }, @labels.size)
   true
@@ -267,14 +293,21 @@ fn Chart.put(edit self, take label: Label, position: Int) {
 
 fn Label.leader(self) -> List<Area> { leader_areas(@about, @area.nearest_to(@about)) }
 
-fn Chart.find_room(self, half: Pixels, about: Pixels, farthest: Int, by_water: Bool) -> Area? {
+fn Chart.find_room(
+  self,
+  search: Search,
+  half: Pixels,
+  about: Pixels,
+  farthest: Int,
+  by_water: Bool,
+) -> Area? {
   seaward = (-about.x).atan2(about.y)
   for distance in 24..farthest by 6 {
-    for swing in [0.0, 0.2, -0.2, 0.4, -0.4, 0.6, -0.6, 0.85, -0.85, 1.1, -1.1] {
+    for swing in search.swings {
       area = Area { center: about + polar(seaward + swing, F64(distance)), half }
       if not @is_free(area) or not @is_at_sea(area) { continue }
       leader = leader_areas(about, area.nearest_to(about))
-      if not leader.all(part => @is_free(part)) { continue }
+      if leader.any(part => search.in_the_way.any(other => other.overlaps(part))) { continue }
       if not by_water or leader.count(part => @is_land(part.center)) <= 2 { return area }
     }
   }

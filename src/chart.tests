@@ -46,7 +46,7 @@ test "a few sights among many walks get their names" {
 
   // Other labels have taken the water beside these two.
   for day in [400, 580] {
-    expect not chart.add(["Kite{day}", "Bay"], name_style, island.tip(day).pixels())
+    expect not chart.add_name(["Kite{day}", "Bay"], name_style, island.tip(day).pixels())
   }
 }
 
@@ -117,7 +117,7 @@ test "each place takes its memory's first free subject, unless it has none or th
       named.push(sight.memory)
     } else {
       style = Style { ..name_style, bold: sight.feature is :fjord }
-      has_room = chart.add([free, "Bay"], style, point)
+      has_room = chart.add_name([free, "Bay"], style, point)
       expect not has_room
     }
   }
@@ -227,7 +227,8 @@ test "a trip of any length has nearly every place named near its dot, and keeps 
 
   for place in places {
     day = place.lines[0].trim_prefix("Ferry").to_int() else panic("a subject ends in its day")
-    expect (place.area.center - island.tip(day).pixels()).length() < 230.0
+    distance = (place.area.center - island.tip(day).pixels()).length()
+    expect distance < if place.style.bold { 230.0 } else { 170.0 }
   }
 
   for at, label in labels {
@@ -235,10 +236,7 @@ test "a trip of any length has nearly every place named near its dot, and keeps 
     for other_at, other in labels {
       if other_at == at { continue }
       expect not other.area.overlaps(label.area)
-
-      // A line meets no label but its own dot's, and then it's drawn first.
-      is_met = label.leader().any(part => other.area.overlaps(part))
-      expect not is_met or (other.about == label.about and at < other_at)
+      expect label.leader().all(part => not other.area.overlaps(part))
     }
   }
 }

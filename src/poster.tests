@@ -159,8 +159,9 @@ test "each of three days in Paris names a place" {
 }
 
 test "where no two memories have the same first choice, only first choices are used" {
-  expect places_on(crete).map(lines => lines.join(" "))
-    == ["Suitcase Strand", "Walk Cove", "Chania Point", "Samaria Head"]
+  expect places_on(crete).map(lines => lines.join(" ")) == [
+    "Breakfast Fjord", "Suitcase Strand", "Walk Sands", "Home Bay", "Chania Point", "Samaria Head",
+  ]
 }
 
 test "the rows quote the memories that their rulers do most for, and not the earliest" {
