@@ -17,7 +17,8 @@ Build it with `stet build -o tmp/how-long`. Then:
 
 Open the poster in a browser, and rest the pointer on a dot on the shore to read its memory. Places
 are named from your words, and no subject is used twice: once Moss has a bay, "Took Moss to see the
-heron" names one for the heron.
+heron" names one for the heron. Capitals count here, so Moss and MOSS are two subjects, and can each
+have a place.
 
 A capitalized word is taken for a proper name, unless it's the first of its sentence. A time, a bullet,
 an emoji or anything else with no letters may come before that first word. A prefix with letters may
@@ -33,6 +34,11 @@ Shift+Enter ends a line as Enter does.
     2017-07-14 Swam, by accident!
     2019-04-27 Found the blue ball under the brambles
     2021-10-02 Hung the lead on its hook
+
+Take care when you edit a log whose poster you like:
+- Any change to the title draws another island, as a change to a memory does.
+- Commenting out a memory passes its notes to the memory above, so comment them out too. And if it's the
+  first line of a log with no title, it becomes the title, and is printed. Delete it to be safe.
 
 ### Choosing names and quotations
 A line that begins with `>` is a note on the nearest memory above it. Notes never change the shore, the
@@ -111,6 +117,10 @@ words are written into the SVG, so what the poster finally shows is only tested.
 - Every log gets a shore. If no lobed island passes the check below, carving starts from a plain circle,
   with room for about 70 million entries. It's proved that the circle and its outlines never cross
   themselves. That the program falls back on it is only tested.
+- `--out` never overwrites a log. It's proved that the program only saves after a look that found no
+  log, made once the reading and drawing were over, and that it changes no file in any other way. That it
+  looks at the right file, and knows a log when it sees one, is only tested. A log that another program
+  saves there while the poster itself is being written can still be lost.
 
 **Checked on every run:** the shore never crosses or touches itself, and nor does any outline of three
 or more pegs. A cove or a fjord that would make one do so is made smaller until the check passes. It's
@@ -128,6 +138,8 @@ edges share any point, except the corner where one ends and the next begins.
   poster. test/measure.py checks these on logs with notes written at random.
 - That the sea nearly always has room for 26 chosen names of a few words each. Where they're crowded,
   their lines cross the island, and as a last resort pass behind other labels.
+- That a short trip has nearly all of its places named, near their dots, and that no date moves for them.
+- That emoji stay inside their frames. Widths are estimated, and those of emoji go by Noto Color Emoji.
 - That no log is refused by a panic, as from an index or a floating-point position that's out of range.
 - That every memory makes a cove or a headland, that the busiest weeks are deep and winding fjords,
   that other busy weeks aren't flat and most of them are deep, and that beaches are smooth. In logs of
