@@ -16,15 +16,14 @@ None.
 8. Nothing that I write can break the picture, and `--out` never overwrites a log of mine.
 9. Every name that I didn't choose comes from the words of its own memory, or for a beach the memory
    before it. Its subject names no other place, and doesn't stand in a name that I chose.
-10. Naming never changes the shore, a yield or a quotation.
+10. Neither notes nor naming ever change the shore, the yields or the inks, and naming never changes a
+    quotation.
 11. Unless I chose its quotation, the middle or daily row takes the memory that its own ruler does most
     to get nearer to, of those that the coarser ruler skipped. It only repeats another row's if the rest
     are quiet or there's no other, and only takes a quiet one if they all are.
 12. Every note that I write is obeyed, or the log is refused.
 13. No word of a quiet memory gets into the poster from it.
-14. Notes never change the shore, the yields or the inks.
-15. What `--print-log` prints gives the same poster as the log did.
-16. A log that's read as it was before keeps its shore, yields, inks and quoted memories.
+14. What `--print-log` prints gives the same poster as the log did.
 
 ## Other rules
 - The word "month" isn't on a short log's poster, unless the log has it. The strip of months is still there.
