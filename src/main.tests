@@ -25,8 +25,10 @@ test "a bad log exits with 1, and a missing one with 2" with scenarios {
 
     expect run_command("-", input: "")
       == CommandResult { exit_code: 1, stderr: "how-long: the log has no memories in it\n" }
-    expect run_command("x")
-      == CommandResult { exit_code: 2, stderr: "how-long: \"x\": no such file or folder\n" }
+    expect run_command("missing.txt") == CommandResult {
+      exit_code: 2,
+      stderr: "how-long: \"missing.txt\": no such file or folder\n",
+    }
   })
 }
 
@@ -215,5 +217,77 @@ test "the help explains each note" with scenarios {
     help = run_command("--help").stdout
     expect ["> name: ", "> quote ", "> quiet "].all(note => help.contains("\n{note}"))
     expect help.contains("90 days or fewer")
+  })
+}
+
+test "--print-log sorts and tidies a log, whatever its marks and line endings" with scenarios {
+  log = [
+    "\u{feff}## Learning C# ##\r\n",
+    "2020-03-01 | Gave  it up\r\n",
+    "2020-02-29,Wrote\tthe loop\r",
+    "2020-02-29—Broke the loop\r\n",
+    "# > quiet\r\n",
+    "2020-01-06: - 5 outside, stayed in\r\n",
+  ]
+
+  printed = """
+    # Learning C#
+    2020-01-06 - - 5 outside, stayed in
+    2020-02-29 Wrote the loop
+    2020-02-29 Broke the loop
+    2020-03-01 Gave it up
+
+    """
+  with_tool(() => {
+    expect run_command("- --print-log", input: log.join("")) == CommandResult { stdout: printed }
+  })
+}
+
+test "a refusal counts blank lines and soft breaks, and comments aren't memories" with scenarios {
+  wide = "W".repeat(60)
+  (arguments, log, why) = each(
+    ("-", "2020-02-29 Moved in\n\n2021-02-29 Moved out\n", "line 3: expected a real date"),
+    ("-", "# The flat\n\n# 2019-01-05 Moved in\n", "the log has no memories"),
+    (
+      "- --print-log",
+      "2019-01-05 Moved in\u{c}2019-05-11 Painted the hall\n> name: \u{200b}\n",
+      "line 3: there's no name",
+    ),
+    (
+      "-",
+      "2021-02-20 Left\u{2028}> name: Door\r\n\r\n2018-05-02 Got the keys\n> name: {wide}\n",
+      "line 5: the sea has no room",
+    ),
+  )
+
+  with_tool(() => {
+    refusal = run_command(arguments, input: log)
+    expect refusal.exit_code == 1 and refusal.stdout == ""
+    expect refusal.stderr.starts_with("how-long: {why}")
+  })
+}
+
+test "--out spares a log whose only entry is refused" with scenarios {
+  crete = "# Crete\n2020-01-01-05 Crete\n"
+  with_tool(() => {
+    write_file("crete.txt", crete)
+    expect run_command("--seed 1 --out crete.txt")
+      == CommandResult { exit_code: 2, stderr: "how-long: --out is a log, so it was left alone\n" }
+    expect run_command("crete.txt --print-log") == CommandResult {
+      exit_code: 1,
+      stderr: "how-long: line 2: a dash joins this date to a number, so give just one date, and a space before the memory\n",
+    }
+
+    expect read_file("crete.txt") == crete
+  })
+}
+
+test "a long log is told the rule for quotations by months" with scenarios {
+  log = "2019-01-10 In\n2019-05-01 Beans\n> quote\n2019-09-01 Plums\n> quote\n2020-03-15 Out"
+  with_tool(() => {
+    expect run_command("-", input: log) == CommandResult {
+      exit_code: 1,
+      stderr: "how-long: line 5: no row is left for this quotation: one can be from 1 January or the log's first or last day, and two from other days, but only one of those from the first of a month\n",
+    }
   })
 }
