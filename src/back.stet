@@ -2,6 +2,7 @@
 import markup
 import random { Rng }
 import vectors { vec2 }
+import ./calendar
 import ./diary { Diary }
 import ./inks { Variety, black }
 import ./island { Island }
@@ -73,7 +74,7 @@ fn row(island: Island, reading: Reading, memory: Int?, variety: Variety, edit rn
   proved require reading.is_of(island), is_true_to_name(island, reading.by_ruler, memory)
 
   by_ruler = reading.by_ruler
-  is_short = island.diary.is_short()
+  is_short = calendar.is_short(island.diary)
   sowing = sowing_by(by_ruler, is_short)
   body = Style { size: 20.0, anchor: :start }
   quote = Style { ..body, size: 22.0, italic: true, ink: variety.shade }
@@ -167,7 +168,7 @@ fn aftercare(diary: Diary, variety: Variety) -> Html {
   body = Style { size: 20.0, anchor: :start }
   heading = Style { ..body, size: 16.0, spaced: true, bold: true }
   """
-    {calendar(diary, variety)}
+    {month_strip(diary, variety)}
     <g transform="translate(144 1252)">{ornaments.scale_bar(40, scale)}</g>
     {heading.write("AFTERCARE", column, 1138.0)}
     {body.write_lines(body.wrap(aftercare_advice(diary), column_width, 5), column, 1170.0)}
@@ -192,7 +193,7 @@ fn aftercare_advice(diary: Diary) -> Text {
 }
 
 // A strip of months, each tinted by how many memories fell in it.
-fn calendar(diary: Diary, variety: Variety) -> Html {
+fn month_strip(diary: Diary, variety: Variety) -> Html {
   counts = List.filled_by(12, i => diary.memories.count(memory => memory.date.month == i + 1))
   most = counts.max() else panic("there are twelve months")
   var cells = List<Html>()

@@ -1,13 +1,11 @@
 // The log of dated memories, and its text format.
 import time
 import unicode
+import ./calendar { coarsest_ruler, is_short, most_days_by_weeks }
 import ./quotes { Quotes }
-import ./ruler { Ruler }
 
 // The most places that a poster names, whoever chose the names.
 pub const most_names = 26
-
-const most_days_by_weeks = 90
 
 // `name` is the one that the writer chose for the memory's place.
 pub data Memory { date: time.Date, text: Text, name: Text? = none, voice: Voice = :plain }
@@ -91,45 +89,6 @@ pub fn Diary.date_of(self, day: Int) -> time.Date {
   @first_day().plus_days(day) else panic("each day of a diary has a date")
 }
 
-// Whether the middle ruler goes by weeks, and not by months.
-pub fn Diary.is_short(self) -> Bool {
-  claim result == (@day_count() <= 90)
-
-  time.days_between(@first_day(), @last_day()) + 1 <= most_days_by_weeks
-}
-
-// The dates that a ruler has to stop on, as the README gives them.
-pub spec fn is_a_stop(by_ruler: Ruler, diary: Diary, date: time.Date) -> Bool {
-  day = time.epoch_day(date) - time.epoch_day(diary.first_day())
-  is_new_year = date.month == 1 and date.day == 1
-  date == diary.first_day() or date == diary.last_day() or match by_ruler {
-    :yearly => is_new_year
-    :middle if diary.day_count() <= 90 => day % 7 == 0 or is_new_year
-    :middle => date.day == 1
-    :daily => true
-  }
-}
-
-// The coarsest ruler that stops on a date. They all stop on the diary's first and last days.
-pub fn coarsest_ruler(diary: Diary, date: time.Date) -> Ruler {
-  claim every by_ruler: Ruler {
-    (result.fineness <= by_ruler.fineness) == is_a_stop(by_ruler, diary, date)
-  }
-
-  if date == diary.first_day() or date == diary.last_day() { return :yearly }
-
-  // Even a weekly ruler stops here. If it cut this corner, it could give less than the yearly one.
-  if date.month == 1 and date.day == 1 { return :yearly }
-
-  starts_a_step = if diary.is_short() {
-    time.days_between(diary.first_day(), date) % 7 == 0
-  } else {
-    date.day == 1
-  }
-
-  if starts_a_step { :middle } else { :daily }
-}
-
 // Writes the diary in the form that `parse` reads.
 pub fn Diary.to_log(self, with_notes: Bool = true) -> Text {
   var log = if @title is some(title) { "# {title}\n" } else { "" }
@@ -181,7 +140,7 @@ pub fn parse(log: [u8]) -> Diary {
   var rows = Quotes {}
   for (line, date) in quote_lines {
     if not rows.add(line, coarsest_ruler(diary, date)) {
-      mistake: Mistake = if diary.is_short() { :too_many_weekly_quotes } else { :too_many_quotes }
+      mistake: Mistake = if is_short(diary) { :too_many_weekly_quotes } else { :too_many_quotes }
       fail Unreadable.line(line, mistake)
     }
   }

@@ -2,8 +2,9 @@
 import math { tau }
 import random { Rng }
 import time
+import ./calendar { coarsest_ruler, is_a_stop }
 import ./carving { Bend, carve }
-import ./diary { Diary, coarsest_ruler, is_a_stop }
+import ./diary { Diary }
 import ./ruler { Ruler }
 import ./shore { Point, Shore, Station, go_round_in_order, polar, turn }
 import ./timeline { Place, Spell, Timeline, closing_share, rim }

@@ -2,7 +2,8 @@
 part proofs/survey
 
 import time
-import ./diary { Diary, coarsest_ruler, is_a_stop }
+import ./calendar { coarsest_ruler, is_a_stop, stops_on }
+import ./diary { Diary }
 import ./island { Island }
 import ./quotes { Quotes }
 import ./ruler { Ruler, miles, miles_around, outline, perimeter, stops }
@@ -43,10 +44,6 @@ pub fn Survey.new(island: Island) -> Survey {
 fn measure(shore: Shore, by_ruler: Ruler) -> Reading {
   points = outline(shore.pegs, by_ruler)
   Reading { by_ruler, miles: miles_around(points), outline: points }
-}
-
-fn stops_on(by_ruler: Ruler, diary: Diary, date: time.Date) -> Bool {
-  coarsest_ruler(diary, date).fineness <= by_ruler.fineness
 }
 
 // Whether a ruler skips a memory's date, and its outline has no corner on the memory.
