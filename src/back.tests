@@ -1,5 +1,7 @@
 import random
 import ./helpers { diary_with, island_of }
+import ./log_format { parse }
+import ./mistakes { Unreadable }
 
 fn back_of(island: Island) -> Text {
   var rng = random.new(0)
@@ -7,8 +9,7 @@ fn back_of(island: Island) -> Text {
 }
 
 test "each row names its memory and then gives its own yield" {
-  island =
-    island_of(diary.parse("2019-11-20 Came\n2020-02-01 Snow\n2020-02-14 A card\n2020-03-05 Left"))
+  island = island_of(parse("2019-11-20 Came\n2020-02-01 Snow\n2020-02-14 A card\n2020-03-05 Left"))
   measured = Survey(island)
   page = back_of(island)
   wanted = [
@@ -36,7 +37,7 @@ test "the aftercare gives the longest silence" {
 }
 
 test "a memory with no spaces in it is quoted whole, if it fits in three lines" {
-  page = back_of(island_of(diary.parse("2020-01-01 {"雨".repeat(35)}")))
+  page = back_of(island_of(parse("2020-01-01 {"雨".repeat(35)}")))
   expect page.count("雨") == 35 and page.count("”") == 1
 }
 
@@ -48,7 +49,7 @@ test "a quotation with ten hearts wraps as one with ten smiles does" {
     2019-09-07 Left
     """
   quotations = [log, log.replace(heart, smile)].map(written => {
-    page = back_of(island_of(diary.parse(written)))
+    page = back_of(island_of(parse(written)))
     (_, some(rest)) = page.cut_text("“She said yes") else panic("the middle memory is quoted")
     rest.cut_text("”").0.replace(heart, smile)
   })
@@ -66,7 +67,7 @@ table Piece | text: Str {
 test "a quotation is always closed, and only cut short on its third line" (pieces: List<Piece>) {
   set_time_limit(120s)
   written = "Went{pieces.map(piece => piece.text).join("")}"
-  page = back_of(island_of(diary.parse("2020-01-01 {written}")))
+  page = back_of(island_of(parse("2020-01-01 {written}")))
   (_, some(opened)) = page.cut_text("“") else panic("the first memory is quoted")
   (quotation, closed) = opened.cut_text("”")
   expect closed is not none
@@ -105,12 +106,12 @@ test "every chosen quotation is in the right row, or the first that doesn't fit 
   log = "2019-11-01 Came\n{quoted}2020-01-20 Snow\n2020-03-01 Left"
   for count in 1..=days.size {
     if not can_be_seated(days[..count]) {
-      expect diary.parse(log) fails diary.Unreadable.line(1 + 2 * count, :too_many_quotes)
+      expect parse(log) fails Unreadable.line(1 + 2 * count, :too_many_quotes)
       return
     }
   }
 
-  rows = back_of(island_of(diary.parse(log))).split_text("Sown ")
+  rows = back_of(island_of(parse(log))).split_text("Sown ")
   for at, day in days {
     is_latest = not List.filled_by(days.size, other => other).any(other => {
       days[other].rows.has(2) and (days[other].date, other) > (day.date, at)

@@ -1,9 +1,11 @@
+import ./log_format { parse, to_log }
+
 test "any seed invents a diary, and always the same one" (seed: Int) {
   invented = diary_from(seed)
   expect invented == diary_from(seed)
   expect invented.memories.size >= 45
-  expect not invented.to_log().contains("NAME")
-  expect diary.parse(invented.to_log()) == invented
+  expect not to_log(invented).contains("NAME")
+  expect parse(to_log(invented)) == invented
 }
 
 test "different seeds invent different lives" {

@@ -1,4 +1,5 @@
 import ./helpers { Burst, Gap, days_after, diary_of, diary_with, island_of }
+import ./log_format { parse }
 
 fn expect_every_memory_to_show(gaps: [Gap], seed: Int) {
   expect_coves_and_headlands(island_of(diary_with(gaps), seed))
@@ -52,12 +53,12 @@ test "a fjord on the corner of a gulf keeps its depth" { expect_a_fjord_and_a_be
 const cheers = "2020-01-01 Yes!\n2020-05-01 No\n2020-09-01 We won!"
 
 test "an exclamation raises a headland" (seed: u8) {
-  island = island_of(diary.parse(cheers), seed)
+  island = island_of(parse(cheers), seed)
   expect island.depth(0) < 0.0 and island.depth(2) < 0.0
 }
 
 test "and does so in a gentle hollow of the rim" {
-  expect island_of(diary.parse(cheers), 210).depth(0) < 0.0
+  expect island_of(parse(cheers), 210).depth(0) < 0.0
 }
 
 // Each digit is a row of Gap.

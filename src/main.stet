@@ -3,8 +3,9 @@ import cli
 import io
 import system
 import ./chart
-import ./diary
 import ./invent
+import ./log_format
+import ./mistakes { Unreadable }
 import ./poster
 
 const program = "how-long"
@@ -34,7 +35,7 @@ type WouldOverwriteLog {}
 
 // This goes by what's in the file, since a log that comes through a pipe has no name to compare.
 fn holds_a_log(path: Path) -> Bool {
-  io.stat(path)?.kind == :file and diary.has_a_memory(io.read(path))
+  io.stat(path)?.kind == :file and log_format.has_a_memory(io.read(path))
 }
 
 spec fn has_just_found_no_log() -> Bool {
@@ -57,13 +58,13 @@ fn run(options: Options) {
     List<u8>()
   }
 
-  memories = if options.log is none { invent.diary_from(seed) } else { diary.parse(log) }
+  diary = if options.log is none { invent.diary_from(seed) } else { log_format.parse(log) }
   output = if options.print_log {
-    memories.to_log()
+    log_format.to_log(diary)
   } else {
-    poster.draw(memories, seed) catch chart.NoRoom(e) {
-      line = diary.line_of_name(log, e.name) else panic("a chosen name comes from the log")
-      fail diary.Unreadable.line(line, :no_room)
+    poster.draw(diary, seed) catch chart.NoRoom(e) {
+      line = log_format.line_of_name(log, e.name) else panic("a chosen name comes from the log")
+      fail Unreadable.line(line, :no_room)
     }
   }
 
@@ -76,7 +77,7 @@ fn main() -> u8 {
   options = cli.read<Options>(program) catch e { return cli.report(e) }
   run(options) catch e {
     return match e {
-      diary.Unreadable(why) => io.report(1, "how-long: {system.unquoted_line(why.message())}")
+      Unreadable(why) => io.report(1, "how-long: {system.unquoted_line(why.message())}")
       WouldOverwriteLog(_) => io.report(2, "how-long: --out is a log, so it was left alone")
       io.Error(why) => io.report(2, "how-long: {why}")
     }

@@ -11,7 +11,7 @@ fn with_tool(scene: fn()) {
 
 test "a log is read from a file or from standard input" with scenarios {
   with_tool(() => {
-    expect run_command("flat") == CommandResult { stdout: poster.draw(diary.parse(flat), 0) }
+    expect run_command("flat") == CommandResult { stdout: poster.draw(log_format.parse(flat), 0) }
     expect run_command("-", input: flat) == run_command("flat")
   })
 }
@@ -35,7 +35,7 @@ test "a bad log exits with 1, and a missing one with 2" with scenarios {
 test "a seed invents a log, which gives the same poster when it's fed back" with scenarios {
   with_tool(() => {
     log = run_command("--seed 7 --print-log").stdout
-    expect log == invent.diary_from(7).to_log()
+    expect log == log_format.to_log(invent.diary_from(7))
     expect run_command("- --seed 7", input: log) == run_command("--seed 7")
     expect run_command("").stdout.starts_with("<svg")
   })
@@ -101,7 +101,7 @@ test "no command line replaces a file that has a memory in it" with scenarios {
 
 test "any other file is replaced, even a poster that quotes memories" with scenarios {
   set_time_limit(120s)
-  before = each("", "# A title\n2020-01-01\n", poster.draw(diary.parse(flat), 1))
+  before = each("", "# A title\n2020-01-01\n", poster.draw(log_format.parse(flat), 1))
   with_tool(() => {
     write_file("old", before)
     expect run_command("flat --print-log -o old") == CommandResult {}

@@ -6,6 +6,7 @@ import ./diary { Diary }
 import ./front
 import ./inks { varieties }
 import ./island { Island }
+import ./log_format { to_log }
 import ./packet
 
 pub fn draw(take diary: Diary, seed: Int) -> Text uses nothing {
@@ -14,7 +15,7 @@ pub fn draw(take diary: Diary, seed: Int) -> Text uses nothing {
   // The log is stirred in, so that two logs don't get the same lobes and inks from the same seed.
   // Its notes are left out, so that adding one doesn't redraw the island.
   fingerprint =
-    sha256.sha256(diary.to_log(with_notes: false)).be32(0) else panic("a hash has 32 bytes")
+    sha256.sha256(to_log(diary, with_notes: false)).be32(0) else panic("a hash has 32 bytes")
   var rng = random.stream(seed, fingerprint)
 
   title = diary.title else "A Time That Was"

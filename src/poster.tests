@@ -1,9 +1,10 @@
 import codec
 import time
 import ./helpers { days_after }
+import ./log_format { parse }
 
 test "the seed changes the poster, and is printed on it" {
-  log = diary.parse("2020-01-01 Came\n2021-06-05 Went")
+  log = parse("2020-01-01 Came\n2021-06-05 Went")
   expect draw(log, 41) == draw(log, 41) and draw(log, 41) != draw(log, 42)
   expect draw(log, 41).contains("SEED No. 41<")
 }
@@ -11,7 +12,7 @@ test "the seed changes the poster, and is printed on it" {
 test "nothing in the log becomes markup" {
   hostile = "</text></title><script>\u{1}&"
   note = each("", "\n> name: {hostile}")
-  picture = draw(diary.parse("# {hostile}\n2020-01-01 {hostile}{note}"), 0)
+  picture = draw(parse("# {hostile}\n2020-01-01 {hostile}{note}"), 0)
   expect picture.contains("&lt;script&gt;\u{fffd}&amp;")
   expect not picture.contains("<script") and not picture.has(1)
 }
@@ -95,7 +96,7 @@ fn labels_in(picture: Str) -> List<List<Text>> {
 // The lines of each place's label, which are its subject and a word such as Bay. A date has one
 // line.
 fn places_on(log: Str) -> List<List<Text>> {
-  labels_in(draw(diary.parse(log), 0)).filter(lines => lines.size == 2)
+  labels_in(draw(parse(log), 0)).filter(lines => lines.size == 2)
 }
 
 fn subjects_on(log: Str) -> List<Text> { places_on(log).map(lines => lines[0]).sorted() }
@@ -143,7 +144,7 @@ test "a dash or dots between two words don't run them together, or get past a ch
     2019-05-05 Swam in the sea—it was freezing
     2019-09-07 Lost the ball...again
     """
-  firsts = labels_in(draw(diary.parse(log), 0)).map(lines => lines[0])
+  firsts = labels_in(draw(parse(log), 0)).map(lines => lines[0])
   expect firsts.has("Sea") and firsts.has("Ball")
   expect firsts.count(line => line.contains("Sam")) == 1
 }
@@ -165,7 +166,7 @@ test "where no two memories have the same first choice, only first choices are u
 }
 
 test "the rows quote the memories that their rulers do most for, and not the earliest" {
-  picture = draw(diary.parse(walks_with_moss), 0)
+  picture = draw(parse(walks_with_moss), 0)
   expect picture.contains("The yearly ruler stepped over 8 September 2019:")
   expect picture.contains("The monthly ruler stepped over 12 March 2016:")
 }
@@ -182,7 +183,7 @@ fn miles_in(picture: Str, sowing: Str) -> Int {
 }
 
 test "a holiday is sown by weeks, and months aren't spoken of" {
-  picture = draw(diary.parse(crete), each(0..4))
+  picture = draw(parse(crete), each(0..4))
   expect picture.contains(">II. A WEEK APART<")
   expect picture.contains(">The weekly ruler stepped over ")
   expect pegs_in(picture, "weekly") == 3
@@ -208,9 +209,9 @@ fn shore_and_back(picture: Str) -> Text {
 }
 
 test "90 days are sown by weeks, and 91 keep the shore and the back that they always had" {
-  expect pegs_in(draw(diary.parse(lambs), 0), "weekly") == 14
+  expect pegs_in(draw(parse(lambs), 0), "weekly") == 14
 
-  longer = draw(diary.parse(lambs.replace("05-29", "05-30")), 0)
+  longer = draw(parse(lambs.replace("05-29", "05-30")), 0)
   expect pegs_in(longer, "monthly") == 4
   expect shore_and_back(longer)
     == "3bae031990f2e025f8cc560f86f04e772dee666cb30363d1e185b8659fbe8557"
@@ -218,7 +219,7 @@ test "90 days are sown by weeks, and 91 keep the shore and the back that they al
 
 test "a quotation from a day with a weekly peg takes the weekly row, even if it's the latest" {
   snails = "\n> quote\n2023-06-12 Ate snails at Rethymno\n> quote"
-  rows = draw(diary.parse(crete.replace("gorge!", "gorge!{snails}")), 0).split_text(" APART<")
+  rows = draw(parse(crete.replace("gorge!", "gorge!{snails}")), 0).split_text(" APART<")
   expect rows[2].contains(">The yearly ruler stepped over 12 June 2023:<")
   expect rows[3].contains(">The weekly ruler stepped over 8 June 2023:<")
 }
@@ -229,7 +230,7 @@ test "a weekly ruler that stopped on every memory isn't said to have stepped ove
     2024-02-29 Found her in the piano
     2024-03-07 Her owner came back
     """
-  picture = draw(diary.parse(log), 0)
+  picture = draw(parse(log), 0)
   rows = picture.split_text(" APART<")
   expect pegs_in(picture, "weekly") == 3
   expect rows[2].contains(">The yearly ruler stepped over 29 February 2024:<")
@@ -237,7 +238,7 @@ test "a weekly ruler that stopped on every memory isn't said to have stepped ove
 }
 
 test "a week over New Year yields no less by weeks than by years" {
-  picture = draw(diary.parse("2023-12-29 Came\n2024-01-01 Fireworks\n2024-01-04 Left"), 0)
+  picture = draw(parse("2023-12-29 Came\n2024-01-01 Fireworks\n2024-01-04 Left"), 0)
   expect pegs_in(picture, "yearly") == 3
   expect miles_in(picture, "weekly") == miles_in(picture, "yearly")
 }
@@ -251,7 +252,7 @@ test "a log of quiet memories has dots and dates, but no names or quotations" {
     2020-03-15 Burned the letters
     > quiet
     """
-  picture = draw(diary.parse(log), 0)
+  picture = draw(parse(log), 0)
   expect places_on(log).is_empty()
   expect ["“", "ingrid", "clinic", "letters"].all(word => not picture.lower_ascii().contains(word))
   expect picture.contains("<title>2019-06-20</title>") and picture.contains("CONTAINS 3 MEMORIES")
@@ -319,7 +320,7 @@ fn expect_rows_of_alma_road(picture: Str, yearly: Str, monthly: Str, daily: Str)
 test "a quotation from the first of a month takes the monthly row, and a quiet one is passed over" {
   log = alma_road_with([("2016-02-05", "quiet"), ("2022-08-01", "quote")])
   expect_rows_of_alma_road(
-    draw(diary.parse(log), 0),
+    draw(parse(log), 0),
     "Set the first peg at 12 September 2015",
     "1 August 2022",
     "13 September 2015",
@@ -336,7 +337,7 @@ test "a quiet memory may have a chosen name, and all three rows a chosen quotati
     ("2022-10-30", "quote"),
   ])
 
-  picture = draw(diary.parse(log), 0)
+  picture = draw(parse(log), 0)
   expect labels_in(picture).any(lines => lines.join(" ") == "Margaret&#39;s Rest")
   expect ["funeral", "diagnosis"].all(word => not picture.lower_ascii().contains(word))
   expect_rows_of_alma_road(
@@ -357,7 +358,7 @@ test "five names in one spring all find room, and a sixth takes its subject" {
     ("2020-04-02", "name: Cape Fringe"),
   ]
 
-  picture = draw(diary.parse(alma_road_with(chosen)), 0)
+  picture = draw(parse(alma_road_with(chosen)), 0)
   labels = labels_in(picture)
   written = labels.map(lines => "name: {lines.join(" ").replace("&amp;", "&")}")
   expect chosen.all(((_, note)) => written.count(label => label == note) == 1)
@@ -371,6 +372,6 @@ test "five names in one spring all find room, and a sixth takes its subject" {
 }
 
 test "a log with no notes keeps the shore and the back that it had before there were any" {
-  expect shore_and_back(draw(diary.parse(alma_road), 0))
+  expect shore_and_back(draw(parse(alma_road), 0))
     == "e4b313ae4b570d7f52de938ffd250d2e6d70fb3b2bdd7b9dbba6ab30a5f7ec43"
 }

@@ -1,10 +1,11 @@
 import ./helpers { Burst, Gap, diary_of, diary_with, island_of, shore_of }
+import ./log_format { parse }
 
 const winter =
   "2019-11-20 Arrived\n2020-01-01 Fireworks\n2020-02-01 Snow\n2020-02-14 A card\n2020-03-05 Left"
 
 test "rulers stop on the first and last days, and on each new year, month or day between" {
-  island = island_of(diary.parse(winter))
+  island = island_of(parse(winter))
   survey = Survey(island)
   expect survey.yearly.outline == [island.tip(0), island.tip(1), island.tip(4)]
   expect survey.middle.outline == [0, 11, 42, 73, 102, 106].map(day => island.day_point(day))
@@ -14,7 +15,7 @@ test "rulers stop on the first and last days, and on each new year, month or day
 }
 
 test "a memory is only named twice if there's no other" {
-  island = island_of(diary.parse(winter))
+  island = island_of(parse(winter))
   expect stepped_over(island, :middle, :daily, none) == 3
   expect stepped_over(island, :yearly, :middle, 3) == 2
   expect stepped_over(island, :middle, :daily, 3) == 3
@@ -53,21 +54,21 @@ test "no outline meets itself" (bursts: [Burst; 3], routine: Gap?, seed: u8) {
 
 test "a quiet memory is passed over, even for one that's already named" {
   (words, other) = each(("Snow", 3), ("A card", 2))
-  island = island_of(diary.parse(winter.replace(words, "{words}\n> quiet")))
+  island = island_of(parse(winter.replace(words, "{words}\n> quiet")))
   expect stepped_over(island, :yearly, :middle, none) == other
   expect stepped_over(island, :yearly, :middle, other) == other
 }
 
 test "among only quiet memories, the choice is as if none were quiet" {
-  plain = island_of(diary.parse(winter))
-  quiet = island_of(diary.parse(winter.replace("\n", "\n> quiet\n")))
+  plain = island_of(parse(winter))
+  quiet = island_of(parse(winter.replace("\n", "\n> quiet\n")))
   named = each(0, 2, 3)
   expect stepped_over(quiet, :yearly, :middle, named)
     == stepped_over(plain, :yearly, :middle, named)
 }
 
 fn rows_for(log: Str) -> [Int?; 3] {
-  quotes = quotes_for(island_of(diary.parse(log)))
+  quotes = quotes_for(island_of(parse(log)))
   [quotes.yearly, quotes.middle, quotes.daily]
 }
 
@@ -91,7 +92,7 @@ test "the yearly row keeps to a quiet first memory, unless another is chosen" {
 
 // The days of the middle outline's pegs, counting the first day as 0.
 fn middle_pegs(log: Str) -> List<Int> {
-  island = island_of(diary.parse(log))
+  island = island_of(parse(log))
   survey = Survey(island)
   survey.middle.outline.map(peg => survey.daily.outline.find(peg) else panic("each peg is a day's"))
 }

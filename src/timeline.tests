@@ -1,4 +1,5 @@
 import ./helpers { Gap, diary_with }
+import ./log_format { parse }
 
 test "each day has a later point than the last, and a memory lies within its day" (
   gaps: List<Gap>,
@@ -17,7 +18,7 @@ test "each day has a later point than the last, and a memory lies within its day
 test "three memories in seven days make a fjord, and in eight days they don't" {
   kinds = Timeline(diary_with([:weeks, :few_days, :few_days, :weeks])).spells.map(s => s.kind)
   expect kinds == [:lone, :great_fjord, :lone]
-  slower = diary.parse("2020-01-01 a\n2020-01-04 b\n2020-01-08 c")
+  slower = parse("2020-01-01 a\n2020-01-04 b\n2020-01-08 c")
   expect Timeline(slower).spells.all(spell => spell.kind is :lone)
 }
 

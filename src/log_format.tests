@@ -1,6 +1,6 @@
 test "memories are sorted by date, and those of one day keep their order" {
   diary = parse("2020-03-01 c\n2019-01-05 b\n2019-01-05 a\n")
-  expect diary.to_log() == "2019-01-05 b\n2019-01-05 a\n2020-03-01 c\n"
+  expect to_log(diary) == "2019-01-05 b\n2019-01-05 a\n2020-03-01 c\n"
 }
 
 test "only a comment at the top is the title" {
@@ -10,7 +10,7 @@ test "only a comment at the top is the title" {
 
 test "the usual separators, line endings and byte-order mark are accepted" {
   separator = each(" ", "\t", ": ", ",", " - ", " — ", " | ")
-  expect parse("\u{feff}2020-02-29{separator}Leapt\r\n\r\n").to_log() == "2020-02-29 Leapt\n"
+  expect to_log(parse("\u{feff}2020-02-29{separator}Leapt\r\n\r\n")) == "2020-02-29 Leapt\n"
 }
 
 expect parse("2020-01-01 -5 outside").memories[0].text == "-5 outside"
@@ -27,7 +27,7 @@ test "a line that can't be read is refused by its number" {
 
 test "whatever follows a date is refused, or reads back the same" (rest: Text) {
   diary = parse("2020-01-01 a{rest}") catch _ { return }
-  expect parse(diary.to_log()) == diary
+  expect parse(to_log(diary)) == diary
 }
 
 // With so few dates, most logs have ties.
@@ -46,12 +46,11 @@ test "every line of a log is read, and ties stay as they were written" (
     }
   }
 
-  expect parse(lines.join("")).to_log() == wanted
+  expect to_log(parse(lines.join(""))) == wanted
 }
 
 test "a log with the line endings of an old Mac keeps its memories apart" {
-  expect parse("2020-01-01 Came\r2021-01-05 Left\r").to_log()
-    == "2020-01-01 Came\n2021-01-05 Left\n"
+  expect to_log(parse("2020-01-01 Came\r2021-01-05 Left\r")) == "2020-01-01 Came\n2021-01-05 Left\n"
 }
 
 // All that Unicode counts as a mandatory break.
@@ -83,7 +82,7 @@ test "however each line ends, it's read and counted as one line" (lines: List<(L
 test "however each line ends, a note is obeyed and can be found by its line" (ends: [Ending; 4]) {
   [a, b, c, d] = ends.map(ending => ending.text)[..] else panic("there are four")
   log = "# Flat{a}2020-01-01 Funeral{b}> quiet{c}> name: Rest{d}2020-01-02 Left"
-  expect parse(log).to_log()
+  expect to_log(parse(log))
     == "# Flat\n2020-01-01 Funeral\n> name: Rest\n> quiet\n2020-01-02 Left\n"
   expect line_of_name(log, "Rest") == 4
 }
@@ -191,13 +190,13 @@ test "after a date, words are read unless a dash joins a digit to it, and a mark
     }
 
     expect not Mark.all.any(mark => mark.separates() and diary.memories[0].text == mark.text)
-    expect parse(diary.to_log()) == diary
+    expect parse(to_log(diary)) == diary
   }
 }
 
 test "a memory that begins with a dash is printed so that it keeps it" {
   diary = parse("2020-01-01: - 5 outside")
-  expect parse(diary.to_log()).memories[0].text == "- 5 outside"
+  expect parse(to_log(diary)).memories[0].text == "- 5 outside"
 }
 
 test "a printed log reads back the same, whatever marks it has" (
@@ -206,12 +205,12 @@ test "a printed log reads back the same, whatever marks it has" (
 ) {
   separator = each(" ", ":", " - ")
   diary = parse("#{text_of(title)}\n2020-01-01{separator}{text_of(memory)}.")
-  expect parse(diary.to_log()) == diary
+  expect parse(to_log(diary)) == diary
 }
 
 test "a note belongs to the nearest memory above it, however it's spaced" {
   note = each("> quiet", ">quiet", " \t>\u{a0} quiet ", "\n# a comment\n> quiet")
-  expect parse("2020-03-01 b\n{note}\n2019-01-05 > a").to_log()
+  expect to_log(parse("2020-03-01 b\n{note}\n2019-01-05 > a"))
     == "2019-01-05 > a\n2020-03-01 b\n> quiet\n"
 }
 
@@ -258,7 +257,7 @@ test "notes are printed under their memory, tidied, with the name first" {
     2016-03-09 Brought Moss home
     2017-07-14 > anything, said the vet
     """
-  expect parse(log).to_log() == """
+  expect to_log(parse(log)) == """
     # Moss
     2016-03-09 Brought Moss home
     2017-07-14 Swam, by accident!
@@ -285,7 +284,7 @@ test "a name is kept as written, and reads back the same, whatever marks it has"
 
   diary = parse(log)
   expect diary.memories[0].name == name and diary.memories[0].voice == voice
-  expect parse(diary.to_log()) == diary
+  expect parse(to_log(diary)) == diary
 }
 
 test "two names that are alike are refused by the later line" {
@@ -356,7 +355,7 @@ test "a note anywhere in a memory or a name is refused, and any other > is kept"
 }
 
 test "a note in a comment is only a comment" {
-  expect parse("2020-01-01 a\n# > quiet").to_log() == "2020-01-01 a\n"
+  expect to_log(parse("2020-01-01 a\n# > quiet")) == "2020-01-01 a\n"
 }
 
 test "a zero-width space is no name" {
