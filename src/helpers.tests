@@ -76,3 +76,25 @@ pub fn diary_of(bursts: [Burst], routine: Gap?) -> Diary {
 pub fn days_after(date: time.Date, days: Int) -> time.Date {
   date.plus_days(days) else panic("a test's diary ends before the year 9999")
 }
+
+// All that Unicode counts as a mandatory break.
+pub table Ending | text: Str {
+  unix           | "\n"
+  windows        | "\r\n"
+  old_mac        | "\r"
+  soft_break     | "\u{b}"
+  page_break     | "\u{c}"
+  next_line      | "\u{85}"
+  line           | "\u{2028}"
+  paragraph      | "\u{2029}"
+}
+
+pub table SampleLine | text: Str {
+  memory             | "2020-01-01 Walk"
+  comment            | "# A note"
+  blank              | " "
+}
+
+pub fn log_of(lines: [(SampleLine, Ending)]) -> Text {
+  lines.map(((line, ending)) => "{line.text}{ending.text}").join("")
+}

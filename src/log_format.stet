@@ -1,8 +1,11 @@
-// Reads a log into a diary, and writes a diary as a log.
+// Reads a log into a diary, and writes a diary as a log. This is the strict reading, and the place
+// for any new refusal, since the search for a log that --out has to spare doesn't use it.
 import time
 import unicode
 import ./calendar { coarsest_ruler, is_short }
 import ./diary { Diary, Memory, Voice, most_names }
+import ./entry { Entry, date_size, parse_entry, separator_in }
+import ./log_lines { tidy, with_plain_lines }
 import ./mistakes { Mistake, Unreadable }
 import ./quotes { Quotes }
 
@@ -79,56 +82,6 @@ pub fn line_of_name(log: [u8], name: Str) -> Int? {
   none
 }
 
-// Whether any line has a date and words, even if the file has mistakes or isn't in UTF-8.
-pub fn has_a_memory(file: [u8]) -> Bool {
-  has_a_memory_in_utf8(file)
-    or file.has(0) and [false, true].any(is_big_endian => {
-      has_a_memory_in_utf8(from_utf16(file, is_big_endian))
-    })
-}
-
-// This drops NULs, so it also gets the dates and marks out of UTF-32.
-fn from_utf16(file: [u8], is_big_endian: Bool) -> Text {
-  var units = List<u16>()
-  for pair in file.chunks(2) {
-    unit = if is_big_endian { pair.be16(0) } else { pair.le16(0) }
-    if unit is some(code) and code != 0 { units.push(code) }
-  }
-
-  Text.from_utf16(units)
-}
-
-fn has_a_memory_in_utf8(file: [u8]) -> Bool {
-  // A soft break between a date and its words is a mistake, but the file is still someone's log.
-  with_plain_returns(file).split('\n').any(line => {
-    is_an_entry(line)
-      or soft_breaks.any(soft_break => line.contains(soft_break))
-        and with_plain_lines(line).split('\n').any(part => is_an_entry(part))
-  })
-}
-
-fn is_an_entry(line: [u8]) -> Bool {
-  _ = parse_entry(tidy(line.utf8_lossy())) catch _ { return false }
-  true
-}
-
-// The rest of Unicode's line breaks, such as a word processor's for Shift+Enter.
-const soft_breaks: List<Text> = ["\u{b}", "\u{c}", "\u{85}", "\u{2028}", "\u{2029}"]
-
-// Drops a byte-order mark, and turns each CR LF, lone CR or soft break into an LF.
-fn with_plain_lines(log: [u8]) -> List<u8> {
-  var plain = with_plain_returns(log)
-  for soft_break in soft_breaks { plain = plain.replace(soft_break, "\n") }
-  plain
-}
-
-fn with_plain_returns(log: [u8]) -> List<u8> {
-  (log.strip_prefix("\u{feff}") else log).replace("\r\n", "\n").replace("\r", "\n")
-}
-
-// Trims the text, and leaves one space between its words.
-pub fn tidy(text: Str) -> Text { unicode.words(text).join(" ") }
-
 // Drops the #s that open a comment, and any that stand apart at either end, as in "## Flat ##".
 fn words_of_comment(line: Str) -> Text {
   (_, comment) = unicode.split_prefix_where(line, letter => letter == '#')
@@ -140,43 +93,17 @@ fn words_of_comment(line: Str) -> Text {
 
 fn is_all_hashes(word: Str) -> Bool { word.bytes.all(byte => byte == '#') }
 
-const date_size = "2019-04-27".size
-
-// What may stand between a date and its words. The first that matches is taken. A mark that
-// touches only the words is part of them, as in "2020-01-01 -5 outside".
-const dashes: List<Text> = ["-", "–", "—"]
-const marks: List<Text> = dashes + [":", ",", "|"]
-const separators: List<Text> = marks.map(mark => " {mark} ") + marks + [" "]
-
-fn separator_in(after_date: Str) -> Text? {
-  separators.first_where(separator => after_date.starts_with(separator))
-}
-
-// A line with a date and something after it. One is enough to make a file a log that --out has to
-// spare, so any stricter rule belongs in `parse_memory`.
-data Entry { date: time.Date, text: Text }
-
-fn parse_entry(line: Str) -> Entry {
-  date = time.Date.parse(line.first_bytes(date_size)) else fail Mistake.no_date
-  rest = line[date_size..]
-  if rest.is_empty() { fail Mistake.no_words }
-  separator = separator_in(rest) else fail Mistake.no_date
-  text = rest.trim_prefix(separator).trim()
-  if text.is_empty() { fail Mistake.no_words }
-  Entry { date, text }
-}
-
 fn parse_memory(line: Str) -> Memory {
   Entry { date, text } = parse_entry(line)
   if is_dash_and_digit(line[date_size..]) { fail Mistake.date_runs_on }
-  if marks.has(text) { fail Mistake.no_words }
+  if entry.marks.has(text) { fail Mistake.no_words }
   if has_a_buried_note(text) { fail Mistake.buried_note }
   Memory { date, text }
 }
 
 // As in "2020-01-01-05 Crete", which is likely to be a range of days.
 fn is_dash_and_digit(after_date: Str) -> Bool {
-  dashes.any(dash => {
+  entry.dashes.any(dash => {
     after_date.strip_prefix(dash) is some(rest)
       and rest.chars.first() is some(letter)
       and unicode.is_digit(letter)

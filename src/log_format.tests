@@ -1,3 +1,6 @@
+import ./helpers { Ending, SampleLine, log_of }
+import ./log_search { has_a_memory }
+
 test "memories are sorted by date, and those of one day keep their order" {
   diary = parse("2020-03-01 c\n2019-01-05 b\n2019-01-05 a\n")
   expect to_log(diary) == "2019-01-05 b\n2019-01-05 a\n2020-03-01 c\n"
@@ -53,26 +56,10 @@ test "a log with the line endings of an old Mac keeps its memories apart" {
   expect to_log(parse("2020-01-01 Came\r2021-01-05 Left\r")) == "2020-01-01 Came\n2021-01-05 Left\n"
 }
 
-// All that Unicode counts as a mandatory break.
-table Ending | text: Str {
-  unix       | "\n"
-  windows    | "\r\n"
-  old_mac    | "\r"
-  soft_break | "\u{b}"
-  page_break | "\u{c}"
-  next_line  | "\u{85}"
-  line       | "\u{2028}"
-  paragraph  | "\u{2029}"
-}
-
-table Line | text: Str {
-  memory   | "2020-01-01 Walk"
-  comment  | "# A note"
-  blank    | " "
-}
-
-test "however each line ends, it's read and counted as one line" (lines: List<(Line, Ending)>) {
-  log = lines.map(((line, ending)) => "{line.text}{ending.text}").join("")
+test "however each line ends, it's read and counted as one line" (
+  lines: List<(SampleLine, Ending)>,
+) {
+  log = log_of(lines)
   walks = lines.count(((line, _)) => line is :memory)
   expect parse("{log}2020-01-01 Walk").memories.map(memory => memory.text)
     == List.filled(walks + 1, "Walk")
@@ -85,40 +72,6 @@ test "however each line ends, a note is obeyed and can be found by its line" (en
   expect to_log(parse(log))
     == "# Flat\n2020-01-01 Funeral\n> name: Rest\n> quiet\n2020-01-02 Left\n"
   expect line_of_name(log, "Rest") == 4
-}
-
-table Encoding | unit_size: Int | is_big_endian: Bool {
-  utf8         | 1              | false
-  utf16_le     | 2              | false
-  utf16_be     | 2              | true
-  utf32_le     | 4              | false
-  utf32_be     | 4              | true
-}
-
-fn Encoding.encode(self, text: Str) -> List<u8> {
-  var pairs = List<u16>()
-  pairs.extend_utf16(text)
-  units: List<Int> = match @unit_size {
-    1 => text.bytes.map(byte => Int(byte))
-    2 => pairs.map(unit => Int(unit))
-    else => text.char_list().map(letter => Int(letter))
-  }
-
-  units.flat_map(unit => {
-    bytes = List.filled_by(@unit_size, at => u8.wrap(unit >> (8 * at)))
-    if @is_big_endian { bytes.reversed() } else { bytes }
-  })
-}
-
-test "a file counts as a log just if it has a memory, however it's encoded" (
-  encoding: Encoding,
-  has_mark: Bool,
-  lines: List<(Line, Ending)>,
-) {
-  mark = if has_mark { "\u{feff}" } else { "" }
-  log = mark + lines.map(((line, ending)) => "{line.text}{ending.text}").join("")
-  expect has_a_memory(encoding.encode(log)) == lines.any(((line, _)) => line is :memory)
-  expect has_a_memory(encoding.encode("{log}2020-01-01—雨 🎾"))
 }
 
 test "a title keeps a # that's part of a word" {

@@ -5,6 +5,7 @@ import system
 import ./chart
 import ./invent
 import ./log_format
+import ./log_search
 import ./mistakes { Unreadable }
 import ./poster
 
@@ -35,7 +36,7 @@ type WouldOverwriteLog {}
 
 // This goes by what's in the file, since a log that comes through a pipe has no name to compare.
 fn holds_a_log(path: Path) -> Bool {
-  io.stat(path)?.kind == :file and log_format.has_a_memory(io.read(path))
+  io.stat(path)?.kind == :file and log_search.has_a_memory(io.read(path))
 }
 
 spec fn has_just_found_no_log() -> Bool {
