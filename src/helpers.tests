@@ -98,3 +98,19 @@ pub table SampleLine | text: Str {
 pub fn log_of(lines: [(SampleLine, Ending)]) -> Text {
   lines.map(((line, ending)) => "{line.text}{ending.text}").join("")
 }
+
+// Characters that mean something in a log, and two that don't.
+pub table Mark | text: Str {
+  hash         | "#"
+  colon        | ":"
+  comma        | ","
+  hyphen       | "-"
+  en_dash      | "–"
+  em_dash      | "—"
+  bar          | "|"
+  space        | " "
+  letter       | "a"
+  digit        | "5"
+}
+
+pub fn text_of(marks: [Mark]) -> Text { marks.map(mark => mark.text).join("") }
