@@ -5,7 +5,7 @@ import unicode
 import ./calendar { coarsest_ruler, is_short }
 import ./diary { Diary, Memory }
 import ./entry { Entry, date_size, parse_entry, separator_in }
-import ./log_lines { tidy, with_plain_lines }
+import ./log_lines { Line, lines_of, tidy }
 import ./mistakes { Mistake, Unreadable }
 import ./notes { add_note, has_a_buried_note, note_lines, parse_note }
 import ./quotes { Quotes }
@@ -26,34 +26,17 @@ pub fn to_log(diary: Diary, with_notes: Bool = true) -> Text {
 // Reads one memory from each line. Lines that begin with # are comments, and a comment that comes
 // before everything else is the title. A line that begins with > is a note on the memory above it.
 pub fn parse(log: [u8]) -> Diary {
-  var title: Text? = none, memories = List<Memory>(), number = 0
-  var names = Set<Text>(), quote_lines = List<(Int, time.Date)>()
-  for bytes in with_plain_lines(log).split('\n') {
-    number += 1
-    line = tidy(bytes.utf8() else fail Unreadable.line(number, :not_utf8))
-    if line.starts_with("#") {
-      comment = words_of_comment(line)
-      if title is none and memories.is_empty() and not comment.is_empty() { title = comment }
-    } else if line.starts_with(">") {
-      if memories.is_empty() { fail Unreadable.line(number, :stray_note) }
-      edit memory = memories[memories.size - 1]
-      note = parse_note(line) catch mistake { fail Unreadable.line(number, mistake) }
-      add_note(edit memory, note, edit names) catch mistake {
-        fail Unreadable.line(number, mistake)
-      }
-
-      if note is :voice(:quoted) { quote_lines.push((number, memory.date)) }
-    } else if not line.is_empty() {
-      memories.push(parse_memory(line) catch mistake { fail Unreadable.line(number, mistake) })
-    }
+  var draft = Draft {}
+  for line in lines_of(log) {
+    draft.add_line(line) catch mistake { fail Unreadable.line(line.number, mistake) }
   }
 
-  if memories.is_empty() { fail Unreadable.empty }
-  diary = Diary(title, memories)
+  if draft.memories.is_empty() { fail Unreadable.empty }
+  diary = Diary(draft.title, draft.memories)
 
   // Which row can take a quotation depends on the first and last days, which weren't known before.
   var rows = Quotes {}
-  for (line, date) in quote_lines {
+  for (line, date) in draft.quote_lines {
     if not rows.add(line, coarsest_ruler(diary, date)) {
       mistake: Mistake = if is_short(diary) { :too_many_weekly_quotes } else { :too_many_quotes }
       fail Unreadable.line(line, mistake)
@@ -63,12 +46,36 @@ pub fn parse(log: [u8]) -> Diary {
   diary
 }
 
+// What has been read of a log so far, in the order that it was written.
+data Draft {
+  title: Text? = none,
+  memories: List<Memory> = [],
+  name_keys: Set<Text> = Set(),
+  quote_lines: List<(Int, time.Date)> = [],  // the line of each `> quote`, and its memory's date
+}
+
+fn Draft.add_line(edit self, line: Line) {
+  text = tidy(line.bytes.utf8() else fail Mistake.not_utf8)
+  if text.starts_with("#") {
+    comment = words_of_comment(text)
+    if @title is none and @memories.is_empty() and not comment.is_empty() { @title = comment }
+  } else if text.starts_with(">") {
+    if @memories.is_empty() { fail Mistake.stray_note }
+    edit memory = @memories[@memories.size - 1]
+    note = parse_note(text)
+    add_note(edit memory, note, edit @name_keys)
+    if note is :voice(:quoted) { @quote_lines.push((line.number, memory.date)) }
+  } else if not text.is_empty() {
+    @memories.push(parse_memory(text))
+  }
+}
+
 // The number of the line that chose this name, in a log that `parse` accepts. A diary doesn't keep
 // it, since nothing on a poster may depend on how the log was laid out.
 pub fn line_of_name(log: [u8], name: Str) -> Int? {
-  for at, line in with_plain_lines(log).split('\n').list() {
-    note = parse_note(tidy(line.utf8_lossy())) catch _ { continue }
-    if note == :name(name) { return at + 1 }
+  for line in lines_of(log) {
+    note = parse_note(line.lossy_text()) catch _ { continue }
+    if note == :name(name) { return line.number }
   }
 
   none

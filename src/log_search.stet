@@ -1,7 +1,7 @@
 // Looks for a log in a file that --out would replace. A log with mistakes in it is still someone's
 // log, so this accepts far more than `log_format.parse` does. Making it stricter could lose one.
 import ./entry { parse_entry }
-import ./log_lines { soft_breaks, tidy, with_plain_lines, with_plain_returns }
+import ./log_lines { Line, lines_of, paragraphs_of }
 
 // Whether any line has a date and words, even if the file has mistakes or isn't in UTF-8.
 pub fn has_a_memory(file: [u8]) -> Bool {
@@ -22,16 +22,16 @@ fn from_utf16(file: [u8], is_big_endian: Bool) -> Text {
   Text.from_utf16(units)
 }
 
+// A soft break between a date and its words is a mistake, but the file is still someone's log. So
+// each paragraph is tried whole, and then line by line.
 fn has_a_memory_in_utf8(file: [u8]) -> Bool {
-  // A soft break between a date and its words is a mistake, but the file is still someone's log.
-  with_plain_returns(file).split('\n').any(line => {
-    is_an_entry(line)
-      or soft_breaks.any(soft_break => line.contains(soft_break))
-        and with_plain_lines(line).split('\n').any(part => is_an_entry(part))
+  paragraphs_of(file).any(paragraph => {
+    is_an_entry(paragraph)
+      or paragraph.has_a_soft_break() and lines_of(paragraph.bytes).any(line => is_an_entry(line))
   })
 }
 
-fn is_an_entry(line: [u8]) -> Bool {
-  _ = parse_entry(tidy(line.utf8_lossy())) catch _ { return false }
+fn is_an_entry(line: Line) -> Bool {
+  _ = parse_entry(line.lossy_text()) catch _ { return false }
   true
 }
