@@ -1,19 +1,69 @@
 import time
-import ./diary
-import ./helpers { diary_with, island_of }
+import ./diary { Diary, Memory, Voice }
+import ./helpers { Gap, days_after, diary_with, island_of }
 import ./invent
+
+const early_spring = time.Date { year: 2016, month: 3, day: 9 }
+
+// A diary with one of these texts after every `gap`. The first few have the `chosen` names.
+fn steady_diary(
+  texts: [Text],
+  gap: Gap,
+  chosen: [Text] = [],
+  voice: Voice = :plain,
+  start: time.Date = early_spring,
+) -> Diary {
+  memories = List.filled_by(texts.size, at => Memory {
+    date: days_after(start, gap.days * at),
+    text: texts[at],
+    name: chosen.get(at),
+    voice,
+  })
+
+  Diary(none, memories)
+}
+
+// Texts that end in 0, 1, 2 and so on, so that each has a subject of its own.
+fn numbered(words: Str, count: Size) -> List<Text> { List.filled_by(count, at => "{words}{at}") }
+
+fn chart_of(island: Island, ornaments: [Area] = []) -> Chart {
+  lay_out(island, inks.varieties[0], 425.0, ornaments)
+}
+
+fn Chart.places(self) -> List<Label> { @labels.filter(label => label.style.italic) }
+fn Chart.dates(self) -> List<Label> { @labels.filter(label => not label.style.italic) }
+
+// No label is on the land or on another, and a line is drawn before any label that it crosses.
+fn expect_labels_to_keep_apart(chart: Chart, island: Island) {
+  for at, label in chart.labels {
+    expect not chart.is_land(label.area.center)
+    expect island.shore.points.all(point => label.area.distance_to(point.pixels()) > 0.0)
+    expect chart.labels[..at].all(other => not other.area.overlaps(label.area))
+    expect chart.labels[..at].all(other => not label.has_a_line_across(other))
+  }
+}
+
+fn expect_no_line_to_cross_a_label(chart: Chart) {
+  for at, label in chart.labels {
+    for other_at, other in chart.labels {
+      expect other_at == at or not label.has_a_line_across(other)
+    }
+  }
+}
+
+fn Label.has_a_line_across(self, other: Label) -> Bool {
+  @leader().any(part => other.area.overlaps(part))
+}
 
 test "labels keep off the land, the ornaments and each other" {
   seed = each(0..6)
   ornament = Area { center: vec2(300.0, 300.0), half: vec2(80.0, 80.0) }
-  chart = lay_out(island_of(invent.diary_from(seed), seed), inks.varieties[0], 425.0, [ornament])
-  expect chart.labels.count(label => label.style.italic) >= 15
+  island = island_of(invent.diary_from(seed), seed)
+  chart = chart_of(island, [ornament])
+  expect chart.places().size >= 15
   expect not chart.is_at_sea(Area { center: vec2(0.0, 0.0), half: vec2(5.0, 5.0) })
-  for at, label in chart.labels {
-    expect not label.area.overlaps(ornament)
-    expect chart.coast.all(point => label.area.distance_to(point) > 0.0)
-    expect chart.labels[..at].all(other => not other.area.overlaps(label.area))
-  }
+  expect chart.labels.all(label => not label.area.overlaps(ornament))
+  expect_labels_to_keep_apart(chart, island)
 }
 
 test "the dates around the shore are years, months or days, to suit the log" {
@@ -23,26 +73,20 @@ test "the dates around the shore are years, months or days, to suit the log" {
   expect dates_on([]) == "20 Dec 2019"
 }
 
-fn dates_on(gaps: [helpers.Gap]) -> Text {
+fn dates_on(gaps: [Gap]) -> Text {
   milestones(island_of(diary_with(gaps))).map(((text, _)) => text).join(", ")
 }
 
 // A walk on each of `length` days, and a memory of a new sight on these ones.
 fn island_among_walks(length: Size, days: [Int], seed: Int) -> Island {
-  start = time.Date { year: 2016, month: 3, day: 9 }
-  memories = List.filled_by(length, day => diary.Memory {
-    date: helpers.days_after(start, day),
-    text: if days.has(day) { "Saw a kite{day}" } else { "Walk" },
-  })
-
-  island_of(diary.Diary(none, memories), seed)
+  texts = List.filled_by(length, day => if days.has(day) { "Saw a kite{day}" } else { "Walk" })
+  island_of(steady_diary(texts, :next_day), seed)
 }
 
 test "a few sights among many walks get their names" {
   island = island_among_walks(600, [40, 220, 400, 580], 0)
-  var chart = lay_out(island, inks.varieties[0], 425.0, [])
-  expect chart.labels.filter(label => label.style.italic).map(label => label.lines[0]).sorted()
-    == ["Kite220", "Kite40", "Walk"]
+  var chart = chart_of(island)
+  expect chart.places().map(label => label.lines[0]).sorted() == ["Kite220", "Kite40", "Walk"]
 
   // Other labels have taken the water beside these two.
   for day in [400, 580] {
@@ -58,7 +102,7 @@ test "a new subject is named wherever it falls, unless the sea there has no room
 ) {
   set_time_limit(120s)
   island = island_among_walks(200, [day], seed)
-  var chart = lay_out(island, inks.varieties[0], 425.0, [])
+  var chart = chart_of(island)
   named = chart.labels.any(label => label.lines[0] == "Kite{day}")
   expect named or not chart.add(["Kite{day}", "Haven"], name_style, island.tip(day).pixels())
 }
@@ -74,17 +118,17 @@ table Mention | words: Str             | subject: Str | is_proper: Bool {
   no_thing    | " for marmalade"       | ""           | false
 }
 
-data Outing { gap: helpers.Gap, mentions: [Mention; 3] }
+data Outing { gap: Gap, mentions: [Mention; 3] }
 
 fn island_of_outings(outings: [Outing], seed: Int) -> Island {
-  var date = time.Date { year: 2016, month: 3, day: 9 }, memories = List<diary.Memory>()
+  var date = early_spring, memories = List<Memory>()
   for outing in outings {
-    date = helpers.days_after(date, outing.gap.days)
+    date = days_after(date, outing.gap.days)
     words = outing.mentions.map(mention => mention.words).join("")
-    memories.push(diary.Memory { date, text: "Walked{words}" })
+    memories.push(Memory { date, text: "Walked{words}" })
   }
 
-  island_of(diary.Diary(none, memories), seed)
+  island_of(Diary(none, memories), seed)
 }
 
 // The subjects that the notes allow for an outing, best first.
@@ -101,8 +145,8 @@ test "each place takes its memory's first free subject, unless it has none or th
 ) {
   set_time_limit(120s)
   island = island_of_outings(outings, seed)
-  var chart = lay_out(island, inks.varieties[0], 425.0, [])
-  places = chart.labels.filter(label => label.style.italic)
+  var chart = chart_of(island)
+  places = chart.places()
 
   // The subject and the memory of each place that's been accounted for.
   var used = List<Text>(), named = List<Int>()
@@ -126,29 +170,13 @@ test "each place takes its memory's first free subject, unless it has none or th
 }
 
 test "a log with one name in every entry still fills the sea, up to 26 places" {
-  start = time.Date { year: 2016, month: 3, day: 9 }
-  memories = List.filled_by(60, at => diary.Memory {
-    date: helpers.days_after(start, 19 * at),
-    text: "Showed Moss a k{at}",
-  })
-
-  chart = lay_out(island_of(diary.Diary(none, memories)), inks.varieties[0], 425.0, [])
-  expect chart.labels.count(label => label.style.italic) == 26
+  island = island_of(steady_diary(numbered("Showed Moss a k", 60), :weeks))
+  expect chart_of(island).places().size == 26
 }
 
-// A memory every `gap`, each with a subject of its own. The first few have these chosen names.
-fn island_with_names(chosen: [Text], gap: helpers.Gap, seed: Int = 0) -> Island {
-  start = time.Date { year: 2016, month: 3, day: 9 }
-  memories = List.filled_by(60, at => diary.Memory {
-    date: helpers.days_after(start, gap.days * at),
-    text: "Saw a k{at}",
-    name: chosen.get(at),
-  })
-
-  island_of(diary.Diary(none, memories), seed)
+fn island_with_names(chosen: [Text], gap: Gap, seed: Int = 0) -> Island {
+  island_of(steady_diary(numbered("Saw a k", 60), gap, chosen), seed)
 }
-
-fn chart_of(island: Island) -> Chart { lay_out(island, inks.varieties[0], 425.0, []) }
 
 // Each chosen name is whole, points to its dot, and is its memory's only name.
 fn expect_chosen_names(chart: Chart, island: Island, chosen: [Text]) {
@@ -158,15 +186,7 @@ fn expect_chosen_names(chart: Chart, island: Island, chosen: [Text]) {
     expect not chart.labels.any(label => label.lines[0] == "K{at}")
   }
 
-  for at, label in chart.labels {
-    expect not chart.is_land(label.area.center)
-    expect island.shore.points.all(point => label.area.distance_to(point.pixels()) > 0.0)
-    expect chart.labels[..at].all(other => not other.area.overlaps(label.area))
-
-    // A line is drawn before any label that it crosses.
-    expect label.leader()
-      .all(part => chart.labels[..at].all(other => not other.area.overlaps(part)))
-  }
+  expect_labels_to_keep_apart(chart, island)
 }
 
 test "chosen names replace their memories' own, count toward the 26, and move no date" {
@@ -174,9 +194,8 @@ test "chosen names replace their memories' own, count toward the 26, and move no
   island = island_with_names(chosen, :weeks)
   chart = chart_of(island)
   expect_chosen_names(chart, island, chosen)
-  expect chart.labels.count(label => label.style.italic) == 26
-  expect chart.labels.filter(label => not label.style.italic)
-    == chart_of(island_with_names([], :weeks)).labels.filter(label => not label.style.italic)
+  expect chart.places().size == 26
+  expect chart.dates() == chart_of(island_with_names([], :weeks)).dates()
 }
 
 test "there's room for 26 long names, however close their memories are" {
@@ -185,17 +204,12 @@ test "there's room for 26 long names, however close their memories are" {
   island = island_with_names(chosen, each(:same_day, :next_day, :season), each(0..2))
   chart = chart_of(island)
   expect_chosen_names(chart, island, chosen)
-  expect chart.labels.count(label => label.style.italic) == 26
+  expect chart.places().size == 26
 }
 
 test "a few names in one week have lines that cross no label" {
   chosen = List.filled_by(7, at => "Lesser Brick {at}")
-  chart = chart_of(island_with_names(chosen, :next_day, each(0..4)))
-  for label in chart.labels {
-    expect chart.labels.all(other => {
-      other == label or label.leader().all(part => not other.area.overlaps(part))
-    })
-  }
+  expect_no_line_to_cross_a_label(chart_of(island_with_names(chosen, :next_day, each(0..4))))
 }
 
 test "a name that's wider than the sea is refused, and not cut short" {
@@ -203,40 +217,28 @@ test "a name that's wider than the sea is refused, and not cut short" {
   expect chart_of(island_with_names(["Rest", name], :weeks)) fails NoRoom { name }
 }
 
-// A memory on each day, each with a subject of its own.
-fn island_of_trip(days: Size, voice: diary.Voice, seed: Int) -> Island {
+fn island_of_trip(days: Size, voice: Voice, seed: Int) -> Island {
   start = time.Date { year: 2023, month: 6, day: 9 }
-  memories = List.filled_by(days, day => diary.Memory {
-    date: helpers.days_after(start, day),
-    text: "Saw the ferry{day}",
-    voice,
-  })
-
-  island_of(diary.Diary(none, memories), seed)
+  island_of(
+    steady_diary(numbered("Saw the ferry", days), :next_day, voice: voice, start: start),
+    seed,
+  )
 }
 
 test "a trip of any length has nearly every place named near its dot, and keeps its dates" {
   set_time_limit(120s)
   (days, seed) = (each(1..=20), each(0..2))
   island = island_of_trip(days, :plain, seed)
-  labels = chart_of(island).labels
-  places = labels.filter(label => label.style.italic)
-  expect places.size >= days - days / 7
-  expect labels.filter(label => not label.style.italic)
-    == chart_of(island_of_trip(days, :quiet, seed)).labels
+  chart = chart_of(island)
+  expect chart.places().size >= days - days / 7
+  expect chart.dates() == chart_of(island_of_trip(days, :quiet, seed)).labels
 
-  for place in places {
+  for place in chart.places() {
     day = place.lines[0].trim_prefix("Ferry").to_int() else panic("a subject ends in its day")
     distance = (place.area.center - island.tip(day).pixels()).length()
     expect distance < if place.style.bold { 230.0 } else { 170.0 }
   }
 
-  for at, label in labels {
-    expect island.shore.points.all(point => label.area.distance_to(point.pixels()) > 0.0)
-    for other_at, other in labels {
-      if other_at == at { continue }
-      expect not other.area.overlaps(label.area)
-      expect label.leader().all(part => not other.area.overlaps(part))
-    }
-  }
+  expect_labels_to_keep_apart(chart, island)
+  expect_no_line_to_cross_a_label(chart)
 }
