@@ -14,9 +14,22 @@ import ./svg
 const most_misses = 130  // The sea counts as full once this many names have found no room.
 const widest_name = 160.0
 const shortest_named_beach = 70.0
+const offshore = 9.0       // No label is nearer to the coast than this many pixels.
 const smallest_dot = 0.01  // Any less could be printed as 0, and not drawn.
 const name_style = Style { size: 17.0, italic: true }
-const date_style = Style { size: 16.0, bold: true }
+
+// A label's middle is less than this many pixels from its point.
+const name_reach = 120
+const reach_round_a_date = 170  // for a name whose line crosses land to get round a date
+const landmark_reach = 230      // for a date or a deep fjord
+
+// What a label is for. The program picks the name of a `place`, and of a deep `fjord`.
+table Kind | style: Style                       | is_picked: Bool {
+  date     | Style { size: 16.0, bold: true }   | false
+  chosen   | name_style                         | false
+  place    | name_style                         | true
+  fjord    | Style { ..name_style, bold: true } | true
+}
 
 pub data Area { center: Pixels, half: Pixels }
 
@@ -31,15 +44,33 @@ fn Area.nearest_to(self, point: Pixels) -> Pixels {
 
 fn Area.distance_to(self, point: Pixels) -> F64 { (@nearest_to(point) - point).length() }
 
+fn Area.with_margin(self, margin: F64) -> Area {
+  Area { ..self, half: @half + vec2(margin, margin) }
+}
+
+fn Area.has(self, point: Pixels) -> Bool { @overlaps(Area { center: point, half: vec2(0.0, 0.0) }) }
+
 // Some words in the sea, with a leader line to the point of the shore that they're about.
-data Label { lines: List<Text>, style: Style, about: Pixels, area: Area }
+data Label {
+  kind: Kind,
+  lines: List<Text>,
+  about: Pixels,
+  area: Area,
+  leader: List<Area>,  // along its line
+}
+
+fn Label.new(kind: Kind, lines: [Text], about: Pixels, area: Area) -> Label {
+  Label { kind, lines, about, area, leader: leader_to(area, about) }
+}
+
+// The area that other labels and their lines keep out of.
+fn Label.clearance(self) -> Area { @area.with_margin(3.0) }
 
 data Chart {
   coast: List<Pixels>,
   half_size: F64,
-  taken: List<Area>,         // by the labels and the ornaments
-  leaders: List<Area> = [],  // along each leader line
-  labels: List<Label> = [],
+  ornaments: List<Area>,
+  labels: List<Label> = [],  // in the order that they're drawn, so the first is behind the rest
 }
 
 // The sea has no room for a name that the writer chose.
@@ -47,7 +78,7 @@ pub data NoRoom { name: Text }
 
 // The sea is a square around the origin, and `ornaments` are the parts of it that are in use.
 pub fn draw(island: Island, variety: Variety, half_size: F64, ornaments: [Area]) -> Html {
-  labels = lay_out(island, variety, half_size, ornaments).labels.map(label => label.draw(variety))
+  labels = lay_out(island, half_size, ornaments).labels.map(label => label.draw(variety))
   marks = List.filled_by(island.diary.memories.size, at => mark(island, at))
   """
     {labels}<g fill="{paper}" stroke="{black}">{marks}</g>
@@ -74,22 +105,21 @@ fn mark(island: Island, at: Int) -> Html {
 
 fn Label.draw(self, variety: Variety) -> Html {
   end = @area.nearest_to(@about)
-  baseline = @area.center.y - @area.half.y + @style.size
-  words = @style.write_lines(@lines, @area.center.x, baseline)
+  style = if @kind is :date { Style { ..@kind.style, ink: variety.accent } } else { @kind.style }
+  baseline = @area.center.y - @area.half.y + style.size
+  words = style.write_lines(@lines, @area.center.x, baseline)
   """
-    <path d="{svg.outline([@about, end])}" stroke="{@style.ink}" stroke-width=".8"/>
+    <path d="{svg.outline([@about, end])}" stroke="{style.ink}" stroke-width=".8"/>
     <g stroke="{variety.sea}" stroke-width="7" aria-hidden="true">{words}</g>{words}
     """
 }
 
-fn lay_out(island: Island, variety: Variety, half_size: F64, ornaments: [Area]) -> Chart {
-  var chart = Chart { coast: svg.thinned(island.shore.points), half_size, taken: ornaments }
+fn lay_out(island: Island, half_size: F64, ornaments: [Area]) -> Chart {
+  var chart = Chart { coast: svg.thinned(island.shore.points), half_size, ornaments }
+
+  // A date with no room is left off.
   for (text, day) in milestones(island) {
-    _ = chart.add(
-      [text],
-      Style { ..date_style, ink: variety.accent },
-      island.day_point(day).pixels(),
-    )
+    _ = chart.place_nearby(:date, [text], island.day_point(day).pixels())
   }
 
   var chosen = List<(Text, Pixels)>(), named_memories = Set<Int>()
@@ -98,7 +128,7 @@ fn lay_out(island: Island, variety: Variety, half_size: F64, ornaments: [Area]) 
     named_memories.add(at)
   }
 
-  chart.add_chosen(chosen)
+  chart.place_chosen_names(chosen)
   wordings = chosen.map(((name, _)) => Wording(name))
 
   var subjects = Set<Text>(), misses = 0
@@ -110,8 +140,7 @@ fn lay_out(island: Island, variety: Variety, half_size: F64, ornaments: [Area]) 
     text = island.diary.memories[sight.memory].public_words() else continue
     name = names.name(text, sight.feature, turn, subjects, wordings) else continue
     lines = [name_style.shorten(name.subject, widest_name), name.kind]
-    style = Style { ..name_style, bold: sight.feature is :fjord }
-    if chart.add_name(lines, style, island.shore.points[sight.point].pixels()) {
+    if chart.place_nearby(sight.kind(), lines, island.shore.points[sight.point].pixels()) {
       subjects.add(name.subject)
       named_memories.add(sight.memory)
     } else {
@@ -148,6 +177,10 @@ fn milestones(island: Island) -> List<(Text, Int)> {
 
 data Sight { feature: Feature, memory: Int, point: Int }
 
+fn Sight.kind(self) -> Kind {
+  if @feature is :fjord { :fjord } else { :place }
+}
+
 // All that could be named, the most striking first. A beach is named for the memory before it.
 fn sights(island: Island) -> List<Sight> {
   var ranked = List<(F64, Sight)>()
@@ -180,49 +213,90 @@ fn sights(island: Island) -> List<Sight> {
   ranked.sorted_by(((rank, _)) => -rank).map(((_, sight)) => sight)
 }
 
-// Puts a label in the nearest open water, and returns false if there's none near enough. Only a
-// bold label, for a date or a fjord, is worth a leader line over land if there's no way by water.
-fn Chart.add(edit self, lines: [Text], style: Style, about: Pixels) -> Bool {
-  search = Search { swings: few_swings, in_the_way: @taken + @leaders, may_cross_land: style.bold }
-  @add_by(search, lines, style, about)
+// Puts a label in the nearest water that's within its reach, and returns false if there's none. Its
+// line only crosses land if there's no way by water.
+fn Chart.place_nearby(edit self, kind: Kind, lines: [Text], about: Pixels) -> Bool {
+  // A date takes the water nearest to its dot, and in a short log nearly every dot has one. So a
+  // picked name for the same dot has to work round the date.
+  date = if kind.is_picked {
+    @labels.find_where(label => label.kind is :date and label.about == about)
+  } else {
+    none
+  }
+
+  search = Search {
+    about,
+    half: half_of(lines, kind.style),
+    swings: if date is none { few_swings } else { many_swings },
+    in_the_way: @in_the_way_of_a_line(date),
+  }
+
+  reach = reach_of(kind, works_round_a_date: date is not none)
+  var found = @find_room(search, reach.by_water, may_cross_land: false)
+  if found is none and reach.over_land is some(farthest) {
+    found = @find_room(search, farthest, may_cross_land: true)
+  }
+
+  area = found else return false
+  @labels.push(Label(kind, lines, about, area))
+  true
 }
 
-// Adds a name that the writer didn't choose. A date takes the water nearest to its dot, and in a
-// short log nearly every dot has one. So a name for the same dot has to work round the date: its
-// line may run beside the date's, skirt the date closely, and cross land.
-fn Chart.add_name(edit self, lines: [Text], style: Style, about: Pixels) -> Bool {
-  date = @labels.first_where(label => label.about == about) else return @add(lines, style, about)
-  date_line = date.leader()
-  in_the_way = @taken.map(area => if area.center == date.area.center { date.area } else { area })
-    + @leaders.filter(part => not date_line.has(part))
-  @add_by(Search { swings: many_swings, in_the_way, may_cross_land: true }, lines, style, about)
+// How far a label may go with a line that keeps to the water, and with one that crosses land, if it
+// may have one.
+data Reach { by_water: Int, over_land: Int? }
+
+table reach_of(kind: Kind, works_round_a_date: Bool) -> Reach {
+  :date or :fjord | _     => Reach { by_water: landmark_reach, over_land: landmark_reach }
+  :chosen         | _     => Reach { by_water: name_reach, over_land: none }
+  :place          | false => Reach { by_water: name_reach, over_land: none }
+  :place          | true  => Reach { by_water: name_reach, over_land: reach_round_a_date }
 }
 
-// Where to look for a label's room. `swings` are the directions to try, in radians from seaward,
-// and its leader line has to miss all that's `in_the_way`.
-data Search { swings: [F64], in_the_way: List<Area>, may_cross_land: Bool }
+// Where to look for room for a label of this `half` size. `swings` are the directions to try, in
+// radians from seaward, and its leader line has to miss all that's `in_the_way`.
+data Search { about: Pixels, half: Pixels, swings: [F64], in_the_way: List<Area> }
 
 const few_swings: List<F64> = [0.0, 0.2, -0.2, 0.4, -0.4, 0.6, -0.6, 0.85, -0.85, 1.1, -1.1]
 const many_swings: List<F64> = List.filled_by(41, i => F64(i - 20) / 10.0).sorted_by(x => x.abs())
 
-fn Chart.add_by(edit self, search: Search, lines: [Text], style: Style, about: Pixels) -> Bool {
-  half = half_of(lines, style)
-  var found = @find_room(search, half, about, if style.bold { 230 } else { 120 }, by_water: true)
-  if found is none and search.may_cross_land {
-    found = @find_room(search, half, about, if style.bold { 230 } else { 170 }, by_water: false)
+// All that a new leader line has to miss. `date` is the position of a label that it works round. It
+// may run beside that one's line, and go inside its margin.
+fn Chart.in_the_way_of_a_line(self, date: Int?) -> List<Area> {
+  var areas = @ornaments
+  for at, label in @labels {
+    areas.push(if at == date { label.area } else { label.clearance() })
   }
 
-  area = found else return false
-  @put(Label { lines, style, about, area }, @labels.size)
-  true
+  for at, label in @labels {
+    if at != date { areas.extend(label.leader) }
+  }
+
+  areas
+}
+
+fn Chart.find_room(self, search: Search, farthest: Int, may_cross_land: Bool) -> Area? {
+  about = search.about
+  seaward = (-about.x).atan2(about.y)
+  for distance in 24..farthest by 6 {
+    for swing in search.swings {
+      area = Area { center: about + polar(seaward + swing, F64(distance)), half: search.half }
+      if not @is_free(area) or not @is_at_sea(area) { continue }
+      leader = leader_to(area, about)
+      if leader.any(part => search.in_the_way.any(other => other.overlaps(part))) { continue }
+      if may_cross_land or leader.count(part => @is_land(part.center)) <= 2 { return area }
+    }
+  }
+
+  none
 }
 
 // Places each name that the writer chose, with the dot that it's about. Those that fit beside their
 // dots go first, so that the others don't take their water.
-fn Chart.add_chosen(edit self, chosen: [(Text, Pixels)]) {
+fn Chart.place_chosen_names(edit self, chosen: [(Text, Pixels)]) {
   var crowded_out = List<(Text, Pixels)>()
   for (name, about) in chosen {
-    if not layouts_of(name).any(lines => @add(lines, name_style, about)) {
+    if not layouts_of(name).any(lines => @place_nearby(:chosen, lines, about)) {
       crowded_out.push((name, about))
     }
   }
@@ -230,7 +304,7 @@ fn Chart.add_chosen(edit self, chosen: [(Text, Pixels)]) {
   if crowded_out.is_empty() { return }
   water = @open_water()
   for (name, about) in crowded_out {
-    if not @add_anywhere(name, about, water) { fail NoRoom { name } }
+    if not @place_at_any_distance(name, about, water) { fail NoRoom { name } }
   }
 }
 
@@ -254,18 +328,18 @@ fn Chart.open_water(self) -> List<Pixels> {
   points.filter(center => @is_at_sea(Area { center, half: vec2(0.0, 0.0) }))
 }
 
-// Puts a name in the nearest water that has room, with a leader line that may cross land and other
-// lines. It only passes behind a label if all the water that's left is hidden by them.
-fn Chart.add_anywhere(edit self, name: Str, about: Pixels, water: [Pixels]) -> Bool {
-  layouts = layouts_of(name).map(lines => (lines, half_of(lines, name_style)))
+// Puts a chosen name in the nearest water that has room, with a leader line that may cross land and
+// other lines. It only passes behind a label if all the water that's left is hidden by them.
+fn Chart.place_at_any_distance(edit self, name: Str, about: Pixels, water: [Pixels]) -> Bool {
+  layouts = layouts_of(name).map(lines => (lines, half_of(lines, Kind.chosen.style)))
   var hidden: Label? = none
   for center in water.sorted_by(point => (point - about).length()) {
     for (lines, half) in layouts {
       area = Area { center, half }
       if not @is_free(area) or not @is_at_sea(area) { continue }
-      label = Label { lines, style: name_style, about, area }
-      if label.leader().all(part => @is_clear_of_labels(part)) {
-        @put(label, @labels.size)
+      label = Label(:chosen, lines, about, area)
+      if label.leader.all(part => @is_clear_of_labels(part)) {
+        @labels.push(label)
         return true
       }
 
@@ -273,7 +347,7 @@ fn Chart.add_anywhere(edit self, name: Str, about: Pixels, water: [Pixels]) -> B
     }
   }
 
-  @put(hidden else return false, 0)
+  @labels.insert(0, hidden else return false)
   true
 }
 
@@ -284,38 +358,9 @@ fn half_of(lines: [Text], style: Style) -> Pixels {
   vec2(width / 2.0 + 4.0, style.line_height() * F64(lines.size) / 2.0 + 1.0)
 }
 
-// Labels are drawn in order, so the one at position 0 is behind the rest.
-fn Chart.put(edit self, take label: Label, position: Int) {
-  @leaders.extend(label.leader())
-  @taken.push(Area { ..label.area, half: label.area.half + vec2(3.0, 3.0) })
-  @labels.insert(position, label)
-}
-
-fn Label.leader(self) -> List<Area> { leader_areas(@about, @area.nearest_to(@about)) }
-
-fn Chart.find_room(
-  self,
-  search: Search,
-  half: Pixels,
-  about: Pixels,
-  farthest: Int,
-  by_water: Bool,
-) -> Area? {
-  seaward = (-about.x).atan2(about.y)
-  for distance in 24..farthest by 6 {
-    for swing in search.swings {
-      area = Area { center: about + polar(seaward + swing, F64(distance)), half }
-      if not @is_free(area) or not @is_at_sea(area) { continue }
-      leader = leader_areas(about, area.nearest_to(about))
-      if leader.any(part => search.in_the_way.any(other => other.overlaps(part))) { continue }
-      if not by_water or leader.count(part => @is_land(part.center)) <= 2 { return area }
-    }
-  }
-
-  none
-}
-
-fn leader_areas(from: Pixels, to: Pixels) -> List<Area> {
+// Small areas all along the line from a point to a label's area.
+fn leader_to(area: Area, from: Pixels) -> List<Area> {
+  to = area.nearest_to(from)
   count = ((to - from).length() / 5.0).to_int() else panic("a length is finite")
   List.filled_by(count, i => Area {
     center: from.mix(to, F64(i + 1) / F64(count)),
@@ -324,16 +369,21 @@ fn leader_areas(from: Pixels, to: Pixels) -> List<Area> {
 }
 
 fn Chart.is_free(self, area: Area) -> Bool {
-  @is_clear_of_labels(area) and not @leaders.any(other => other.overlaps(area))
+  @is_clear_of_labels(area)
+    and not @labels.any(label => label.leader.any(part => part.overlaps(area)))
 }
 
+// An ornament counts as a label here.
 fn Chart.is_clear_of_labels(self, area: Area) -> Bool {
-  not @taken.any(other => other.overlaps(area))
+  not @ornaments.any(ornament => ornament.overlaps(area))
+    and not @labels.any(label => label.clearance().overlaps(area))
 }
 
 fn Chart.is_at_sea(self, area: Area) -> Bool {
+  // Most of the coast is well outside this, which is quicker to tell than its distance.
+  nearby = area.with_margin(offshore + 1.0)
   (area.center.abs() + area.half).max_abs_component() < @half_size - 2.0
-    and @coast.all(point => area.distance_to(point) >= 9.0)
+    and @coast.all(point => not nearby.has(point) or area.distance_to(point) >= offshore)
     and not @is_land(area.center)
 }
 

@@ -26,12 +26,10 @@ fn steady_diary(
 // Texts that end in 0, 1, 2 and so on, so that each has a subject of its own.
 fn numbered(words: Str, count: Size) -> List<Text> { List.filled_by(count, at => "{words}{at}") }
 
-fn chart_of(island: Island, ornaments: [Area] = []) -> Chart {
-  lay_out(island, inks.varieties[0], 425.0, ornaments)
-}
+fn chart_of(island: Island, ornaments: [Area] = []) -> Chart { lay_out(island, 425.0, ornaments) }
 
-fn Chart.places(self) -> List<Label> { @labels.filter(label => label.style.italic) }
-fn Chart.dates(self) -> List<Label> { @labels.filter(label => not label.style.italic) }
+fn Chart.places(self) -> List<Label> { @labels.filter(label => label.kind is not :date) }
+fn Chart.dates(self) -> List<Label> { @labels.filter(label => label.kind is :date) }
 
 // No label is on the land or on another, and a line is drawn before any label that it crosses.
 fn expect_labels_to_keep_apart(chart: Chart, island: Island) {
@@ -52,7 +50,7 @@ fn expect_no_line_to_cross_a_label(chart: Chart) {
 }
 
 fn Label.has_a_line_across(self, other: Label) -> Bool {
-  @leader().any(part => other.area.overlaps(part))
+  @leader.any(part => other.area.overlaps(part))
 }
 
 test "labels keep off the land, the ornaments and each other" {
@@ -64,6 +62,11 @@ test "labels keep off the land, the ornaments and each other" {
   expect not chart.is_at_sea(Area { center: vec2(0.0, 0.0), half: vec2(5.0, 5.0) })
   expect chart.labels.all(label => not label.area.overlaps(ornament))
   expect_labels_to_keep_apart(chart, island)
+}
+
+test "names are in italics, and dates and deep fjords are bold" {
+  expect Kind.all.filter(kind => kind.style.italic) == [:chosen, :place, :fjord]
+  expect Kind.all.filter(kind => kind.style.bold) == [:date, :fjord]
 }
 
 test "the dates around the shore are years, months or days, to suit the log" {
@@ -90,8 +93,13 @@ test "a few sights among many walks get their names" {
 
   // Other labels have taken the water beside these two.
   for day in [400, 580] {
-    expect not chart.add_name(["Kite{day}", "Bay"], name_style, island.tip(day).pixels())
+    expect not chart.place_nearby(:place, ["Kite{day}", "Bay"], island.tip(day).pixels())
   }
+}
+
+// The tests work this out for themselves, so that a slip in `Sight.kind` shows.
+fn kind_for(sight: Sight) -> Kind {
+  if sight.feature is :fjord { :fjord } else { :place }
 }
 
 type WalkDay = Int where 0 <= it < 200
@@ -104,7 +112,10 @@ test "a new subject is named wherever it falls, unless the sea there has no room
   island = island_among_walks(200, [day], seed)
   var chart = chart_of(island)
   named = chart.labels.any(label => label.lines[0] == "Kite{day}")
-  expect named or not chart.add(["Kite{day}", "Haven"], name_style, island.tip(day).pixels())
+  sight = sights(island).first_where(each_sight => each_sight.memory == day)
+    else panic("each memory is a sight")
+  expect named
+    or not chart.place_nearby(kind_for(sight), ["Kite{day}", "Haven"], island.tip(day).pixels())
 }
 
 // Each subject is wider than any word such as Strand, so it alone sets the size of its label.
@@ -160,8 +171,7 @@ test "each place takes its memory's first free subject, unless it has none or th
       used.push(free)
       named.push(sight.memory)
     } else {
-      style = Style { ..name_style, bold: sight.feature is :fjord }
-      has_room = chart.add_name([free, "Bay"], style, point)
+      has_room = chart.place_nearby(kind_for(sight), [free, "Bay"], point)
       expect not has_room
     }
   }
@@ -236,7 +246,7 @@ test "a trip of any length has nearly every place named near its dot, and keeps 
   for place in chart.places() {
     day = place.lines[0].trim_prefix("Ferry").to_int() else panic("a subject ends in its day")
     distance = (place.area.center - island.tip(day).pixels()).length()
-    expect distance < if place.style.bold { 230.0 } else { 170.0 }
+    expect distance < if place.kind is :fjord { 230.0 } else { 170.0 }
   }
 
   expect_labels_to_keep_apart(chart, island)
