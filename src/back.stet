@@ -8,8 +8,9 @@ import ./inks { Variety, black }
 import ./island { Island }
 import ./lettering { Style, long_date }
 import ./ornaments
+import ./quotes { has_peg_for_its_day, is_true_of_skips, quotes_for }
 import ./ruler { Ruler, stops }
-import ./survey { Reading, Survey, has_peg_for_its_day, is_true_of_skips, quotes_for }
+import ./survey { Reading, Survey }
 import ./svg
 import ./timeline { silence_before }
 

@@ -28,6 +28,9 @@ pub fn diary_with(gaps: [Gap]) -> Diary {
   Diary(none, memories)
 }
 
+pub const winter =
+  "2019-11-20 Arrived\n2020-01-01 Fireworks\n2020-02-01 Snow\n2020-02-14 A card\n2020-03-05 Left"
+
 pub fn island_of(diary: Diary, seed: Int = 0) -> Island {
   var rng = random.new(seed)
   Island(diary, edit rng)

@@ -20,30 +20,6 @@ pub proof fn corners_are_the_stops(island: Island, by_ruler: Ruler, point: Int) 
   ruler.stops_are_its_pegs(island.shore.pegs, by_ruler, island.shore.points[point])
 }
 
-proof fn memory_and_outline(island: Island, by_ruler: Ruler, memory: Int) {
-  require 0 <= memory < island.diary.memories.size
-  claim if is_a_stop(by_ruler, island.diary, island.diary.memories[memory].date) {
-    has_peg_for_its_day(island, by_ruler, memory)
-  } else {
-    steps_over(island, by_ruler, memory)
-  }
-
-  spec days = island.timeline.days
-  spec own_day = island.diary.day_of(memory)
-  spec tip = island.timeline.places[memory].tip
-  prove island.diary.date_on(own_day) == island.diary.memories[memory].date
-  prove every b in 0..days.size {
-    every a in 0..b { days[a] < days[b] }
-  }
-
-  // No other day's peg is on the memory.
-  prove every day in 0..days.size {
-    if days[day] == tip { day == own_day }
-  }
-
-  corners_are_the_stops(island, by_ruler, tip)
-}
-
 // No whole week of a short log goes by without a corner of the middle outline.
 pub proof fn no_week_goes_unmeasured(island: Island, from: Int) {
   require island.diary.day_count() <= 90, 0 <= from, from + 7 <= island.diary.day_count()
