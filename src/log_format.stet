@@ -2,13 +2,13 @@
 // for any new refusal, since the search for a log that --out has to spare doesn't use it.
 import time
 import unicode
-import ./calendar { coarsest_ruler, is_short }
+import ./calendar { is_short }
 import ./diary { Diary, Memory }
 import ./entry { Entry, date_size, parse_entry, separator_in }
 import ./log_lines { Line, lines_of, tidy }
 import ./mistakes { Mistake, Unreadable }
 import ./notes { add_note, has_a_buried_note, note_lines, parse_note }
-import ./quotes { Quotes }
+import ./quotes { first_left_out }
 
 // Writes the diary in the form that `parse` reads.
 pub fn to_log(diary: Diary, with_notes: Bool = true) -> Text {
@@ -35,12 +35,9 @@ pub fn parse(log: [u8]) -> Diary {
   diary = Diary(draft.title, draft.memories)
 
   // Which row can take a quotation depends on the first and last days, which weren't known before.
-  var rows = Quotes {}
-  for (line, date) in draft.quote_lines {
-    if not rows.add(line, coarsest_ruler(diary, date)) {
-      mistake: Mistake = if is_short(diary) { :too_many_weekly_quotes } else { :too_many_quotes }
-      fail Unreadable.line(line, mistake)
-    }
+  if first_left_out(diary, draft.quote_notes.map(note => note.date)) is some(at) {
+    mistake: Mistake = if is_short(diary) { :too_many_weekly_quotes } else { :too_many_quotes }
+    fail Unreadable.line(draft.quote_notes[at].line, mistake)
   }
 
   diary
@@ -51,8 +48,11 @@ data Draft {
   title: Text? = none,
   memories: List<Memory> = [],
   name_keys: Set<Text> = Set(),
-  quote_lines: List<(Int, time.Date)> = [],  // the line of each `> quote`, and its memory's date
+  quote_notes: List<QuoteNote> = [],
 }
+
+// The line of a `> quote`, and its memory's date.
+data QuoteNote { line: Int, date: time.Date }
 
 fn Draft.add_line(edit self, line: Line) {
   text = tidy(line.bytes.utf8() else fail Mistake.not_utf8)
@@ -64,7 +64,9 @@ fn Draft.add_line(edit self, line: Line) {
     edit memory = @memories[@memories.size - 1]
     note = parse_note(text)
     add_note(edit memory, note, edit @name_keys)
-    if note is :voice(:quoted) { @quote_lines.push((line.number, memory.date)) }
+    if note is :voice(:quoted) {
+      @quote_notes.push(QuoteNote { line: line.number, date: memory.date })
+    }
   } else if not text.is_empty() {
     @memories.push(parse_memory(text))
   }

@@ -2,28 +2,42 @@
 // any other row picks its own.
 part proofs/quotes
 
+import time
 import ./calendar { coarsest_ruler, is_a_stop, stops_on }
 import ./diary { Diary }
 import ./island { Island }
 import ./ruler { Ruler, stops }
 import ./survey { gains_from }
 
-// The memory for each row, if it has one.
-pub data Quotes { yearly: Int? = none, middle: Int? = none, daily: Int? = none }
+// What each row on the back has been given, if anything.
+pub data Rows<T> { yearly: T? = none, middle: T? = none, daily: T? = none }
 
-// Gives a row to a memory, by the `coarsest` ruler that stops on its date, or returns false if the
-// rows can't take it. The order of the calls makes no difference to whether they all fit, but the
-// daily row keeps the last that it can take.
-pub fn Quotes.add(edit self, memory: Int, coarsest: Ruler) -> Bool {
+// Each row's memory, by its position in the diary.
+pub type Quotes = Rows<Int>
+
+// Gives a row to a quotation, by the `coarsest` ruler that stops on its date, or returns false if
+// the rows can't take it. The order of the calls makes no difference to whether they all fit, but
+// the daily row keeps the last that it can take.
+fn Rows.add(edit self, take quotation: T, coarsest: Ruler) -> Bool {
   match coarsest {
-    :yearly if @yearly is none => @yearly = memory
-    :middle if @middle is none => @middle = memory
-    :daily if @daily is none => @daily = memory
-    :daily if @middle is none => @middle = replace(edit @daily, memory)
+    :yearly if @yearly is none => @yearly = quotation
+    :middle if @middle is none => @middle = quotation
+    :daily if @daily is none => @daily = quotation
+    :daily if @middle is none => @middle = replace(edit @daily, quotation)
     else => return false
   }
 
   true
+}
+
+// Of quotations from these dates, the position of the first that no row is left for.
+pub fn first_left_out(diary: Diary, dates: [time.Date]) -> Int? {
+  var rows = Rows<time.Date> {}
+  for at, date in dates {
+    if not rows.add(date, coarsest_ruler(diary, date)) { return at }
+  }
+
+  none
 }
 
 // The memory for each row on the back: the one that the writer chose, or else the row's own pick.
