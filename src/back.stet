@@ -1,6 +1,7 @@
 // The back of the packet: sowing instructions that measure the shore with three rulers.
 import markup
 import random { Rng }
+import time
 import vectors { vec2 }
 import ./calendar
 import ./diary { Diary }
@@ -71,12 +72,64 @@ spec fn is_true_to_name(island: Island, by_ruler: Ruler, memory: Int?) -> Bool {
   is_true_of_skips(island, coarser, memory)
 }
 
+// What a row says, from its heading down.
+data RowWords { sowing: Sowing, advice: Text, lead: Text, passage: Passage, harvest: Text }
+
+// What follows a row's lead: the writer's words, the seed merchant's, or nothing for a quiet
+// memory.
+type Passage = quotation(Text) | remark(Text) | withheld
+
+fn words_of_row(island: Island, reading: Reading, memory: Int?, edit rng: Rng) -> RowWords {
+  proved require reading.is_of(island), is_true_to_name(island, reading.by_ruler, memory)
+
+  diary = island.diary
+  sowing = sowing_by(reading.by_ruler, calendar.is_short(diary))
+  (lead, passage) = if memory is some(at) {
+    named = diary.memories[at]
+    dated = "{lead_in(diary, reading.by_ruler, named.date)} {long_date(named.date)}"
+    match named.public_words() {
+      some(words) => ("{dated}:", Passage.quotation(words))
+      none => ("{dated}.", Passage.withheld)
+    }
+  } else {
+    (
+      "The last ruler stopped on every day that you wrote of.",
+      Passage.remark("Some seasons are small enough to keep whole."),
+    )
+  }
+
+  harvest = "Sown {sowing.name}, yields {reading.miles.with_noun("mile", "miles")}."
+  RowWords { sowing, advice: advice_for(sowing, rng.chance(0.5)), lead, passage, harvest }
+}
+
+// The words before the date of a row's memory.
+fn lead_in(diary: Diary, by_ruler: Ruler, date: time.Date) -> Text {
+  coarser: Ruler = match by_ruler {
+    :yearly if date == diary.first_day() => return "Set the first peg at"
+    :yearly => return "Set a peg at"
+    :middle => :yearly
+    :daily => :middle
+  }
+
+  "The {sowing_by(coarser, calendar.is_short(diary)).name} ruler stepped over"
+}
+
+table advice_for(sowing: Sowing, heads: Bool) -> Str {
+  :yearly  | true  => "Pace out the bed in long strides. Gives a plain, hardy crop, quite enough for telling strangers."
+  :yearly  | false => "One seed each New Year, in any soil. Stands well in a formal letter, and needs no looking after."
+  :monthly | true  => "Rake lightly and sow on the first of the month. Do not be alarmed by what comes up between the rows."
+  :monthly | false => "Draw shallow drills and water in the evening. Things that you thought had died back may show again."
+  :weekly  | true  => "Rake lightly and sow every seventh day. Do not be alarmed by what comes up between the rows."
+  :weekly  | false => "A quick crop for a short season. Sow little and often, and pick it while it is still tender."
+  :daily   | true  => "Kneel down, and take your time. Do not thin. The small ones turn out to have most of the flavour."
+  :daily   | false => "Press in every seed by hand, the dull ones too. Best done on a mild afternoon, with someone nearby."
+}
+
 fn row(island: Island, reading: Reading, memory: Int?, variety: Variety, edit rng: Rng) -> Html {
   proved require reading.is_of(island), is_true_to_name(island, reading.by_ruler, memory)
 
+  words = words_of_row(island, reading, memory, edit rng)
   by_ruler = reading.by_ruler
-  is_short = calendar.is_short(island.diary)
-  sowing = sowing_by(by_ruler, is_short)
   body = Style { size: 20.0, anchor: :start }
   quote = Style { ..body, size: 22.0, italic: true, ink: variety.shade }
   heading = Style { ..body, size: 16.0, spaced: true, bold: true }
@@ -87,20 +140,10 @@ fn row(island: Island, reading: Reading, memory: Int?, variety: Variety, edit rn
     ink: variety.accent,
   }
 
-  advice = body.wrap(advice_for(sowing, rng.chance(0.5)), column_width, 2)
-  (lead, quoted) = if memory is some(at) {
-    named = island.diary.memories[at]
-    is_first_day = named.date == island.diary.first_day()
-    dated = "{lead_in(by_ruler, is_first_day, is_short)} {long_date(named.date)}"
-    match named.public_words() {
-      some(words) => ("{dated}:", quote.wrap_quoted(words, column_width, 3))
-      none => ("{dated}.", List<Text>())
-    }
-  } else {
-    (
-      "The last ruler stopped on every day that you wrote of.",
-      quote.wrap("Some seasons are small enough to keep whole.", column_width, 3),
-    )
+  passage = match words.passage {
+    :quotation(text) => quote.wrap_quoted(text, column_width, 3)
+    :remark(text) => quote.wrap(text, column_width, 3)
+    :withheld => List<Text>()
   }
 
   // One star marks the memory on the outline, and its twin stands beside the words.
@@ -111,17 +154,16 @@ fn row(island: Island, reading: Reading, memory: Int?, variety: Variety, edit rn
     []
   }
 
-  harvest = "Sown {sowing.name}, yields {reading.miles.with_noun("mile", "miles")}."
   """
     <g transform="translate(0 {182 + row_height * by_ruler.fineness})">
     <path d="M70,0 H890" stroke="{black}" stroke-width=".8"/>
-    <g transform="translate(226 152) scale({scale})">{figure(reading, sowing, variety)}</g>
+    <g transform="translate(226 152) scale({scale})">{figure(reading, words.sowing, variety)}</g>
     {stars}
-    {heading.write(sowing.heading, column, 44.0)}
-    {body.write_lines(advice, column, 76.0)}
-    {body.write(lead, column, 142.0)}
-    {quote.write_lines(quoted, column, 170.0)}
-    {verdict.write_within(harvest, column, 270.0, column_width)}
+    {heading.write(words.sowing.heading, column, 44.0)}
+    {body.write_lines(body.wrap(words.advice, column_width, 2), column, 76.0)}
+    {body.write(words.lead, column, 142.0)}
+    {quote.write_lines(passage, column, 170.0)}
+    {verdict.write_within(words.harvest, column, 270.0, column_width)}
     </g>
     """
 }
@@ -144,25 +186,6 @@ fn figure(reading: Reading, sowing: Sowing, variety: Variety) -> Html {
     <path d="{pegs}" stroke="{variety.accent}" stroke-width="{17 - 5 * by_ruler.fineness}"
      stroke-linecap="round"/>
     """
-}
-
-table lead_in(by_ruler: Ruler, is_first_day: Bool, is_short: Bool) -> Str {
-  :yearly | true  | _     => "Set the first peg at"
-  :yearly | false | _     => "Set a peg at"
-  :middle | _     | _     => "The yearly ruler stepped over"
-  :daily  | _     | false => "The monthly ruler stepped over"
-  :daily  | _     | true  => "The weekly ruler stepped over"
-}
-
-table advice_for(sowing: Sowing, heads: Bool) -> Str {
-  :yearly  | true  => "Pace out the bed in long strides. Gives a plain, hardy crop, quite enough for telling strangers."
-  :yearly  | false => "One seed each New Year, in any soil. Stands well in a formal letter, and needs no looking after."
-  :monthly | true  => "Rake lightly and sow on the first of the month. Do not be alarmed by what comes up between the rows."
-  :monthly | false => "Draw shallow drills and water in the evening. Things that you thought had died back may show again."
-  :weekly  | true  => "Rake lightly and sow every seventh day. Do not be alarmed by what comes up between the rows."
-  :weekly  | false => "A quick crop for a short season. Sow little and often, and pick it while it is still tender."
-  :daily   | true  => "Kneel down, and take your time. Do not thin. The small ones turn out to have most of the flavour."
-  :daily   | false => "Press in every seed by hand, the dull ones too. Best done on a mild afternoon, with someone nearby."
 }
 
 fn aftercare(diary: Diary, variety: Variety) -> Html {
