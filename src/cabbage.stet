@@ -4,8 +4,8 @@ import markup
 import math { pi, tau }
 import random { Rng }
 import vectors { vec2 }
+import ./dice { between }
 import ./inks { Variety, paper }
-import ./island { between }
 import ./shore { Pixels, polar }
 import ./svg
 

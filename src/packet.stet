@@ -1,8 +1,8 @@
 // The paper packet, opened out flat on a potting bench, with a few seeds spilled beside it.
 import markup
 import random { Rng }
+import ./dice { between }
 import ./inks { Variety, black, paper }
-import ./island { between }
 import ./lettering { Style }
 
 // The front and the back are each 960 by 1340 pixels.
