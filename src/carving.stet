@@ -36,7 +36,7 @@ fn settle(shore: Shore, edit bends: [Bend], spare: F64) -> Shore {
   loop {
     decreases setbacks_left.sum()
 
-    var points = shore.points
+    var points = copy shore.points  // Each try starts from the shore as it was.
     for bend in bends {
       apply(edit points[bend.from..=bend.to], bend, bend.depth + bend.depth.clamp(-spare, spare))
     }

@@ -4,6 +4,7 @@ import time
 import ./diary { Diary, Memory }
 import ./island { Island }
 import ./ruler { Ruler }
+import ./shaping { island_from }
 import ./shore { Point, Shore, Station }
 
 // The time from one memory to the next.
@@ -33,7 +34,7 @@ pub const winter =
 
 pub fn island_of(diary: Diary, seed: Int = 0) -> Island {
   var rng = random.new(seed)
-  Island(diary, edit rng)
+  island_from(diary, edit rng)
 }
 
 // Pegs for a ruler at these points of a shore. Every ruler stops at point 0.

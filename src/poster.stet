@@ -5,9 +5,9 @@ import ./back
 import ./diary { Diary }
 import ./front
 import ./inks { varieties }
-import ./island { Island }
 import ./log_format { to_log }
 import ./packet
+import ./shaping { island_from }
 
 pub fn draw(take diary: Diary, seed: Int) -> Text uses nothing {
   claim terminates
@@ -20,7 +20,7 @@ pub fn draw(take diary: Diary, seed: Int) -> Text uses nothing {
 
   title = diary.title else "A Time That Was"
   variety = varieties[rng.below(varieties.size)]
-  island = Island(diary, edit rng)
+  island = island_from(diary, edit rng)
   picture = front.draw(island, title, variety, edit rng)
   directions = back.draw(island, variety, edit rng)
   packet.open_packet(title, picture, directions, variety, seed, edit rng).xml()

@@ -1,3 +1,4 @@
+import time
 import ./helpers { Burst, Gap, days_after, diary_of, diary_with, island_of }
 import ./log_format { parse }
 
