@@ -3,10 +3,11 @@ import random { Rng }
 import ./diary { Diary }
 import ./island { Island }
 import ./landforms { beaches_and_fjords, coves_and_headlands, crags }
-import ./repairs { second_cuts, second_fjords }
+import ./repairs { Cut, Way, bring_out_level_memories, deepen_flat_fjords }
 
-const deep_enough = 50  // for a great fjord
-const most_islands = 3  // to try for one poster
+const deep_enough = 50.0      // pixels, for a great fjord
+const most_fresh_starts = 50  // in roughing out one island
+const most_islands = 3        // to try for one poster
 
 // Once in many thousands of logs, a memory is so hemmed in that no cut can make it show. It's
 // unlikely to be on another island, but no log is refused for that.
@@ -46,10 +47,9 @@ fn carve_out(take diary: Diary, edit rng: Rng) -> Island {
     island.carve(crags(island, size, fewest_memories: 0, rng: edit rng))
   }
 
-  for narrowing in [1, 2, 4] { island.carve(second_fjords(island, narrowing)) }
-
-  for narrowing in [1, 2, 4] {
-    for way in [1.0, -1.0] { island.carve(second_cuts(island, way, narrowing)) }
+  for cut in Cut.all { island.carve(deepen_flat_fjords(island, cut)) }
+  for cut in Cut.all {
+    for way in Way.all { island.carve(bring_out_level_memories(island, cut, way)) }
   }
 
   island
@@ -61,10 +61,11 @@ fn rough_out(take diary: Diary, edit rng: Rng) -> Island {
   claim result.diary == old diary
 
   var island = Island.bare(diary, edit rng)
-  for wanted in reverse 0..=deep_enough {
+  for starts_left in reverse 0..=most_fresh_starts {
     island.carve(crags(island, 135.0, fewest_memories: 3, rng: edit rng))
     island.carve(beaches_and_fjords(island, edit rng))
-    if wanted == 0 or island.great_fjord_depths().all(depth => depth >= F64(wanted)) { break }
+    wanted = deep_enough * F64(starts_left) / F64(most_fresh_starts)
+    if starts_left == 0 or island.great_fjord_depths().all(depth => depth >= wanted) { break }
 
     island.start_again(edit rng)
   }
