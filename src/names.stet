@@ -22,12 +22,14 @@ pub fn name(
   Name { subject, kind: kinds[turn % kinds.size] }
 }
 
-// A name's words without their case or the punctuation around them, each between spaces.
+// A name's words without their case or the punctuation around them, each between spaces, so that
+// looking for one wording in another only finds whole words.
 pub type Wording { spaced: Text }
 
 pub fn Wording.new(text: Str) -> Wording {
   var spaced = " "
   for written in unicode.words(parted(unicode.name_key(text).replace("’", "'"))) {
+    // A mark that stands alone is kept, so that Blue Ball doesn't stand in "Blue & Ball".
     word = without_punctuation(written)
     spaced.add("{if word.is_empty() { written } else { word }} ")
   }
@@ -58,6 +60,7 @@ fn is_punctuation(grapheme: Str) -> Bool {
   grapheme.chars.first() is some(letter) and unicode.is_punctuation_or_symbol(letter)
 }
 
+// A word that's listed twice comes up twice as often.
 table words_for(feature: Feature) -> Str {
   :cove     => "Bay Cove Haven Bay Cove Bight"
   :headland => "Point Head Ness"
@@ -89,12 +92,17 @@ data Phrase { words: List<Text> = [], determiner: Text? = none, is_proper: Bool 
 // A memory's proper names, and then its things, such as "the blue ball", each in the order written.
 // Only a memory with neither offers its longest word that doesn't look like a verb.
 fn subjects_of(memory: Str) -> List<Text> {
-  found = phrases(memory)
-  best =
-    found.filter(phrase => phrase.is_proper) + found.filter(phrase => phrase.determiner is not none)
+  found = phrases_of(words_of(memory))
+  proper_names = found.filter(phrase => phrase.is_proper)
+  things = found.filter(phrase => phrase.determiner is not none)
+  best = proper_names + things
   if best.first() is some(first) {
-    others = best[1..].filter(phrase => not phrase.is_action())
-    return [first.subject()] + others.map(phrase => phrase.subject())
+    // The first choice is offered even if it looks like an action, so "We both walked the canal"
+    // offers Walked and then Canal. `is_action` only keeps a place from falling back on a verb when
+    // the first choice is taken. Asking it of the first too would rename places on people's
+    // posters.
+    fallbacks = best[1..].filter(phrase => not phrase.is_action())
+    return [first.subject()] + fallbacks.map(phrase => phrase.subject())
   }
 
   words = found.flat_map(phrase => phrase.words)
@@ -118,44 +126,75 @@ const past_tenses: Set<Text> = word_set(
   "ate blew broke died fell flew gave grew left met ran rang sang sat saw slept stole stood stuck woke won"
 )
 
+// A short word that ends in "ed", such as "bed" or "shed", is more likely to be a thing.
 fn is_verb(word: Str) -> Bool {
   past_tenses.has(word) or (word.size > 4 and word.ends_with("ed"))
 }
 
-fn phrases(memory: Str) -> List<Phrase> {
-  var found = List<Phrase>(), phrase = Phrase {}, starts_sentence = true
-  for written in unicode.words(parted(memory)) {
-    word = without_punctuation(written)
-    plain = unicode.lower(word).replace("’", "'")
-    if determiners.has(plain) or small_words.has(plain) or not has_letters(word) {
-      determiner: Text? = if determiners.has(plain) { plain } else { none }
-      found.push(replace(edit phrase, Phrase { determiner }))
-    } else {
-      is_proper = not starts_sentence and word.chars.any(letter => unicode.is_upper(letter))
-      if is_proper != phrase.is_proper { found.push(replace(edit phrase, Phrase { is_proper })) }
-      phrase.words.push(word)
+// `bare` is the word without the punctuation around it, and is empty if it has nothing else.
+data Word { written: Text, bare: Text }
+
+fn words_of(memory: Str) -> List<Word> {
+  unicode.words(parted(memory)).map(written => Word { written, bare: without_punctuation(written) })
+}
+
+fn phrases_of(words: [Word]) -> List<Phrase> {
+  var found = List<Phrase>(), phrase = Phrase {}
+  for at, word in words {
+    match role_of(word, before: words[..at]) {
+      :determiner(determiner) => found.push(replace(edit phrase, Phrase { determiner }))
+      :filler => found.push(replace(edit phrase, Phrase {}))
+      :telling(is_proper) => {
+        if is_proper != phrase.is_proper { found.push(replace(edit phrase, Phrase { is_proper })) }
+        phrase.words.push(word.bare)
+      }
     }
 
-    if titles.has(word) and written.ends_with("{word}.") {
-      starts_sentence = false
-      continue
-    }
-
-    if not written.ends_with(word) { found.push(replace(edit phrase, Phrase {})) }
-    starts_sentence = ends_a_sentence(written) or (starts_sentence and not has_letters(word))
+    if word.ends_a_phrase() { found.push(replace(edit phrase, Phrase {})) }
   }
 
   (found + [phrase]).filter(each_phrase => not each_phrase.words.is_empty())
 }
 
-// Unicode counts one emoji as a letter.
-fn has_letters(word: Str) -> Bool {
-  word.chars.any(letter => unicode.is_letter(letter) and letter != 'ℹ')
+// A filler is a small word, or has no letters.
+type Role = determiner(Text) | filler | telling(is_proper: Bool)
+
+fn role_of(word: Word, before: [Word]) -> Role {
+  plain = unicode.lower(word.bare).replace("’", "'")
+  if determiners.has(plain) { return :determiner(plain) }
+  if small_words.has(plain) or not word.has_letters() { return :filler }
+
+  // A sentence's first word would have a capital anyway, so that doesn't make it a proper name.
+  has_a_capital = word.bare.chars.any(letter => unicode.is_upper(letter))
+  :telling(has_a_capital and not awaits_a_first_word(before))
 }
 
-fn ends_a_sentence(written: Str) -> Bool {
-  (bare, _) = unicode.split_suffix_where(written, letter => may_trail_a_sentence(letter))
-  written.ends_with(":") or [".", "!", "?", "…"].any(stop => bare.ends_with(stop))
+// Whether the next word with letters is the first of its sentence. It is if there has been none
+// since the memory began or the last sentence ended, so a time, a bullet or an emoji may come
+// before it.
+fn awaits_a_first_word(words: [Word]) -> Bool {
+  latest = words.last_where(word => word.has_letters() or word.ends_a_sentence()) else return true
+  latest.ends_a_sentence()
+}
+
+// Unicode counts one emoji as a letter.
+fn Word.has_letters(self) -> Bool {
+  @bare.chars.any(letter => unicode.is_letter(letter) and letter != 'ℹ')
+}
+
+fn Word.is_a_title_with_its_stop(self) -> Bool {
+  titles.has(@bare) and @written.ends_with("{@bare}.")
+}
+
+// Any punctuation after a word ends its phrase.
+fn Word.ends_a_phrase(self) -> Bool {
+  not @written.ends_with(@bare) and not @is_a_title_with_its_stop()
+}
+
+fn Word.ends_a_sentence(self) -> Bool {
+  if @is_a_title_with_its_stop() { return false }
+  (trimmed, _) = unicode.split_suffix_where(@written, letter => may_trail_a_sentence(letter))
+  @written.ends_with(":") or [".", "!", "?", "…"].any(stop => trimmed.ends_with(stop))
 }
 
 // A quotation mark, which faces either way in some language, a dash, or a part of an emoji.

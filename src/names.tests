@@ -23,8 +23,9 @@ test "what someone did is no thing to fall back on, though a thing may look like
   expect subjects_of("{who} {did} Moss by the canal") == ["Moss", "Canal"]
   expect subjects_of("Took Moss over the seaweed to one gate and two spotted cows")
     == ["Moss", "Seaweed", "Gate", "Spotted Cows"]
+}
 
-  // A first choice is kept, whatever it is.
+test "a memory's first choice is offered even if it's what someone did" {
   expect subjects_of("We both walked the canal") == ["Walked", "Canal"]
 }
 
@@ -148,14 +149,14 @@ test "a prefix with letters is the sentence's first word" {
   expect subjects_of("Day 3 - Found the ball") == ["Found", "Ball"]
 }
 
-table Word | text: Str {
-  the      | "the"
-  sea      | "sea"
-  sam      | "Sam"
-  it       | "it"
-  doctor   | "Dr."
-  quoted   | "“yes”"
-  year     | "1999"
+table SampleWord | text: Str {
+  the            | "the"
+  sea            | "sea"
+  sam            | "Sam"
+  it             | "it"
+  doctor         | "Dr."
+  quoted         | "“yes”"
+  year           | "1999"
 }
 
 table Joint | text: Str {
@@ -167,7 +168,7 @@ table Joint | text: Str {
 }
 
 test "a dash or an ellipsis parts words as if a space followed, in a memory or a chosen name" (
-  parts: List<(Word, Joint)>,
+  parts: List<(SampleWord, Joint)>,
 ) {
   tight = parts.map(((word, joint)) => "{word.text}{joint.text}").join("") + "Priya came"
   loose = parts.map(((word, joint)) => "{word.text}{joint.text} ").join("") + "Priya came"
