@@ -33,7 +33,7 @@ test "a cove stops short of taking its peg across another step of the ruler" {
   expect (after.points[100].pixels().y + 60.0).abs() < 0.001
 }
 
-test "a fjord leaves such a peg at its mouth, and keeps its depth" {
+test "a fjord that would take a peg across a long step leaves it at its mouth, and stays deep" {
   before = pegged_shore(each(:yearly, :middle))
   after = carve(before, [Bend { from: 5, to: 33, shape: :fjord, depth: 90.0 }])
   expect after.pegs == before.pegs

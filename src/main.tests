@@ -99,7 +99,7 @@ test "no command line replaces a file that has a memory in it" with scenarios {
   })
 }
 
-test "any other file is replaced, even a poster that quotes memories" with scenarios {
+test "--out replaces a file that isn't a log, even a poster that quotes memories" with scenarios {
   set_time_limit(120s)
   before = each("", "# A title\n2020-01-01\n", poster.draw(log_format.parse(flat), 1))
   with_tool(() => {
@@ -125,7 +125,7 @@ test "a name with no room is refused by its line, except by --print-log" with sc
   })
 }
 
-test "any other mistake in a note writes nothing, even for --print-log" with scenarios {
+test "notes that clash are refused and nothing is written, even for --print-log" with scenarios {
   product = each("", "--print-log")
   log = "2019-01-10 In\n2019-06-20 Clinic\n> quote\n> name: The Corridor\n> quiet\n2020-03-15 Out"
   with_tool(() => {
@@ -194,7 +194,8 @@ test "a short log may quote the firsts of two months" with scenarios {
   })
 }
 
-test "but not two days with weekly pegs, and it's told so" with scenarios {
+test "a short log can't quote two days with weekly pegs, and is told the rule by weeks"
+    with scenarios {
   product = each("", "--print-log")
   log = """
     2023-06-05 Launched the boat

@@ -208,7 +208,7 @@ fn shore_and_back(picture: Str) -> Text {
   codec.hex(sha256.sha256("{shore.cut('>').0}{back}"))
 }
 
-test "90 days are sown by weeks, and 91 keep the shore and the back that they always had" {
+test "90 days are sown by weeks, and 91 by months, with the recorded shore and back" {
   expect pegs_in(draw(parse(lambs), 0), "weekly") == 14
 
   longer = draw(parse(lambs.replace("05-29", "05-30")), 0)
@@ -371,7 +371,7 @@ test "five names in one spring all find room, and a sixth takes its subject" {
   )
 }
 
-test "a log with no notes keeps the shore and the back that it had before there were any" {
+test "a given log and seed always draw the recorded shore and back" {
   expect shore_and_back(draw(parse(alma_road), 0))
     == "e4b313ae4b570d7f52de938ffd250d2e6d70fb3b2bdd7b9dbba6ab30a5f7ec43"
 }

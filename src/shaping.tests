@@ -23,7 +23,11 @@ test "every memory cuts a cove or raises a headland" (gaps: List<Gap>, seed: u8)
   expect_every_memory_to_show(gaps, seed)
 }
 
-test "and does so where the pegs crowd together" (bursts: [Burst; 3], routine: Gap?, seed: u8) {
+test "every memory cuts a cove or raises a headland where the pegs crowd together" (
+  bursts: [Burst; 3],
+  routine: Gap?,
+  seed: u8,
+) {
   set_time_limit(120s)
   expect_coves_and_headlands(island_of(diary_of(bursts, routine), seed))
 }
@@ -58,14 +62,14 @@ test "an exclamation raises a headland" (seed: u8) {
   expect island.depth(0) < 0.0 and island.depth(2) < 0.0
 }
 
-test "and does so in a gentle hollow of the rim" {
+test "an exclamation raises a headland even in a gentle hollow of the rim" {
   expect island_of(parse(cheers), 210).depth(0) < 0.0
 }
 
 // Each digit is a row of Gap.
 fn gaps_from(digits: Str) -> List<Gap> { digits.bytes.map(digit => Gap.all[digit - '0']) }
 
-test "memories that were once left level with the shore, for want of room" {
+test "a memory that's short of room isn't left level with the shore" {
   expect_every_memory_to_show(gaps_from("00144200153200000000003225000"), 105)
   expect_every_memory_to_show(gaps_from("110001300000000001003002110200031" + "0".repeat(64)), 20)
   expect_every_memory_to_show(
@@ -74,7 +78,7 @@ test "memories that were once left level with the shore, for want of room" {
   )
 }
 
-test "a crowded log with a hooked headland" {
+test "every memory shows in a crowded log with a hooked headland" {
   digits = [
     "333113333313311331311333313133131300000000000000003333311133113133311331313111113313311311",
     "313131331131111333111300000000000000000000000000000000000000000000000000000000131113133131",
@@ -91,7 +95,7 @@ fn year_of_walks() -> Diary {
   diary_of([first, Burst { ..first, month: :next_year, day: 3 }], :next_day)
 }
 
-test "memories that only have room for a narrow cut" {
+test "a memory that only has room for a narrow cut still shows" {
   expect_coves_and_headlands(
     island_of(year_of_walks(), each(598, 1094, 1270, 2242, 2316, 2523, 2597, 2696, 3208))
   )
@@ -107,11 +111,11 @@ test "the busiest weeks are deep fjords" (bursts: [Burst; 3], routine: Gap?, see
   expect_deep_fjords(island_of(diary_of(bursts, routine), seed))
 }
 
-test "even one that had no room on the first island" {
+test "a great fjord with no room on the first rough island is deep on another" {
   expect_deep_fjords(island_of(year_of_walks(), 2572))
 }
 
-test "and one with the last peg in it, and a yearly step just behind" {
+test "a great fjord is deep even with the last peg in it, and a yearly step just behind" {
   first = Burst { month: :new_year, day: -4, more: 0, is_one_day: true }
   last = Burst { month: :next_year, day: 1, more: 3, is_one_day: true }
   island = island_of(diary_of([first, last], :few_days), each(0..8))
@@ -151,13 +155,13 @@ test "in a near-daily log, no busy week is flat, and most are deep" (rhythm: [Pa
   expect 2 * weeks.count(((inland, _)) => inland > 0.4) > weeks.size
 }
 
-test "busy weeks that a crag once left flat" {
+test "a busy week isn't left flat by a crag that's raised across it" {
   island = island_of(year_of_walks(), each(44, 444, 618, 890, 1082, 1104))
   weeks = island.reach_of_busy_weeks()
   expect weeks.size == 44 and weeks.all(((inland, _)) => inland > 0.15)
 }
 
-test "a memory that has room for no cut on the first island" {
+test "a memory with room for no cut on the first island shows on another" {
   days = List.filled_by(366, i => 2 * i) + [0, 1, 2, 734, 734, 734, 734]
   start = time.Date { year: 2019, month: 1, day: 1 }
   memories = days.map(day => diary.Memory { date: days_after(start, day), text: "Yes!" })

@@ -9,14 +9,14 @@ test "a line with an inlet is a shore" {
   expect shore_of(points).points == points
 }
 
-test "a line that crosses, touches, doubles back or stands still isn't" {
+test "a line that crosses, touches, doubles back or stands still is no shore" {
   expect shore_of(line([(0, 0), (9, 9), (9, 0), (0, 9)])) fails Crossed { ends: [0, 2, 1, 3], .. }
   expect shore_of(line([(0, 0), (9, 0), (9, 9), (5, 0), (0, 9)])) fails Crossed { .. }
   expect shore_of(line([(0, 0), (9, 0), (5, 0), (0, 9)])) fails Crossed { .. }
   expect shore_of(line([(0, 0), (9, 0), (9, 0), (0, 9)])) fails Crossed { .. }
 }
 
-test "nor is one whose outline crosses, touches or lies flat, by any ruler" {
+test "a line is no shore if any ruler's outline of it crosses, touches or lies flat" {
   by_ruler = each(Ruler.all)
   wave = line([(0, 5), (1, 5), (2, 3), (4, 5), (6, 7), (8, 5), (8, 9), (0, 9)])
   expect Shore(wave, stations_at([0, 2, 4, 5], by_ruler)) fails Crossed {
