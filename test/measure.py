@@ -98,85 +98,147 @@ def chosen_rows(dates, quoted):
     return {"yearly": yearly, middle: [at for at in quoted if at not in yearly + daily], "daily": daily}
 
 
-def check(name, log, seed=0):
-    poster = ElementTree.fromstring(run("-", "--seed", str(seed), log=log))
-    memories = memories_of(log)
-    entries = [line[:10] if "quiet" in notes else line for line, notes in memories]
-    dates = [datetime.date.fromisoformat(entry[:10]) for entry in entries]
-    quiet = {at for at, (_, notes) in enumerate(memories) if "quiet" in notes}
-    chosen = chosen_rows(dates, [at for at, (_, notes) in enumerate(memories) if "quote" in notes])
+def shore_of(poster):
+    return points_of(poster.find(".//*[@id='shore']"))
 
-    shore = points_of(poster.find(".//*[@id='shore']"))
-    position = {point: number for number, point in enumerate(shore)}
+
+def dots_of(poster):
+    return poster.findall(".//*[@class='memory']")
+
+
+def places_of(poster):
+    """Where each memory's dot is."""
+    return [(millionths(dot.get("cx")), millionths(dot.get("cy"))) for dot in dots_of(poster)]
+
+
+def positions_on(shore):
+    """How far along the shore each of its points is."""
+    return {point: number for number, point in enumerate(shore)}
+
+
+def follows_the_shore(points, shore):
+    position = positions_on(shore)
+    return all(position[a] < position[b] for a, b in zip(points, points[1:]))
+
+
+class Diary:
+    """What a log asks for, with its memories in the order of the dates."""
+
+    def __init__(self, log):
+        memories = memories_of(log)
+        self.entries = [line[:10] if "quiet" in notes else line for line, notes in memories]
+        self.dates = [datetime.date.fromisoformat(entry[:10]) for entry in self.entries]
+        self.quiet = {at for at, (_, notes) in enumerate(memories) if "quiet" in notes}
+        self.chosen = chosen_rows(self.dates, [at for at, (_, notes) in enumerate(memories) if "quote" in notes])
+
+
+class Row:
+    """What a row on the back shows, and the `stops` that its ruler should have."""
+
+    def __init__(self, poster, ruler, stops):
+        found = f".//*[@class='{ruler}']"
+        self.ruler, self.stops = ruler, stops
+        self.outline = points_of(poster.find(found))
+        self.element = poster.find(found + "/../..")
+        self.words = " ".join(" ".join(self.element.itertext()).split())
+        self.x, self.y, self.scale = map(float, re.findall(r"[\d.]+", poster.find(found + "/..").get("transform")))
+
+        # The row's lead, its memory's date and the quotation, or None if it has no memory.
+        self.said = re.search(r"(peg at|stepped over) (\d+ \w+ \d+)(?:\.|: “(.*)”)", self.words)
+
+
+def check_shore(poster, diary):
+    """The shore is whole and in the sea, and every memory is on it, in order."""
+    shore, dots = shore_of(poster), dots_of(poster)
     check_no_crossing(shore)
     assert max(max(map(abs, point)) for point in shore) < 425e6, "the island overflows the sea"
-
-    # Every memory is on the shore, in order.
-    dots = poster.findall(".//*[@class='memory']")
-    places = [(millionths(dot.get("cx")), millionths(dot.get("cy"))) for dot in dots]
-    assert [dot[0].text for dot in dots] == entries
+    assert [dot[0].text for dot in dots] == diary.entries
     assert all(float(dot.get("r")) > 0 for dot in dots), "a dot has no size"
-    assert all(position[a] < position[b] for a, b in zip(places, places[1:]))
+    assert follows_the_shore(places_of(poster), shore)
 
-    bars = poster.findall(".//*[@class='scale']/..")
-    front_mile, back_mile = [float(bar[0].get("width")) / int(bar[1].text.split()[0]) for bar in bars]
-    coarser_ruler, coarser, coarser_stops, coarser_misses, yields = None, set(), set(), [], []
-    quoted_elsewhere = set(chosen["daily"])
-    for ruler, stops in rulers_for(dates).items():
-        found = f".//*[@class='{ruler}']"
-        outline = points_of(poster.find(found))
-        row = poster.find(found + "/../..")
-        words = " ".join(" ".join(row.itertext()).split())
-        x, y, scale = map(float, re.findall(r"[\d.]+", poster.find(found + "/..").get("transform")))
 
-        # The outline follows the same shore, with a peg for each step of the calendar.
-        assert all(position[a] < position[b] for a, b in zip(outline, outline[1:]))
-        assert coarser <= set(outline)
-        check_no_crossing(outline)
-        assert len(outline) == len(stops)
+def check_pegs(poster, diary, rows):
+    """Each outline follows the same shore, with a peg for each step of the calendar."""
+    shore, coarser_pegs = shore_of(poster), set()
+    first_places = dict(zip(reversed(diary.dates), reversed(places_of(poster))))
+    for row in rows:
+        assert follows_the_shore(row.outline, shore)
+        assert coarser_pegs <= set(row.outline)
+        check_no_crossing(row.outline)
+        assert len(row.outline) == len(row.stops)
 
         # Each of those steps that has memories has its peg on the first of them.
-        first_places = dict(zip(reversed(dates), reversed(places)))
-        assert all(peg == first_places.get(day, peg) for day, peg in zip(sorted(stops), outline))
+        assert all(peg == first_places.get(day, peg) for day, peg in zip(sorted(row.stops), row.outline))
+        coarser_pegs = set(row.outline)
 
-        # The printed length is the drawn one, by either scale bar.
-        printed = int(re.search(rf"Sown {ruler}, yields ([\d,]+) miles?\.", words)[1].replace(",", ""))
-        drawn = sum(math.dist(*edge) for edge in edges_of(outline)) / 1e6 * scale / back_mile
-        assert abs(printed - drawn) < 0.505 and math.isclose(front_mile * scale, back_mile)
+
+def check_yields(poster, rows):
+    """Each printed length is the drawn one, by either scale bar, and none is less than the last."""
+    bars = poster.findall(".//*[@class='scale']/..")
+    front_mile, back_mile = [float(bar[0].get("width")) / int(bar[1].text.split()[0]) for bar in bars]
+    yields = []
+    for row in rows:
+        printed = int(re.search(rf"Sown {row.ruler}, yields ([\d,]+) miles?\.", row.words)[1].replace(",", ""))
+        drawn = sum(math.dist(*edge) for edge in edges_of(row.outline)) / 1e6 * row.scale / back_mile
+        assert abs(printed - drawn) < 0.505 and math.isclose(front_mile * row.scale, back_mile)
         yields.append(printed)
 
-        # The memory that's named is starred, and the ruler before didn't touch it.
-        misses = misses_of(outline, sorted(stops), dates, places)
-        said = re.search(r"(peg at|stepped over) (\d+ \w+ \d+)(?:\.|: “(.*)”)", words)
-        if said:
-            named = f"{datetime.datetime.strptime(said[2], '%d %B %Y').date()} {said[3] or ''}".strip()
-            star = [sum(axis) / len(axis) for axis in zip(*points_of(row.find("*[@class='star']")))]
-            miss, quoted = min(  # A log may have the same line more than once.
-                (math.dist(star, (x * 1e6 + place[0] * scale, y * 1e6 + place[1] * scale)), at)
-                for at, (entry, place) in enumerate(zip(entries, places))
-                if entry == named
-            )
-            assert miss < 1e5 and places[quoted] not in coarser
-            assert chosen[ruler] in ([], [quoted]), f"the {ruler} row doesn't quote what was chosen"
-
-        if ruler == "yearly":
-            assert said[1] == "peg at" and dates[quoted] in stops and (chosen[ruler] or quoted == 0)
-            assert ("Set the first peg at" if dates[quoted] == dates[0] else "Set a peg at") in words
-        elif said:
-            skipped = {at for at, day in enumerate(dates) if day not in coarser_stops}
-            assert f"The {coarser_ruler} ruler stepped over {said[2]}" in words and quoted in skipped
-
-            # This ruler does no more for any other that it could take, apart from another row's.
-            allowed = set(chosen[ruler]) or skipped - quiet or skipped
-            gains = {at: coarser_misses[at] - misses[at] for at in allowed - quoted_elsewhere or allowed}
-            assert quoted in gains, f"the {ruler} row repeats a memory, or takes a quiet one"
-            assert gains[quoted] > max(gains.values()) - 1, f"the {ruler} row has a better memory to quote"
-            quoted_elsewhere = {quoted}
-        else:
-            assert set(dates) <= coarser_stops
-        coarser_ruler, coarser, coarser_stops, coarser_misses = ruler, set(outline), stops, misses
-
     assert yields == sorted(yields)
+    return yields
+
+
+def check_star(row, diary, places):
+    """The memory that a row names is starred, and is the chosen one if there is one. Returns it."""
+    named = f"{datetime.datetime.strptime(row.said[2], '%d %B %Y').date()} {row.said[3] or ''}".strip()
+    star = [sum(axis) / len(axis) for axis in zip(*points_of(row.element.find("*[@class='star']")))]
+    miss, quoted = min(  # A log may have the same line more than once.
+        (math.dist(star, (row.x * 1e6 + place[0] * row.scale, row.y * 1e6 + place[1] * row.scale)), at)
+        for at, (entry, place) in enumerate(zip(diary.entries, places))
+        if entry == named
+    )
+    assert miss < 1e5
+    assert diary.chosen[row.ruler] in ([], [quoted]), f"the {row.ruler} row doesn't quote what was chosen"
+    return quoted
+
+
+def check_yearly_quotation(row, diary, places):
+    dates, quoted = diary.dates, check_star(row, diary, places)
+    assert row.said[1] == "peg at" and dates[quoted] in row.stops and (diary.chosen["yearly"] or quoted == 0)
+    assert ("Set the first peg at" if dates[quoted] == dates[0] else "Set a peg at") in row.words
+
+
+def check_finer_quotations(rows, diary, places):
+    """Each row after the first quotes the best memory that the ruler before didn't touch."""
+    misses = {row.ruler: misses_of(row.outline, sorted(row.stops), diary.dates, places) for row in rows}
+    quoted_elsewhere = set(diary.chosen["daily"])
+    for coarser, row in zip(rows, rows[1:]):
+        skipped = {at for at, day in enumerate(diary.dates) if day not in coarser.stops}
+        if not row.said:
+            assert not skipped
+            continue
+
+        quoted = check_star(row, diary, places)
+        assert f"The {coarser.ruler} ruler stepped over {row.said[2]}" in row.words
+        assert quoted in skipped and places[quoted] not in coarser.outline
+
+        # This ruler does no more for any other that it could take, apart from another row's.
+        allowed = set(diary.chosen[row.ruler]) or skipped - diary.quiet or skipped
+        gains = {at: misses[coarser.ruler][at] - misses[row.ruler][at] for at in allowed - quoted_elsewhere or allowed}
+        assert quoted in gains, f"the {row.ruler} row repeats a memory, or takes a quiet one"
+        assert gains[quoted] > max(gains.values()) - 1, f"the {row.ruler} row has a better memory to quote"
+        quoted_elsewhere = {quoted}
+
+
+def check(name, log, seed=0):
+    """Draws a log, checks its poster, and returns the three yields."""
+    poster, diary = ElementTree.fromstring(run("-", "--seed", str(seed), log=log)), Diary(log)
+    rows = [Row(poster, ruler, stops) for ruler, stops in rulers_for(diary.dates).items()]
+    places = places_of(poster)
+    check_shore(poster, diary)
+    check_pegs(poster, diary, rows)
+    check_yearly_quotation(rows[0], diary, places)
+    check_finer_quotations(rows, diary, places)
+    yields = check_yields(poster, rows)
     print(name, yields)
     return yields
 
@@ -184,10 +246,9 @@ def check(name, log, seed=0):
 def check_weeks(name, log):
     """In a log with one memory on every day, each seven in turn are a busy week."""
     poster = ElementTree.fromstring(run("-", log=log))
-    shore = points_of(poster.find(".//*[@id='shore']"))
-    position = {point: number for number, point in enumerate(shore)}
-    dots = poster.findall(".//*[@class='memory']")
-    tips = [position[millionths(dot.get("cx")), millionths(dot.get("cy"))] for dot in dots]
+    shore = shore_of(poster)
+    position = positions_on(shore)
+    tips = [position[place] for place in places_of(poster)]
 
     weeks = []
     for first in range(0, len(tips) - 6, 7):
@@ -260,9 +321,9 @@ def check_notes(seed, days):
 
     labels = labels_of(poster)
     assert all(labels[words] == ends for words, ends in labels_of(plain).items() if "Zq" not in words)
-    for line, dot in zip(in_order, poster.findall(".//*[@class='memory']")):
+    for line, place in zip(in_order, places_of(poster)):
         if line in names:
-            assert math.dist(labels[names[line]][0], (millionths(dot.get("cx")), millionths(dot.get("cy")))) < 1e5
+            assert math.dist(labels[names[line]][0], place) < 1e5
             assert not any(line.split()[-1] in words for words in labels), "a memory names two places"
 
 
@@ -270,14 +331,13 @@ def check_trip(log, subjects, fewest):
     """A trip with a memory on each day has a date at every dot, and nearly every dot has its name too."""
     for seed in range(50):
         poster = ElementTree.fromstring(run("-", "--seed", str(seed), log=log))
-        dots = poster.findall(".//*[@class='memory']")
+        places = places_of(poster)
         labels = labels_of(poster)
         names = {words.split()[0]: ends for words, ends in labels.items() if not words[0].isdigit()}
         assert len(names) >= fewest, f"seed {seed} names only {list(names)}"
-        assert len(labels) - len(names) == len(dots), "a date is missing"
+        assert len(labels) - len(names) == len(places), "a date is missing"
         for subject, (start, end) in names.items():
-            dot = dots[subjects.index(subject)]
-            assert math.dist(start, (millionths(dot.get("cx")), millionths(dot.get("cy")))) < 1e5
+            assert math.dist(start, places[subjects.index(subject)]) < 1e5
             assert math.dist(start, end) < 230e6, "a name is far from its dot"
 
 
@@ -301,7 +361,7 @@ def check_hostile_words():
     def tags(title, texts):
         log = f"# {title}\n" + "\n".join(f"{1900 + n}-02-03 {text}" for n, text in enumerate(texts))
         poster = ElementTree.fromstring(run("-", log=log))
-        assert len(poster.findall(".//*[@class='memory']")) == len(texts)
+        assert len(dots_of(poster)) == len(texts)
         return {element.tag for element in poster.iter()}
 
     plain = tags("Plain", ["Walk"] * len(lines))
