@@ -205,7 +205,7 @@ minute, and 170 MB.
 
 ## Working on the program
 `stet prove --thorough` checks the proofs, and `stet test --thorough --scripts` runs the tests. NOTES.md
-has the rules that must always hold. Each file in src/ begins by saying what it's for, and a log goes
+has the rules that must always hold. Each module in src/ begins by saying what it's for, and a log goes
 through them in this order:
 1. log_format reads it into a diary. The looser search that protects `--out` is in log_search.
 2. timeline shares out the shore, and shaping carves the island.

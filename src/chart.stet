@@ -18,7 +18,8 @@ const offshore = 9.0       // No label is nearer to the coast than this many pix
 const smallest_dot = 0.01  // Any less could be printed as 0, and not drawn.
 const name_style = Style { size: 17.0, italic: true }
 
-// A label's middle is less than this many pixels from its point.
+// A label's middle is less than this many pixels from its point. Only a chosen name with no room
+// there goes further.
 const name_reach = 120
 const reach_round_a_date = 170  // for a name whose line crosses land to get round a date
 const landmark_reach = 230      // for a date or a deep fjord
