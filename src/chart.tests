@@ -102,6 +102,20 @@ fn kind_for(sight: Sight) -> Kind {
   if sight.feature is :fjord { :fjord } else { :place }
 }
 
+fn expect_a_name_or_no_room(day: Int, seed: Int) {
+  island = island_among_walks(200, [day], seed)
+  var chart = chart_of(island)
+  named = chart.labels.any(label => label.lines[0] == "Kite{day}")
+
+  // This asks for the very label that the place would have, since one of another width has another
+  // line, and may fit where that one doesn't.
+  ranked = sights(island)
+  turn = ranked.find_where(sight => sight.memory == day) else panic("each memory is a sight")
+  name = names.name("Saw a kite", ranked[turn].feature, turn, Set()) else panic("a kite is a thing")
+  lines: List<Text> = ["Kite{day}", name.kind]
+  expect named or not chart.place_nearby(kind_for(ranked[turn]), lines, island.tip(day).pixels())
+}
+
 type WalkDay = Int where 0 <= it < 200
 
 test "a new subject is named wherever it falls, unless the sea there has no room" (
@@ -109,13 +123,11 @@ test "a new subject is named wherever it falls, unless the sea there has no room
   seed: u8,
 ) {
   set_time_limit(120s)
-  island = island_among_walks(200, [day], seed)
-  var chart = chart_of(island)
-  named = chart.labels.any(label => label.lines[0] == "Kite{day}")
-  sight = sights(island).first_where(each_sight => each_sight.memory == day)
-    else panic("each memory is a sight")
-  expect named
-    or not chart.place_nearby(kind_for(sight), ["Kite{day}", "Haven"], island.tip(day).pixels())
+  expect_a_name_or_no_room(day, seed)
+}
+
+test "a place goes unnamed only if its own label has no room, though a wider one would fit" {
+  expect_a_name_or_no_room(0, 79)
 }
 
 // Each subject is wider than any word such as Strand, so it alone sets the size of its label.
